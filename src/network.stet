@@ -1,0 +1,59 @@
+// The ranks, and the one-way routes between them.
+
+// Names are printed as they are, so they can't hold anything that a terminal would act on.
+pub type Name = Text where is_printable(it)
+
+// A rank's position in its network's `ranks`.
+pub type RankId = u32
+
+pub data Route {
+  name: Name,
+  from: RankId,
+  to: RankId,
+  cents: u32,
+  wait_minutes: u32,  // how long the taxi typically takes to fill
+  ride_minutes: u32,
+}
+
+// A step from a rank to the rank `to`, which any of the routes at `start..end` will make.
+pub data Hop { to: RankId, start: Size, end: Size }
+
+pub type Network {
+  pub readonly ranks: List<Name>,
+  pub readonly routes: List<Route>,
+  pub readonly hops: List<List<Hop>>,  // for each rank, the hops that leave it
+}
+  claim @hops.size == @ranks.size
+  claim every from, leaving in @hops {
+    every hop in leaving { hop.to < @ranks.size and is_served(from, hop, @routes) }
+  }
+
+// Whether all the routes that a hop names go its way.
+spec fn is_served(from: Int, hop: Hop, routes: [Route]) -> Bool {
+  hop.start < hop.end <= routes.size
+    and every at in hop.start..hop.end { routes[at].from == from and routes[at].to == hop.to }
+}
+
+fn is_printable(name: Str) -> Bool {
+  not name.is_empty() and not name.chars.any(char => char.is_unsafe_to_print())
+}
+
+pub fn Route.minutes(self) -> Int { Int(@wait_minutes) + Int(@ride_minutes) }
+
+// Routes between the same two ranks share a hop if they're next to each other in `routes`.
+pub fn Network.new(take ranks: List<Name>, take routes: List<Route>) -> Network {
+  require every route in routes { route.from < ranks.size and route.to < ranks.size }
+  claim result.ranks == old ranks and result.routes == old routes
+
+  var hops = List.filled(ranks.size, List<Hop>())
+  for at, route in routes {
+    edit leaving = hops[route.from]
+    if leaving.last() is some(last) and last.to == route.to and last.end == at {
+      leaving[leaving.size - 1].end = at + 1
+    } else {
+      leaving.push(Hop { to: route.to, start: at, end: at + 1 })
+    }
+  }
+
+  Network { ranks, routes, hops }
+}
