@@ -1,0 +1,75 @@
+// Trips, and the choices among them that are worth showing to a rider.
+import ./network { RankId, Route }
+
+pub type Trip {
+  pub readonly origin: RankId,
+  pub readonly destination: RankId,
+  pub readonly legs: List<Route>,
+  pub readonly cents: Int,
+  pub readonly minutes: Int,
+}
+  claim @cents == @legs.sum(leg => Int(leg.cents))
+  claim @minutes == @legs.sum(leg => Int(leg.wait_minutes) + Int(leg.ride_minutes))
+  claim leads(@legs, @origin, @destination)
+
+// Whether a rider can take these legs one after another, from the origin to the destination.
+spec fn leads(legs: [Route], origin: RankId, destination: RankId) -> Bool {
+  if legs.size == 0 { return origin == destination }
+  legs[0].from == origin
+    and legs[legs.size - 1].to == destination
+    and every at in 1..legs.size { legs[at - 1].to == legs[at].from }
+}
+
+// The trip of a rider who has arrived. Longer ones are built backward from it.
+pub fn Trip.arrived(rank: RankId) -> Trip {
+  Trip { origin: rank, destination: rank, legs: [], cents: 0, minutes: 0 }
+}
+
+pub fn Trip.preceded_by(self, route: Route) -> Trip {
+  proved require route.to == @origin
+  claim result.legs == [route] + @legs
+  claim result.origin == route.from and result.destination == @destination
+
+  var legs: List<Route> = [route]
+  legs.extend(@legs)
+  Trip {
+    origin: route.from,
+    destination: @destination,
+    legs,
+    cents: @cents + route.cents,
+    minutes: @minutes + route.minutes(),
+  }
+}
+
+// Whether this trip beats or matches the other on fare, time and changes.
+pub fn Trip.is_as_good_as(self, other: Trip) -> Bool {
+  @cents <= other.cents and @minutes <= other.minutes and @legs.size <= other.legs.size
+}
+
+pub type Choices { pub readonly trips: List<Trip> }
+  // Set beside any other trip on the list, each one is cheaper, quicker or has fewer changes.
+  claim every i, trip in @trips {
+    every j, other in @trips { i == j or has_an_advantage(trip, other) }
+  }
+
+spec fn has_an_advantage(trip: Trip, other: Trip) -> Bool {
+  trip.cents < other.cents or trip.minutes < other.minutes or trip.legs.size < other.legs.size
+}
+
+pub fn Choices.new() -> Choices { Choices { trips: [] } }
+
+// Lists a trip if it's worth it, in place of any that it beats. The earlier of two equals stays.
+pub fn Choices.offer(edit self, take trip: Trip) {
+  // A rider loses nothing by what's turned down or dropped.
+  claim any kept in @trips { not has_an_advantage(old trip, kept) }
+  claim every listed in old @trips {
+    any kept in @trips { not has_an_advantage(listed, kept) }
+  }
+
+  // Nothing is listed that wasn't offered.
+  claim every kept in @trips { kept == old trip or (old @trips).has(kept) }
+
+  if @trips.any(listed => listed.is_as_good_as(trip)) { return }
+  @trips.retain(listed => not trip.is_as_good_as(listed))
+  @trips.push(trip)
+}
