@@ -1,4 +1,7 @@
 // The ranks, and the one-way routes between them.
+import unicode
+
+pub type Rand = Decimal(2)
 
 // Names are printed as they are, so they can't hold anything that a terminal would act on.
 pub type Name = Text where is_printable(it)
@@ -37,6 +40,9 @@ spec fn is_served(from: Int, hop: Hop, routes: [Route]) -> Bool {
 fn is_printable(name: Str) -> Bool {
   not name.is_empty() and not name.chars.any(char => char.is_unsafe_to_print())
 }
+
+// Two names with the same key mean the same rank.
+pub fn rank_key(name: Str) -> Text { unicode.name_key(name) }
 
 pub fn Route.minutes(self) -> Int { Int(@wait_minutes) + Int(@ride_minutes) }
 

@@ -1,0 +1,118 @@
+// Reads the supplied routes, from CSV with a row for each direction of each route.
+import csv
+import unicode
+import ./network { Name, Network, Rand, RankId, Route }
+
+type Column = route | from | to | fare | minutes | wait
+
+pub type Mistake =
+  | not_csv(csv.ErrorKind)
+  | missing_column(Column)
+  | bad_name(Column)
+  | bad_fare
+  | bad_minutes(Column)
+  | goes_nowhere
+  | no_routes
+
+pub data BadLine { line: Size, mistake: Mistake }
+
+BadLine is Shown {
+  fn text(self) -> Text {
+    message: Text = match @mistake {
+      :not_csv(kind) => "{kind.message()}"
+      :missing_column(column) => "the header has no '{column.name}' column"
+      :bad_name(column) => "'{column.name}' is blank, or has a control character"
+      :bad_fare => "'fare' must be in rand, such as 18.50, from 0 to {Rand.units(u32.max_value())}"
+      :bad_minutes(column) => "'{column.name}' must be a whole number from 0 to {u32.max_value()}"
+      :goes_nowhere => "the route ends at the rank where it starts"
+      :no_routes => "there are no routes below the header"
+    }
+
+    "line {@line}: {message}"
+  }
+}
+
+// Ranks and routes are sorted, so the order of the rows doesn't decide which of two equal trips a
+// rider is shown.
+pub fn parse(text: Str) -> Network fails BadLine {
+  var ranks = Map<Text, Name>()
+  routes = read_routes(text, edit ranks) catch csv.ParseError(e) {
+    fail BadLine { line: e.line, mistake: :not_csv(e.kind) }
+  }
+
+  sorted_network(ranks, routes)
+}
+
+// `ranks` gets each rank's name as it's first spelled, at the position that the routes know it by.
+fn read_routes(text: Str, edit ranks: Map<Text, Name>) -> List<Route> {
+  var rows = csv.named_reader(text, ',')
+  rows.rename_columns(name => name.trim().lower_ascii())
+  for column in Column.all {
+    if column is not :wait and not rows.names.any(name => name == column.name) {
+      fail BadLine { line: rows.line, mistake: :missing_column(column) }
+    }
+  }
+
+  var routes = List<Route>()
+  while rows.next() {
+    route = read_route(rows, edit ranks) catch mistake { fail BadLine { line: rows.line, mistake } }
+    routes.push(route)
+  }
+
+  if routes.is_empty() { fail BadLine { line: rows.line, mistake: :no_routes } }
+  routes
+}
+
+fn read_route(row: csv.Reader, edit ranks: Map<Text, Name>) -> Route {
+  route = Route {
+    name: read_name(row, :route),
+    from: rank_id(read_name(row, :from), edit ranks),
+    to: rank_id(read_name(row, :to), edit ranks),
+    cents: parse_cents(cell(row, :fare)) else fail Mistake.bad_fare,
+    ride_minutes: read_minutes(row, :minutes),
+    wait_minutes: if cell(row, :wait).is_empty() { 0 } else { read_minutes(row, :wait) },
+  }
+
+  if route.from == route.to { fail Mistake.goes_nowhere }
+  route
+}
+
+// Only the column of waits can be absent, and then its cells count as blank.
+fn cell(row: csv.Reader, column: Column) -> Str { unicode.trim(row.get(column.name) else "") }
+
+fn read_name(row: csv.Reader, column: Column) -> Name {
+  Name.of(cell(row, column)) else fail Mistake.bad_name(column)
+}
+
+fn read_minutes(row: csv.Reader, column: Column) -> u32 {
+  minutes = cell(row, column).to_u64() else fail Mistake.bad_minutes(column)
+  u32.of(minutes) else fail Mistake.bad_minutes(column)
+}
+
+fn parse_cents(fare: Str) -> u32? {
+  amount = fare.trim_prefix("R").trim_start()
+
+  // Rand.read would also take a slip such as 1e3.
+  if not amount.bytes.all(byte => byte is '0'..='9' | '.') { return none }
+  u32.of((try Rand.read(amount)).units)
+}
+
+fn rank_id(name: Name, edit ranks: Map<Text, Name>) -> RankId {
+  u32(ranks.position_or_insert(network.rank_key(name), name))
+}
+
+fn sorted_network(ranks: Map<Text, Name>, take routes: List<Route>) -> Network {
+  old_ids = List.filled_by(ranks.size, id => id).sorted_by(id => ranks.key_at(id)[..])
+  var new_ids = List.filled(ranks.size, u32(0))
+  for new_id, old_id in old_ids { new_ids[old_id] = u32(new_id) }
+
+  for edit route in routes {
+    (route.from, route.to) = (new_ids[route.from], new_ids[route.to])
+  }
+
+  routes.sort_by(route => {
+    (route.from, route.to, route.name[..], route.cents, route.wait_minutes, route.ride_minutes)
+  })
+
+  Network.new(old_ids.map(id => ranks.value_at(id)), routes)
+}

@@ -1,0 +1,55 @@
+const header = "route,from,to,fare,minutes,wait\n"
+
+test "columns are found by name, and ranks whatever their case" {
+  city = parse("""
+    Fare, To ,From,Route,Minutes,Wait,Association
+    R 18.50,Bellville,"Langa, Zone 1",L1,25,8,CATA
+    20, LANGA ,bellville,L2,30,,
+    """)
+  expect city.ranks == ["Bellville", "LANGA", "Langa, Zone 1"]
+  expect city.routes == [
+    Route { name: "L2", from: 0, to: 1, cents: 2000, wait_minutes: 0, ride_minutes: 30 },
+    Route { name: "L1", from: 2, to: 0, cents: 1850, wait_minutes: 8, ride_minutes: 25 },
+  ]
+}
+
+test "the column of waits can be left out" {
+  expect parse("route,from,to,fare,minutes\nT,A,B,1,5").routes[0].minutes() == 5
+}
+
+test "the order of the rows makes no difference" {
+  rows: List<Text> = ["T,B,A,1,5,0", "T,A,B,2,5,0", "T,A,C,1,5,0", "T,A,B,2,4,1", "S,A,B,2,5,0"]
+  expect parse(header + rows.join("\n")) == parse(header + rows.reversed().join("\n"))
+}
+
+test "a fare is read to the cent, and never rounded" {
+  expect parse_cents("0") == 0 and parse_cents("0.29") == 29 and parse_cents("R7.5") == 750
+  expect parse_cents("42949672.95") == 4_294_967_295
+  expect parse_cents(each("", "R", ".", "-1", "1.005", "1e3", "18,50", "42949672.96")) is none
+}
+
+test "a mistake is reported with its line" {
+  (row, expected) = each(
+    (",A,B,1,5,0", Mistake.bad_name(:route)),
+    ("T, ,B,1,5,0", Mistake.bad_name(:from)),
+    ("T,A,B\u{1b},1,5,0", Mistake.bad_name(:to)),
+    ("T,A,B,free,5,0", Mistake.bad_fare),
+    ("T,A,B,1,-5,0", Mistake.bad_minutes(:minutes)),
+    ("T,A,B,1,,0", Mistake.bad_minutes(:minutes)),
+    ("T,A,B,1,5,4294967296", Mistake.bad_minutes(:wait)),
+    ("T,A,a,1,5,0", Mistake.goes_nowhere),
+    ("T,A,B,18,50,5,0", Mistake.not_csv(:wrong_cell_count)),
+  )
+  _ = parse("{header}T,A,B,1,5,0\n{row}\n") catch e {
+    expect e == BadLine { line: 3, mistake: expected }
+    return
+  }
+
+  panic("the row was accepted")
+}
+
+test "a list needs its header and a route" {
+  expect parse("route,from,to,minutes\n") fails BadLine { line: 1, mistake: :missing_column(:fare) }
+  expect parse("") fails BadLine { line: 1, mistake: :missing_column(:route) }
+  expect parse(header) fails BadLine { mistake: :no_routes, .. }
+}
