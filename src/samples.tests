@@ -8,3 +8,20 @@ pub fn route(from: RankId, to: RankId, cents: u32 = 1000, minutes: u32 = 10) -> 
 pub fn network_of(rank_count: Size, routes: [Route]) -> Network {
   Network.new(List.filled_by(rank_count, rank => "Rank {rank}"), copy routes)
 }
+
+// A town has few ranks, fares and times, so that ties, loops and rival routes are common.
+pub const town_size = 6
+
+type TownRank = u32 where it < town_size
+type Amount = u32 where it <= 5
+
+pub data TownRoute { from: TownRank, to: TownRank, cents: Amount, wait: Amount, ride: Amount }
+
+pub fn town_of(drawn: [TownRoute]) -> Network {
+  routes = List.filled_by(drawn.size, at => {
+    TownRoute { from, to, cents, wait, ride } = drawn[at]
+    Route { name: "T{at}", from, to, cents, wait_minutes: wait, ride_minutes: ride }
+  })
+
+  network_of(town_size, routes.sorted_by(each => (each.from, each.to)))
+}
