@@ -1,5 +1,8 @@
-// Routes and networks for the other tests to use.
+// Routes, networks and packed files for the other tests to use.
+import crc
+import ./merge
 import ./network { Network, RankId, Route }
+import ./packer
 
 pub fn route(from: RankId, to: RankId, cents: u32 = 1000, minutes: u32 = 10) -> Route {
   Route { name: "T", from, to, cents, wait_minutes: 0, ride_minutes: minutes }
@@ -24,4 +27,13 @@ pub fn town_of(drawn: [TownRoute]) -> Network {
   })
 
   network_of(town_size, routes.sorted_by(each => (each.from, each.to)))
+}
+
+pub fn file_of(city: Network) -> List<u8> { packer.pack(city, merge.graph_of(city)) }
+
+// Makes a file's checksum right for whatever it holds.
+pub fn resealed(take file: List<u8>) -> List<u8> {
+  file.truncate(file.size - 4)
+  file.put_le32(crc.crc32(0, file))
+  file
 }
