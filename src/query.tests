@@ -1,0 +1,80 @@
+import random
+import ./model
+import ./network { Route }
+import ./samples { TownRoute, file_of, network_of, resealed, route, town_of, town_size }
+
+fn expect_the_models_answers(city: Network) {
+  bytes = file_of(city)
+  file = packed.open(bytes)
+  for from in 0..u32(city.ranks.size) {
+    for to in 0..u32(city.ranks.size) {
+      listed = choices(file, from, to).trips
+      unbeaten = model.unbeaten_trips(city.routes, from, to)
+      expect listed.all(trip => unbeaten.has(trip.legs))
+      expect listed.map(trip => (trip.cents, trip.minutes, Int(trip.legs.size))).sorted()
+        == Set.of(unbeaten.map(legs => model.measures_of(legs))).keys().sorted()
+    }
+  }
+}
+
+test "the choices are the unbeaten trips, with one for each tie" (drawn: List<TownRoute>) {
+  expect_the_models_answers(town_of(drawn))
+}
+
+// Routes join only nearby ranks and the dearer ones are quicker, so that trips are long and many
+// are worth listing. Generated towns seldom have either.
+fn corridor(rank_count: Size, seed: u64) -> Network {
+  var rng = random.new(seed), routes = List<Route>()
+  for from in 0..rank_count {
+    for to in max(from - 1, 0)..min(from + 3, rank_count) {
+      for _ in 0..rng.below(3) {
+        price = rng.below(10)
+        routes.push(route(u32(from), u32(to), u32(price), u32(10 - price + rng.below(4))))
+      }
+    }
+  }
+
+  network_of(rank_count, routes)
+}
+
+test "the same holds for long trips with many trade-offs" {
+  for seed in u64(0)..30 { expect_the_models_answers(corridor(9, seed)) }
+}
+
+test "there's no limit on changes, and a one-way ring is never ridden backward" {
+  bytes = file_of(network_of(300, List.filled_by(300, at => route(u32(at), u32((at + 1) % 300)))))
+  listed = choices(packed.open(bytes), 200, 199).trips
+  expect listed.size == 1 and listed[0].legs.size == 299 and listed[0].cents == 299_000
+}
+
+test "a hub can have more hops than a word has bits" {
+  spokes = List.filled_by(99, at => u32(at + 1))
+  routes = spokes.map(spoke => route(0, spoke, spoke)) + spokes.map(spoke => route(spoke, 0, 1000))
+  bytes = file_of(network_of(100, routes))
+  file = packed.open(bytes)
+  for spoke in spokes[1..] {
+    expect choices(file, 1, spoke).trips.map(trip => trip.cents) == [1000 + Int(spoke)]
+  }
+}
+
+test "the largest fares and times add up exactly" {
+  most = u32.max_value()
+  first = Route { ..route(0, 1, most, most), wait_minutes: most }
+  bytes = file_of(network_of(3, [first, Route { ..first, from: 1, to: 2 }]))
+  trip = choices(packed.open(bytes), 0, 2).trips[0]
+  expect trip.cents == 8_589_934_590 and trip.minutes == 17_179_869_180
+}
+
+test "a forged file is refused, or gives trips by its own routes" (edits: List<(u16, u8)>) {
+  var bytes = file_of(corridor(town_size, 1))
+  for (at, byte) in edits.first_items(2) { bytes[bytes.size - 1 - at % bytes.size] = byte }
+  bytes = resealed(bytes)
+
+  file = packed.open(bytes) catch _ { return }
+  for from in 0..u32(file.city.ranks.size) {
+    for to in 0..u32(file.city.ranks.size) {
+      found = choices(file, from, to) catch _ { continue }
+      expect found.trips.all(trip => trip.legs.all(leg => file.city.routes.has(leg)))
+    }
+  }
+}
