@@ -3,7 +3,10 @@ import cli
 import io
 import system
 import ./merge
+import ./network { Network, RankId }
+import ./packed
 import ./packer
+import ./query
 import ./report
 import ./route_list
 
@@ -11,12 +14,15 @@ import ./route_list
 type Command =
   // save the transfer patterns of a CSV of routes
   | pack(routes: cli.File, packed: cli.File)
+  // list the trips between two ranks that are worth taking
+  | ask(packed: cli.File, from: Text, to: Text)
 
 Command is cli.Cli
 
 // Why a command couldn't be carried out, in words for the person who ran it.
 type Refusal { message: Text }
 
+const exit_no_trip: u8 = 1
 const exit_refused: u8 = 2
 
 fn pack(routes_path: Path, packed_path: Path) {
@@ -36,11 +42,30 @@ fn pack(routes_path: Path, packed_path: Path) {
   Console.print(report.packing(city, graph, bytes.size))
 }
 
+fn ask(path: Path, from: Str, to: Str) -> u8 {
+  bytes = io.read(path)
+  file = packed.open(bytes)
+  origin = rank_named(file.city, from)
+  destination = rank_named(file.city, to)
+  if origin == destination {
+    fail Refusal { message: "you're already at {file.city.ranks[origin]}" }
+  }
+
+  choices = query.choices(file, origin, destination)
+  Console.print(report.answer(file.city, origin, destination, choices))
+  if choices.trips.is_empty() { exit_no_trip } else { 0 }
+}
+
+fn rank_named(city: Network, name: Str) -> RankId {
+  city.find_rank(name) else fail Refusal { message: "there's no rank called '{name}'" }
+}
+
 fn run(command: Command) -> u8 {
   claim never uses files except [files.read, io.save]
 
   match command {
     :pack(routes, output) => pack(routes.path(), output.path())
+    :ask(file, from, to) => return ask(file.path(), from, to)
   }
 
   0
@@ -52,6 +77,7 @@ fn main() -> u8 {
     message: Text = match failure {
       Refusal(refusal) => refusal.message
       route_list.BadLine(line) => "{line}"
+      packed.Unreadable(reason) => "can't use that file: {reason.message}"
       io.Error(e) => "{e}"
     }
 

@@ -56,3 +56,60 @@ test "whatever fails, the packed file is the old one or the new one" with scenar
     check_all_or_nothing("pack more.csv city.taxis")
   })
 }
+
+test "ask lists each trade-off, cheapest first" with scenarios {
+  with_city(() => {
+    expected = """
+      Khayelitsha to Wynberg: 3 choices
+
+      R21.55, 60 min, 1 change (cheapest)
+        Khayelitsha to Nyanga  K2  R12.50  15 min + 5 to fill
+        Nyanga to Wynberg      N1   R9.05  25 min + 15 to fill
+
+      R26.00, 75 min, direct (fewest changes)
+        Khayelitsha to Wynberg  K1  R26.00  50 min + 25 to fill
+
+      R30.00, 50 min, 1 change (quickest)
+        Khayelitsha to Mitchells Plain  K3  R12.00  15 min + 5 to fill
+        Mitchells Plain to Wynberg      M1  R18.00  30 min
+
+      """
+    expect run_command("ask city.taxis khayelitsha WYNBERG") == CommandResult { stdout: expected }
+  })
+}
+
+test "a lone choice isn't compared with anything" with scenarios {
+  with_city(() => {
+    expect run_command("ask city.taxis Nyanga Wynberg").stdout.lines() == [
+      "Nyanga to Wynberg: 1 choice",
+      "",
+      "R9.05, 40 min, direct",
+      "  Nyanga to Wynberg  N1  R9.05  25 min + 15 to fill",
+    ]
+  })
+}
+
+test "a route is never ridden against its direction" with scenarios {
+  with_city(() => {
+    expect run_command("ask city.taxis Wynberg Nyanga")
+      == CommandResult { exit_code: 1, stdout: "No taxis lead from Wynberg to Nyanga.\n" }
+  })
+}
+
+test "ask needs two different ranks that exist" with scenarios {
+  with_city(() => {
+    expect run_command("ask city.taxis Nyanga Soweto") == refused("there's no rank called 'Soweto'")
+    expect run_command("ask city.taxis Nyanga nyanga") == refused("you're already at Nyanga")
+  })
+}
+
+test "ask needs a whole packed file" with scenarios {
+  with_city(() => {
+    whole = read_file_bytes("city.taxis") else panic("nothing was saved")
+    write_file("half.taxis", whole[..whole.size / 2])
+    expect run_command("ask half.taxis Nyanga Wynberg")
+      == refused("can't use that file: it's damaged, and needs to be copied or packed again")
+    expect run_command("ask routes.csv Nyanga Wynberg")
+      == refused("can't use that file: it isn't a packed file of taxi routes")
+  })
+}

@@ -26,7 +26,7 @@ pub type Network {
   pub readonly routes: List<Route>,
   pub readonly hops: List<List<Hop>>,  // for each rank, the hops that leave it
 }
-  claim @hops.size == @ranks.size
+  claim @hops.size == @ranks.size <= u32.max_value()
   claim every from, leaving in @hops {
     every hop in leaving { hop.to < @ranks.size and is_served(from, hop, @routes) }
   }
@@ -48,6 +48,7 @@ pub fn Route.minutes(self) -> Int { Int(@wait_minutes) + Int(@ride_minutes) }
 
 // Routes between the same two ranks share a hop if they're next to each other in `routes`.
 pub fn Network.new(take ranks: List<Name>, take routes: List<Route>) -> Network {
+  require ranks.size <= u32.max_value()
   require every route in routes { route.from < ranks.size and route.to < ranks.size }
   claim result.ranks == old ranks and result.routes == old routes
 
@@ -62,4 +63,9 @@ pub fn Network.new(take ranks: List<Name>, take routes: List<Route>) -> Network 
   }
 
   Network { ranks, routes, hops }
+}
+
+pub fn Network.find_rank(self, name: Str) -> RankId? {
+  key = rank_key(name)
+  u32(try @ranks.find_where(rank => rank_key(rank) == key))
 }

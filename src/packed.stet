@@ -86,7 +86,7 @@ fn read_contents(edit input: Cursor) -> Packed {
 
 fn read_network(edit input: Cursor) -> Network {
   var ranks = List<Name>(), routes = List<Route>()
-  for _ in 0..input.varint_size() { ranks.push(read_name(edit input)) }
+  for _ in 0..read_u32(edit input) { ranks.push(read_name(edit input)) }
   for _ in 0..input.varint_size() { routes.push(read_route(edit input)) }
 
   if routes.any(route => route.from >= ranks.size or route.to >= ranks.size) {
