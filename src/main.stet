@@ -16,6 +16,8 @@ type Command =
   | pack(routes: cli.File, packed: cli.File)
   // list the trips between two ranks that are worth taking
   | ask(packed: cli.File, from: Text, to: Text)
+  // list the names of the ranks
+  | ranks(packed: cli.File)
 
 Command is cli.Cli
 
@@ -57,7 +59,12 @@ fn ask(path: Path, from: Str, to: Str) -> u8 {
 }
 
 fn rank_named(city: Network, name: Str) -> RankId {
-  city.find_rank(name) else fail Refusal { message: "there's no rank called '{name}'" }
+  city.find_rank(name) else fail Refusal { message: report.unknown_rank(city, name) }
+}
+
+fn list_ranks(path: Path) {
+  bytes = io.read(path)
+  for name in packed.open(bytes).city.ranks { Console.print(name) }
 }
 
 fn run(command: Command) -> u8 {
@@ -66,6 +73,7 @@ fn run(command: Command) -> u8 {
   match command {
     :pack(routes, output) => pack(routes.path(), output.path())
     :ask(file, from, to) => return ask(file.path(), from, to)
+    :ranks(file) => list_ranks(file.path())
   }
 
   0

@@ -113,3 +113,17 @@ test "ask needs a whole packed file" with scenarios {
       == refused("can't use that file: it isn't a packed file of taxi routes")
   })
 }
+
+test "ranks lists the names in order" with scenarios {
+  with_city(() => {
+    expect run_command("ranks city.taxis")
+      == CommandResult { stdout: "Khayelitsha\nMitchells Plain\nNyanga\nWynberg\n" }
+  })
+}
+
+test "part of a name gets a suggestion, and not a guess" with scenarios {
+  with_city(() => {
+    expect run_command("ask city.taxis plain Wynberg")
+      == refused("there's no rank called 'plain'. Did you mean Mitchells Plain?")
+  })
+}

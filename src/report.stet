@@ -4,6 +4,8 @@ import ./merge { Graph }
 import ./network { Network, Rand, RankId, Route }
 import ./trips { Choices, Trip }
 
+const max_suggestions = 5
+
 pub fn packing(city: Network, graph: Graph, file_size: Size) -> Text {
   ranks = city.ranks.size.with_noun("rank", "ranks")
   routes = city.routes.size.with_noun("route", "routes")
@@ -13,6 +15,15 @@ pub fn packing(city: Network, graph: Graph, file_size: Size) -> Text {
     Found {patterns} among {ranks} and {routes}.
     Packed a graph of {edges} into {file_size.with_commas()} bytes.
     """
+}
+
+pub fn unknown_rank(city: Network, name: Str) -> Text {
+  key = network.rank_key(name)
+  similar = city.ranks.filter(rank => network.rank_key(rank).contains(key))
+  message = "there's no rank called '{name}'"
+  if key.is_empty() or similar.is_empty() { return message }
+
+  "{message}. Did you mean {similar.first_items(max_suggestions).join(" or ")}?"
 }
 
 // The cheapest trip comes first, and the quicker of two that cost the same.
