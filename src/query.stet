@@ -7,12 +7,21 @@ pub fn choices(file: Packed, origin: RankId, destination: RankId) -> Choices fai
   require origin < file.city.ranks.size
   claim if succeeds { all_run(result, file.city, origin, destination) }
 
-  // The choices from each node on are worked out once, however many patterns share that node.
   root = file.root(origin)
+  var uses_left = nodes_below(file, root, destination)
+
+  // The choices from each node on are worked out once, however many patterns share that node. In
+  // the order of their records, nodes come after all that they lead to.
   var onward = Map<Node, Choices>()
-  for node in nodes_below(file, root, destination) {
+  for node in uses_left.keys().sorted_by(each => each.record) {
     found = choices_from(file, node, destination, onward)
-    if not found.trips.is_empty() { onward[node] = found }
+    if found.trips.is_empty() { continue }
+
+    onward[node] = found
+    for next in next_nodes(file, node, destination) {
+      uses_left[next] -= 1
+      if uses_left[next] == 0 { onward.swap_remove(next) }
+    }
   }
 
   choices_from(file, root, destination, onward)
@@ -27,22 +36,29 @@ spec fn all_run(found: Choices, city: Network, origin: RankId, destination: Rank
   }
 }
 
-// The nodes that may lie between the root and the destination, each after all that it leads to.
-fn nodes_below(file: Packed, root: Node, destination: RankId) -> List<Node> {
-  var seen = Set<Node>(), waiting: List<Node> = [root]
+// The nodes that may lie between the root and the destination, and how many edges lead to each.
+fn nodes_below(file: Packed, root: Node, destination: RankId) -> Map<Node, Int> {
+  var edge_counts = Map<Node, Int>(), waiting: List<Node> = [root]
   while waiting.pop() is some(node) {
-    if node.rank == destination { continue }
-
-    for edge in file.edges(node) {
-      is_dead_end = edge.to.record == packed.leaf_record and edge.to.rank != destination
-      if not is_dead_end and seen.add(edge.to) { waiting.push(edge.to) }
+    for next in next_nodes(file, node, destination) {
+      if not edge_counts.has(next) { waiting.push(next) }
+      edge_counts.increment(next)
     }
   }
 
-  seen.into_list().sorted_by(node => node.record)
+  edge_counts
 }
 
-// `onward` has the choices from each node below this one that leads to the destination.
+// A walk stops at the destination, and passes over the patterns that end anywhere else.
+fn next_nodes(file: Packed, node: Node, destination: RankId) -> List<Node> {
+  if node.rank == destination { return [] }
+
+  file.edges(node)
+    .map(edge => edge.to)
+    .filter(next => next.record != packed.leaf_record or next.rank == destination)
+}
+
+// `onward` has the choices from each of the next nodes that leads to the destination.
 fn choices_from(
   file: Packed,
   node: Node,
