@@ -31,3 +31,30 @@ pub fn unbeaten_trips(routes: [Route], from: RankId, to: RankId) -> List<List<Ro
   rivals = Set.of(trips.map(trip => measures_of(trip)))
   trips.filter(trip => not rivals.any(rival => beats(rival, measures_of(trip))))
 }
+
+// For cities too large to try every trip: the unbeaten measures from the origin to each rank, found
+// by extending trips along every route until nothing improves.
+pub fn unbeaten_measures(
+  routes: [Route],
+  rank_count: Size,
+  origin: RankId,
+) -> List<List<Measures>> {
+  var best = List.filled(rank_count, List<Measures>()), has_improved = true
+  best[origin].push((0, 0, 0))
+  while has_improved {
+    has_improved = false
+    for route in routes {
+      leg = measures_of([route])
+      for before in copy best[route.from] {
+        after = (before.0 + leg.0, before.1 + leg.1, before.2 + 1)
+        if best[route.to].any(rival => rival == after or beats(rival, after)) { continue }
+
+        best[route.to].retain(rival => not beats(after, rival))
+        best[route.to].push(after)
+        has_improved = true
+      }
+    }
+  }
+
+  best
+}

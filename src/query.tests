@@ -41,6 +41,27 @@ test "the same holds for long trips with many trade-offs" {
   for seed in u64(0)..30 { expect_the_models_answers(corridor(9, seed)) }
 }
 
+test "and for a city that takes several batches to search" {
+  rank_count = 150
+  var rng = random.new(1), routes = List<Route>()
+  for from in 0..rank_count {
+    for _ in 0..4 {
+      routes.push(
+        route(u32(from), u32(rng.below(rank_count)), u32(rng.below(30)), u32(rng.below(30)))
+      )
+    }
+  }
+
+  bytes = file_of(network_of(rank_count, routes))
+  file = packed.open(bytes)
+  for from in [u32(0), 63, 64, 149] {
+    for to, expected in model.unbeaten_measures(routes, rank_count, from) {
+      listed = choices(file, from, u32(to)).trips
+      expect listed.map(trip => model.measures_of(trip.legs)).sorted() == expected.sorted()
+    }
+  }
+}
+
 test "there's no limit on changes, and a one-way ring is never ridden backward" {
   bytes = file_of(network_of(300, List.filled_by(300, at => route(u32(at), u32((at + 1) % 300)))))
   listed = choices(packed.open(bytes), 200, 199).trips

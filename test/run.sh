@@ -7,3 +7,19 @@ diff - out <<END
 Found 264 transfer patterns among 15 ranks and 58 routes.
 Packed a graph of 206 edges into 985 bytes.
 END
+
+"$PROGRAM" ask cape-town.taxis Khayelitsha Wynberg > out
+diff - out <<END
+Khayelitsha to Wynberg: 3 choices
+
+R25.50, 65 min, 1 change (cheapest)
+  Khayelitsha to Nyanga  T5   R12.50  15 min + 5 to fill
+  Nyanga to Wynberg      T10  R13.00  30 min + 15 to fill
+
+R26.00, 75 min, direct (fewest changes)
+  Khayelitsha to Wynberg  T4  R26.00  50 min + 25 to fill
+
+R30.00, 57 min, 1 change (quickest)
+  Khayelitsha to Mitchells Plain  T3  R12.00  15 min + 5 to fill
+  Mitchells Plain to Wynberg      T7  R18.00  30 min + 7 to fill
+END

@@ -1,0 +1,53 @@
+#!/bin/sh
+set -e
+# Packs made-up cities with the built program, $PROGRAM, and checks their sizes and some answers.
+
+# Prints the routes of a city with this many ranks. One in twelve is a hub, which is joined to the
+# next two hubs and one far away. Each other rank feeds two neighboring hubs.
+city() {
+  awk -v ranks="$1" '
+    function below(n) { seed = seed * 16807 % 2147483647; return seed % n }
+    function join(a, b, length_km,    cost) {
+      if (a == b) return
+      cost = sprintf("%.2f,%d", 8 + (length_km + below(length_km)) / 2, length_km + below(length_km))
+      routes++
+      print "T" routes ",Rank " a ",Rank " b "," cost "," 2 + below(18)
+      print "T" routes ",Rank " b ",Rank " a "," cost "," 2 + below(18)
+    }
+    BEGIN {
+      seed = 1; hubs = ranks / 12
+      print "route,from,to,fare,minutes,wait"
+      for (hub = 0; hub < hubs; hub++) {
+        join(hub, (hub + 1) % hubs, 8); join(hub, (hub + 2) % hubs, 16); join(hub, below(hubs), 30)
+      }
+      for (rank = hubs; rank < ranks; rank++) {
+        join(rank, rank % hubs, 4); join(rank, (rank + 1) % hubs, 6)
+      }
+    }'
+}
+
+expect_at_most() {
+  size=$(wc -c < "$1")
+  [ "$size" -le "$2" ] || { echo "$1 has $size bytes, which is over $2"; exit 1; }
+}
+
+city 600 > city.csv
+"$PROGRAM" pack city.csv city.taxis
+expect_at_most city.taxis 300000
+
+city 3000 > region.csv
+"$PROGRAM" pack region.csv region.taxis
+expect_at_most region.taxis 6000000
+"$PROGRAM" ask region.taxis "Rank 2999" "Rank 1111" > out
+grep -q ' to Rank 1111  ' out
+
+# A line of ranks has the longest trips, and the most to share.
+awk 'BEGIN {
+  print "route,from,to,fare,minutes"
+  for (rank = 0; rank < 3000; rank++) print "T,Rank " rank ",Rank " rank + 1 ",0.07,2"
+}' > line.csv
+"$PROGRAM" pack line.csv line.taxis > out
+grep -q 'Found 4,501,500 transfer patterns' out
+grep -q 'a graph of 3,000 edges' out
+"$PROGRAM" ask line.taxis "Rank 0" "Rank 3000" > out
+grep -qx 'R210.00, 6000 min, 2,999 changes' out
