@@ -2,8 +2,7 @@
 //
 // The search goes in rounds, each of which takes one more taxi. All that's been found by then has
 // as few changes or fewer, so only fare and time need comparing. Fares and times add up, so a
-// worthwhile trip always begins with a shorter worthwhile trip, and the rest can be dropped at
-// once.
+// worthwhile trip always begins with a shorter worthwhile trip, and the rest can be dropped.
 import ./network { Network, RankId }
 import ./staircase { Cost, Staircase }
 
