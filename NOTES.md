@@ -13,3 +13,14 @@
 5. I never miss a better trip: whatever way I could go, a listed trip is at least as good on all three measures.
 6. A damaged file is refused. It doesn't crash the program, or send me the wrong way.
 7. A failed attempt to pack never costs me my routes, or the packed file that I had.
+
+## Other rules
+- Trips are listed cheapest first, and then quickest. There's no limit on changes.
+- Of trips that tie on all three measures, one is listed. The order of the CSV's rows doesn't decide which.
+- A trip is marked "cheapest", "quickest" or "fewest changes" only if there are others, and none equals it on that measure.
+- A rank's name is matched whatever its case or the spaces around it, and is printed as the CSV first spells it. Part of a name is refused, with up to five suggestions.
+- Asking for a trip from a rank to itself is refused.
+- Columns may come in any order or case, and unknown ones are ignored. Several rows may share a route's name, or join the same two ranks.
+- A fare may start with R. It has a decimal point and not a comma, and a fraction of a cent is refused. Times are whole minutes.
+- A route's fare in cents, its wait and its ride may each be from 0 to 4,294,967,295, which is what the packed file holds.
+- The first mistake in the CSV stops the packing, and its line is named. A blank name, a control character in a name, a route that ends where it starts and a list with no routes are all mistakes.
