@@ -1,9 +1,9 @@
 import random
 import ./model
 import ./network { Route }
-import ./samples { TownRoute, file_of, network_of, resealed, route, town_of, town_size }
+import ./samples { FewRoutes, TownRoute, file_of, network_of, resealed, route, town_of, town_size }
 
-fn expect_the_models_answers(city: Network) {
+fn compare_with_every_trip(city: Network) {
   bytes = file_of(city)
   file = packed.open(bytes)
   for from in 0..u32(city.ranks.size) {
@@ -17,8 +17,8 @@ fn expect_the_models_answers(city: Network) {
   }
 }
 
-test "the choices are the unbeaten trips, with one for each tie" (drawn: List<TownRoute>) {
-  expect_the_models_answers(town_of(drawn))
+test "the choices are the unbeaten trips, with one for each tie" (drawn: FewRoutes) {
+  compare_with_every_trip(town_of(drawn))
 }
 
 // Routes join only nearby ranks and the dearer ones are quicker, so that trips are long and many
@@ -38,10 +38,25 @@ fn corridor(rank_count: Size, seed: u64) -> Network {
 }
 
 test "the same holds for long trips with many trade-offs" {
-  for seed in u64(0)..30 { expect_the_models_answers(corridor(9, seed)) }
+  for seed in u64(0)..30 { compare_with_every_trip(corridor(9, seed)) }
 }
 
-test "and for a city that takes several batches to search" {
+fn compare_with_plain_search(city: Network, origins: [RankId]) {
+  bytes = file_of(city)
+  file = packed.open(bytes)
+  for from in origins {
+    for to, expected in model.unbeaten_measures(city.routes, city.ranks.size, from) {
+      listed = choices(file, from, u32(to)).trips
+      expect listed.map(trip => model.measures_of(trip.legs)).sorted() == expected.sorted()
+    }
+  }
+}
+
+test "a town with any number of routes agrees with a plain search" (drawn: List<TownRoute>) {
+  compare_with_plain_search(town_of(drawn), List.filled_by(town_size, rank => u32(rank)))
+}
+
+test "so does a city that takes several batches to search" {
   rank_count = 150
   var rng = random.new(1), routes = List<Route>()
   for from in 0..rank_count {
@@ -52,14 +67,7 @@ test "and for a city that takes several batches to search" {
     }
   }
 
-  bytes = file_of(network_of(rank_count, routes))
-  file = packed.open(bytes)
-  for from in [u32(0), 63, 64, 149] {
-    for to, expected in model.unbeaten_measures(routes, rank_count, from) {
-      listed = choices(file, from, u32(to)).trips
-      expect listed.map(trip => model.measures_of(trip.legs)).sorted() == expected.sorted()
-    }
-  }
+  compare_with_plain_search(network_of(rank_count, routes), [0, 63, 64, 149])
 }
 
 test "there's no limit on changes, and a one-way ring is never ridden backward" {

@@ -20,6 +20,9 @@ type Amount = u32 where it <= 5
 
 pub data TownRoute { from: TownRank, to: TownRank, cents: Amount, wait: Amount, ride: Amount }
 
+// Few enough routes that a test can try every trip.
+pub type FewRoutes = List<TownRoute> where it.size <= 40
+
 pub fn town_of(drawn: [TownRoute]) -> Network {
   routes = List.filled_by(drawn.size, at => {
     TownRoute { from, to, cents, wait, ride } = drawn[at]

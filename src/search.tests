@@ -1,6 +1,6 @@
 import ./model
 import ./network { Route }
-import ./samples { TownRoute, network_of, route, town_of, town_size }
+import ./samples { FewRoutes, network_of, route, town_of, town_size }
 
 fn sequences(city: Network, origin: RankId) -> List<List<RankId>> {
   var found: List<List<RankId>> = [[origin]]
@@ -30,7 +30,7 @@ test "a loop that's free and instant is never taken" {
 
 fn follows(legs: [Route], ranks: [RankId]) -> Bool { legs.map(leg => leg.to) == ranks[1..] }
 
-test "the patterns are those of the unbeaten trips" (drawn: List<TownRoute>) {
+test "the patterns are those of the unbeaten trips" (drawn: FewRoutes) {
   town = town_of(drawn)
   for from in u32(0)..town_size {
     found = sequences(town, from)
