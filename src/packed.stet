@@ -51,7 +51,8 @@ pub type Packed { pub readonly city: Network, directory: List<Entry>, index: [u8
 
 // How many bits it takes to tell this many things apart.
 pub fn bits_for(count: Size) -> Int {
-  claim 0 <= result <= 56
+  claim 0 <= result <= 56 and count <= 1 << result
+  claim result == 0 or count > 1 << (result - 1)
 
   if count == 0 { 0 } else { u64(count - 1).bit_width() }
 }
