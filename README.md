@@ -33,9 +33,9 @@ Routes are a CSV file in UTF-8. **Each row goes one way,** so a route that runs 
 `fare` is in rand, and `minutes` is the typical ride. `wait` is the typical number of minutes that the taxi takes to fill, and is 0 if it's blank or left out.
 
 ## How it works
-1. src/search.stet finds the transfer patterns from each rank, as a tree that shares their beginnings.
-2. src/merge.stet joins the trees into one graph that shares their endings too.
-3. src/packer.stet writes that in under a byte for each edge of a typical city. src/packed.stet describes the format, and reads it in place.
+1. src/plain_search.stet finds the transfer patterns from each rank, as a tree that shares their beginnings.
+2. src/plain_merge.stet joins the trees into one graph that shares their endings too.
+3. src/plain_packer.stet writes that in under a byte for each edge of a typical city. src/packed_v1.stet describes the format, and reads it in place.
 4. src/query.stet walks the graph from the origin, and prices the patterns that reach the destination.
 
 These are for the made-up cities of test/large.sh, on four cores of a server. The file grows roughly with the square of the number of ranks.

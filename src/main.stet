@@ -2,10 +2,10 @@
 import cli
 import io
 import system
-import ./merge
+import ./plain_merge
 import ./network { Network, RankId }
-import ./packed
-import ./packer
+import ./packed_v1
+import ./plain_packer
 import ./query
 import ./report
 import ./route_list
@@ -38,15 +38,15 @@ fn pack(routes_path: Path, packed_path: Path) {
   }
 
   city = route_list.parse(io.read_text(routes_path))
-  graph = merge.graph_of(city)
-  bytes = packer.pack(city, graph)
+  graph = plain_merge.graph_of(city)
+  bytes = plain_packer.pack(city, graph)
   io.save(packed_path, bytes)
   Console.print(report.packing(city, graph, bytes.size))
 }
 
 fn ask(path: Path, from: Str, to: Str) -> u8 {
   bytes = io.read(path)
-  file = packed.open(bytes)
+  file = packed_v1.open(bytes)
   origin = rank_named(file.city, from)
   destination = rank_named(file.city, to)
   if origin == destination {
@@ -64,7 +64,7 @@ fn rank_named(city: Network, name: Str) -> RankId {
 
 fn list_ranks(path: Path) {
   bytes = io.read(path)
-  for name in packed.open(bytes).city.ranks { Console.print(name) }
+  for name in packed_v1.open(bytes).city.ranks { Console.print(name) }
 }
 
 fn run(command: Command) -> u8 {
@@ -85,7 +85,7 @@ fn main() -> u8 {
     message: Text = match failure {
       Refusal(refusal) => refusal.message
       route_list.BadLine(line) => "{line}"
-      packed.Unreadable(reason) => "can't use that file: {reason.message}"
+      packed_v1.Unreadable(reason) => "can't use that file: {reason.message}"
       io.Error(e) => "{e}"
     }
 

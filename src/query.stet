@@ -1,6 +1,6 @@
 // Answers a rider's question by walking the packed graph from the origin's root.
 import ./network { Network, RankId }
-import ./packed { Node, Packed, Unreadable }
+import ./packed_v1 { Node, Packed, Unreadable }
 import ./trips { Choices, Trip }
 
 pub fn choices(file: Packed, origin: RankId, destination: RankId) -> Choices fails Unreadable {
@@ -55,7 +55,7 @@ fn next_nodes(file: Packed, node: Node, destination: RankId) -> List<Node> {
 
   file.edges(node)
     .map(edge => edge.to)
-    .filter(next => next.record != packed.leaf_record or next.rank == destination)
+    .filter(next => next.record != packed_v1.leaf_record or next.rank == destination)
 }
 
 // `onward` has the choices from each of the next nodes that leads to the destination.

@@ -5,7 +5,7 @@ import ./samples { FewRoutes, TownRoute, file_of, network_of, resealed, route, t
 
 fn compare_with_every_trip(city: Network) {
   bytes = file_of(city)
-  file = packed.open(bytes)
+  file = packed_v1.open(bytes)
   for from in 0..u32(city.ranks.size) {
     for to in 0..u32(city.ranks.size) {
       listed = choices(file, from, to).trips
@@ -43,7 +43,7 @@ test "the same holds for long trips with many trade-offs" {
 
 fn compare_with_plain_search(city: Network, origins: [RankId]) {
   bytes = file_of(city)
-  file = packed.open(bytes)
+  file = packed_v1.open(bytes)
   for from in origins {
     for to, expected in model.unbeaten_measures(city.routes, city.ranks.size, from) {
       listed = choices(file, from, u32(to)).trips
@@ -72,7 +72,7 @@ test "so does a city that takes several batches to search" {
 
 test "there's no limit on changes, and a one-way ring is never ridden backward" {
   bytes = file_of(network_of(300, List.filled_by(300, at => route(u32(at), u32((at + 1) % 300)))))
-  listed = choices(packed.open(bytes), 200, 199).trips
+  listed = choices(packed_v1.open(bytes), 200, 199).trips
   expect listed.size == 1 and listed[0].legs.size == 299 and listed[0].cents == 299_000
 }
 
@@ -80,7 +80,7 @@ test "a hub can have more hops than a word has bits" {
   spokes = List.filled_by(99, at => u32(at + 1))
   routes = spokes.map(spoke => route(0, spoke, spoke)) + spokes.map(spoke => route(spoke, 0, 1000))
   bytes = file_of(network_of(100, routes))
-  file = packed.open(bytes)
+  file = packed_v1.open(bytes)
   for spoke in spokes[1..] {
     expect choices(file, 1, spoke).trips.map(trip => trip.cents) == [1000 + Int(spoke)]
   }
@@ -90,7 +90,7 @@ test "the largest fares and times add up exactly" {
   most = u32.max_value()
   first = Route { ..route(0, 1, most, most), wait_minutes: most }
   bytes = file_of(network_of(3, [first, Route { ..first, from: 1, to: 2 }]))
-  trip = choices(packed.open(bytes), 0, 2).trips[0]
+  trip = choices(packed_v1.open(bytes), 0, 2).trips[0]
   expect trip.cents == 8_589_934_590 and trip.minutes == 17_179_869_180
 }
 
@@ -99,7 +99,7 @@ test "a forged file is refused, or gives trips by its own routes" (edits: List<(
   for (at, byte) in edits.first_items(2) { bytes[bytes.size - 1 - at % bytes.size] = byte }
   bytes = resealed(bytes)
 
-  file = packed.open(bytes) catch _ { return }
+  file = packed_v1.open(bytes) catch _ { return }
   for from in 0..u32(file.city.ranks.size) {
     for to in 0..u32(file.city.ranks.size) {
       found = choices(file, from, to) catch _ { continue }

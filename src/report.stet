@@ -1,6 +1,6 @@
 // Puts results into the words that the command prints.
 import unicode
-import ./merge { Graph }
+import ./plain_merge { Graph }
 import ./network { Network, Rand, RankId, Route }
 import ./trips { Choices, Trip }
 

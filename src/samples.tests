@@ -1,8 +1,8 @@
 // Routes, networks and packed files for the other tests to use.
 import crc
-import ./merge
+import ./plain_merge
 import ./network { Network, RankId, Route }
-import ./packer
+import ./plain_packer
 
 pub fn route(from: RankId, to: RankId, cents: u32 = 1000, minutes: u32 = 10) -> Route {
   Route { name: "T", from, to, cents, wait_minutes: 0, ride_minutes: minutes }
@@ -32,7 +32,7 @@ pub fn town_of(drawn: [TownRoute]) -> Network {
   network_of(town_size, routes.sorted_by(each => (each.from, each.to)))
 }
 
-pub fn file_of(city: Network) -> List<u8> { packer.pack(city, merge.graph_of(city)) }
+pub fn file_of(city: Network) -> List<u8> { plain_packer.pack(city, plain_merge.graph_of(city)) }
 
 // Makes a file's checksum right for whatever it holds.
 pub fn resealed(take file: List<u8>) -> List<u8> {

@@ -1,5 +1,5 @@
-import ./merge
-import ./packer
+import ./plain_merge
+import ./plain_packer
 import ./samples { TownRoute, file_of, network_of, resealed, route, town_of }
 
 fn line_of_three() -> List<u8> {
@@ -17,7 +17,7 @@ test "the format, worked by hand" {
     == resealed(concat(["TAXI", [1], ranks, routes, directory, index, records, checksum]))
 }
 
-fn is_same(file: Packed, node: Node, graph: merge.Graph, id: merge.NodeId) -> Bool {
+fn is_same(file: Packed, node: Node, graph: plain_merge.Graph, id: plain_merge.NodeId) -> Bool {
   edges = file.edges(node)
   original = graph.nodes[id]
   if node.rank != original.rank or edges.size != original.edges.size { return false }
@@ -30,8 +30,8 @@ fn is_same(file: Packed, node: Node, graph: merge.Graph, id: merge.NodeId) -> Bo
 
 test "what's read is what was packed" (drawn: List<TownRoute>) {
   town = town_of(drawn)
-  graph = merge.graph_of(town)
-  bytes = packer.pack(town, graph)
+  graph = plain_merge.graph_of(town)
+  bytes = plain_packer.pack(town, graph)
   file = open(bytes)
   expect file.city == town
   for rank, root in graph.roots { expect is_same(file, file.root(u32(rank)), graph, root) }

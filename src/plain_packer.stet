@@ -1,18 +1,18 @@
-// Writes a packed file, in the format that packed.stet describes.
+// Writes a packed file, in the format that packed_v1.stet describes.
 import crc
 import cursor
 import leb128
 import cursor/low_bits
-import ./merge { Graph, Node }
+import ./plain_merge { Graph, Node }
 import ./network { Network }
-import ./packed { bits_for }
+import ./packed_v1 { bits_for }
 
 pub fn pack(city: Network, graph: Graph) -> List<u8> {
   numbering = Numbering.new(graph)
   records = Records.new(city, graph, numbering)
 
-  var file = copy packed.signature.bytes
-  file.push(packed.version)
+  var file = copy packed_v1.signature.bytes
+  file.push(packed_v1.version)
   put_network(edit file, city)
   for rank, root in graph.roots {
     leb128.put(edit file, records.offsets[root])
@@ -40,12 +40,12 @@ fn put_network(edit file: List<u8>, city: Network) {
 
 // Each rank numbers its own nodes, apart from its leaf, which has no record of its own.
 type Numbering {
-  nodes_at: List<List<merge.NodeId>>,  // by rank, and then by number
-  numbers: List<u32?>,                 // by node
+  nodes_at: List<List<plain_merge.NodeId>>,  // by rank, and then by number
+  numbers: List<u32?>,                       // by node
 }
 
 fn Numbering.new(graph: Graph) -> Numbering {
-  var nodes_at = List.filled(graph.roots.size, List<merge.NodeId>()), numbers = List<u32?>()
+  var nodes_at = List.filled(graph.roots.size, List<plain_merge.NodeId>()), numbers = List<u32?>()
   for id, node in graph.nodes {
     if node.edges.is_empty() {
       numbers.push(none)
@@ -71,7 +71,7 @@ fn Records.new(city: Network, graph: Graph, numbering: Numbering) -> Records {
   var bits = low_bits.Writer.append_to(leaf), offsets = List<u32>()
   for node in graph.nodes {
     if node.edges.is_empty() {
-      offsets.push(packed.leaf_record)
+      offsets.push(packed_v1.leaf_record)
     } else {
       offsets.push(u32(bits.bytes().size))
       put_record(edit bits, node, city, numbering)

@@ -6,7 +6,7 @@
 // be.
 import parallel
 import ./network { Network, RankId }
-import ./search { Pattern }
+import ./plain_search { Pattern }
 
 // The trees are far larger than the graph, so only this many are held at once.
 const origins_per_batch = 64
@@ -32,7 +32,7 @@ pub fn graph_of(city: Network) -> Graph {
   var nodes = Nodes.new(city.ranks.size), roots = List<NodeId>(), pattern_count = 0
   for first in 0..city.ranks.size by origins_per_batch {
     batch_size = min(origins_per_batch, city.ranks.size - first)
-    trees = parallel.filled_by(batch_size, at => search.patterns_from(city, u32(first + at)))
+    trees = parallel.filled_by(batch_size, at => plain_search.patterns_from(city, u32(first + at)))
     for tree in trees {
       roots.push(nodes.add_tree(tree))
       pattern_count += tree.size - 1

@@ -23,7 +23,7 @@ test "merging neither loses a pattern nor makes one up" (drawn: List<TownRoute>)
   graph = graph_of(town)
   for origin in u32(0)..town_size {
     var expected: List<List<RankId>> = [[origin]]
-    for pattern in search.patterns_from(town, origin)[1..] {
+    for pattern in plain_search.patterns_from(town, origin)[1..] {
       expected.push(expected[pattern.parent] + [pattern.rank])
     }
 
