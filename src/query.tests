@@ -1,7 +1,9 @@
 import random
 import ./model
 import ./network { Route }
-import ./samples { FewRoutes, TownRoute, file_of, network_of, resealed, route, town_of, town_size }
+import ./samples {
+  FewRoutes, TownRoute, corridor, file_of, network_of, resealed, route, town_of, town_size,
+}
 
 fn compare_with_every_trip(city: Network) {
   bytes = file_of(city)
@@ -19,22 +21,6 @@ fn compare_with_every_trip(city: Network) {
 
 test "the choices are the unbeaten trips, with one for each tie" (drawn: FewRoutes) {
   compare_with_every_trip(town_of(drawn))
-}
-
-// Routes join only nearby ranks and the dearer ones are quicker, so that trips are long and many
-// are worth listing. Generated towns seldom have either.
-fn corridor(rank_count: Size, seed: u64) -> Network {
-  var rng = random.new(seed), routes = List<Route>()
-  for from in 0..rank_count {
-    for to in max(from - 1, 0)..min(from + 3, rank_count) {
-      for _ in 0..rng.below(3) {
-        price = rng.below(10)
-        routes.push(route(u32(from), u32(to), u32(price), u32(10 - price + rng.below(4))))
-      }
-    }
-  }
-
-  network_of(rank_count, routes)
 }
 
 test "the same holds for long trips with many trade-offs" {

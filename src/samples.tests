@@ -1,5 +1,6 @@
 // Routes, networks and packed files for the other tests to use.
 import crc
+import random
 import ./plain_merge
 import ./network { Network, RankId, Route }
 import ./plain_packer
@@ -31,6 +32,44 @@ pub fn town_of(drawn: [TownRoute]) -> Network {
 
   network_of(town_size, routes.sorted_by(each => (each.from, each.to)))
 }
+
+// Routes join only nearby ranks and the dearer ones are quicker, so that trips are long and many
+// are worth listing. Generated towns seldom have either.
+pub fn corridor(rank_count: Size, seed: u64) -> Network {
+  var rng = random.new(seed), routes = List<Route>()
+  for from in 0..rank_count {
+    for to in max(from - 1, 0)..min(from + 3, rank_count) {
+      for _ in 0..rng.below(3) {
+        price = rng.below(10)
+        routes.push(route(u32(from), u32(to), u32(price), u32(10 - price + rng.below(4))))
+      }
+    }
+  }
+
+  network_of(rank_count, routes)
+}
+
+// Every tenth rank is a hub, with more hops than a twig has. Fares and times are drawn below
+// `spread`, so a small one makes ties, and a large one makes trips that don't fit in a Word.
+pub fn region(rank_count: Size, spread: Size, seed: u64) -> Network {
+  var rng = random.new(seed), routes = List<Route>()
+  hub_count = rank_count.ceil_div(10)
+  for rank in 0..rank_count {
+    ends = [rng.below(hub_count) * 10, rng.below(hub_count) * 10, (rank + 1) % rank_count]
+    for end in ends.first_items(1 + rng.below(3)) {
+      for (from, to) in [(u32(rank), u32(end)), (u32(end), u32(rank))] {
+        for _ in 0..each_way(edit rng) {
+          routes.push(route(from, to, u32(rng.below(spread)), u32(rng.below(spread))))
+        }
+      }
+    }
+  }
+
+  network_of(rank_count, routes.sorted_by(each => (each.from, each.to)))
+}
+
+// How many routes go one way between two ranks that are joined.
+fn each_way(edit rng: random.Rng) -> Size { [0, 1, 1, 1, 1, 1, 2, 3][rng.below(8)] }
 
 pub fn file_of(city: Network) -> List<u8> { plain_packer.pack(city, plain_merge.graph_of(city)) }
 

@@ -7,6 +7,8 @@ pub type Staircase { costs: List<Cost> }
 
 pub fn Staircase.new() -> Staircase { Staircase { costs: [] } }
 
+pub fn Staircase.clear(edit self) { @costs.clear() }
+
 // Adds a cost in place of those that it beats, or returns false if it's beaten or matched itself.
 pub fn Staircase.add(edit self, cost: Cost) -> Bool {
   var start = @first_dearer_than(cost), end = start

@@ -1,0 +1,200 @@
+// Finds the same patterns as plain_search.stet, several times faster, if their costs fit in a Word.
+//
+// It takes the same rounds, and breaks ties the same way: of two equal trips, the one whose ranks
+// come first wins. So every part of a pattern is a pattern too, and a trip only has to try the
+// hops that make a pattern with its last one.
+//
+// Whether a trip is beaten is hard to predict, so the loops don't branch on it. They write every
+// trip to their output, and only count the ones to keep.
+import parallel
+import ./fronts { Fronts, Row, Word }
+import ./network { Network, RankId }
+import ./roads { Ride, Roads, Turns, dead_end, rides_per_word }
+import ./tree { Stop, Tree, hops_per_word }
+
+const ranks_per_task = 128
+
+data Trip { cost: Word = 0, rank: RankId = 0, pattern: u32 = 0, junction: u32 = 0 }
+
+// The lists of trips only grow, and each round uses the start of them.
+pub type Search {
+  pub readonly tree: Tree,
+  fronts: Fronts,
+  arrivals: List<Trip>,
+  survivors: List<Trip>,  // those that were unbeaten when their round ended, and have a turn
+}
+
+// Lays out a network, with only the turns that patterns take.
+pub fn roads_of(city: Network) -> Roads? {
+  var found = try Roads.of(city)
+  parts = parallel.filled_by(found.rank_count.ceil_div(ranks_per_task), task => {
+    first = task * ranks_per_task
+    turns_from(found, first, min(first + ranks_per_task, found.rank_count))
+  })
+
+  found.keep_turns(parts)
+  found
+}
+
+// Two rounds of a search find the turns of each hop that leaves its origin.
+fn turns_from(all: Roads, first_origin: Size, end_origin: Size) -> Turns {
+  var search = Search.new(all), turns = Turns {}
+  for origin in first_origin..end_origin {
+    if not search.run(all, u32(origin), max_taxis: 2) { panic("two taxis fit in a word") }
+
+    found = search.tree
+    var stops = found.stops[1..]
+    for rivals in all.rides_from(origin).chunks_by(ride => ride.hop) {
+      if stops.first() is some(stop) and stop.pattern == rivals[0].hop {
+        roads.put_set(
+          edit turns.words,
+          all.rides_from(stop.rank),
+          ride => found.goes_on(stop, ride.hop),
+        )
+        stops = stops[1..]
+      }
+
+      turns.ends.push(turns.words.size)
+    }
+
+    search.fronts.clear(origin)
+    for stop in found.stops {
+      for ride in all.rides_from(stop.rank) { search.fronts.clear(ride.to) }
+    }
+  }
+
+  turns
+}
+
+pub fn Search.new(map: Roads) -> Search {
+  fronts = Fronts.new(map.rank_count, map.layout)
+  Search { tree: Tree {}, fronts, arrivals: [], survivors: [Trip {}] }
+}
+
+// Replaces `tree` with the patterns from this origin, or returns false if a trip costs too much.
+pub fn Search.start_from(edit self, map: Roads, origin: RankId) -> Bool {
+  fits = @run(map, origin, max_taxis: map.rank_count)
+  @fronts.clear_all()
+  fits
+}
+
+// The fronts have to be empty.
+fn Search.run(edit self, map: Roads, origin: RankId, max_taxis: Size) -> Bool {
+  @tree.stops.clear()
+  @tree.round_ends.clear()
+  @tree.onward.clear()
+  @survivors[0] = Trip { cost: map.layout.start(), rank: origin, junction: origin }
+
+  var count = try_to_add(edit @survivors[..1], edit @fronts) else return false
+  while count > 0 and @tree.round_ends.size < max_taxis {
+    count = take_another_taxi(map, @survivors[..count], @fronts.rows, edit @tree, edit @arrivals)
+    count = try_to_add(edit @arrivals[..count], edit @fronts) else return false
+    @survivors.grow_to(count, Trip {})
+    count = keep_unbeaten(@arrivals[..count], @fronts, edit @tree.onward, edit @survivors)
+  }
+
+  true
+}
+
+// Lists the trips that no earlier round has beaten, and returns how many there are.
+simd fn take_another_taxi(
+  map: Roads,
+  survivors: [Trip],
+  rows: [Row],
+  edit tree: Tree,
+  edit arrivals: List<Trip>,
+) -> Size {
+  carries = map.layout.carries()
+  var start = 0, word_count = tree.onward.size, count: Size = 0
+  while start < survivors.size {
+    // Trips that take different routes through the same ranks share a pattern.
+    pattern = survivors[start].pattern
+    var end = start + 1
+    while end < survivors.size and survivors[end].pattern == pattern { end += 1 }
+    trips = survivors[start..end]
+    start = end
+
+    junction = map.junctions[trips[0].junction]
+    tree.stops.push(Stop { pattern, rank: junction.rank, first_word: u32(word_count) })
+    first_pattern = u32(word_count * hops_per_word)
+    word_count += junction.hop_words
+
+    var first_ride = Int(junction.first_ride)
+    for set in map.turns[junction.first_turn..junction.end_turn] {
+      arrivals.grow_to(count + rides_per_word * trips.size, Trip {})
+      fork = Fork { rides: map.rides[first_ride..], set, first_pattern }
+      count = if trips.size == 1 {
+        // Most patterns have one trip, and this copy of the code has no loop over them.
+        fork.try_each(trips[..1], rows, carries, edit arrivals, count)
+      } else {
+        fork.try_each(trips, rows, carries, edit arrivals, count)
+      }
+
+      first_ride += rides_per_word
+    }
+  }
+
+  tree.round_ends.push(tree.stops.size)
+  tree.onward.grow_to(word_count, 0)
+  count
+}
+
+// One word of a pattern's turns.
+data Fork { rides: [Ride], set: u64, first_pattern: u32 }
+
+inline fn Fork.try_each(
+  self,
+  trips: [Trip],
+  rows: [Row],
+  carries: Word,
+  edit arrivals: [Trip],
+  first: Size,
+) -> Size {
+  var left = @set, count = first
+  while left != 0 {
+    ride = @rides[left.trailing_zeros()]
+    left &= left - 1
+    for trip in trips {
+      cost = trip.cost + ride.cost
+      pattern = @first_pattern + ride.hop
+      arrivals[count] = Trip { cost, rank: ride.to, pattern, junction: ride.junction }
+      count += Int(not fronts.is_beaten_in(rows[ride.to], cost, carries))
+    }
+  }
+
+  count
+}
+
+// Moves the trips that the fronts accept to the start of the list, and returns how many there are.
+// Returns none if one doesn't fit. Such a trip looks cheaper than it is, so if it seemed to be
+// beaten before now, it was.
+simd fn try_to_add(edit trips: [Trip], edit fronts: Fronts) -> Size? {
+  var count: Size = 0
+  for at in 0..trips.size {
+    trip = trips[at]
+    if not fronts.fits(trip.cost) { return none }
+
+    trips[count] = trip
+    count += Int(fronts.add(trip.rank, trip.cost))
+  }
+
+  count
+}
+
+// Adds the patterns of the trips that are still unbeaten, and lists those that can go on.
+simd fn keep_unbeaten(
+  arrivals: [Trip],
+  fronts: Fronts,
+  edit onward: [u32],
+  edit survivors: [Trip],
+) -> Size {
+  var count: Size = 0
+  for trip in arrivals {
+    is_unbeaten = fronts.has(trip.rank, trip.cost)
+    onward[trip.pattern / hops_per_word] |= u32(is_unbeaten) << (trip.pattern % hops_per_word)
+    survivors[count] = trip
+    count += Int(is_unbeaten & (trip.junction != dead_end))
+  }
+
+  count
+}
