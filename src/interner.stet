@@ -12,6 +12,7 @@ pub inline fn Keys.at(self, id: Size) -> edit [u32] { @words[@starts[id]..@start
 
 // Adds a word to the key that's being built.
 pub inline fn Keys.push(edit self, word: u32) { @words.push(word) }
+pub inline fn Keys.unfinished(self) -> edit [u32] { @words[@starts[@starts.size - 1]..] }
 pub inline fn Keys.end_key(edit self) { @starts.push(u32(@words.size)) }
 
 pub inline fn Keys.add(edit self, key: [u32]) {

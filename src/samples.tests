@@ -2,15 +2,17 @@
 import crc
 import random
 import ./plain_merge
-import ./network { Network, RankId, Route }
+import ./network { Name, Network, RankId, Route }
 import ./plain_packer
 
 pub fn route(from: RankId, to: RankId, cents: u32 = 1000, minutes: u32 = 10) -> Route {
   Route { name: "T", from, to, cents, wait_minutes: 0, ride_minutes: minutes }
 }
 
+// Routes are sorted by their ranks, as they are when they're read from CSV.
 pub fn network_of(rank_count: Size, routes: [Route]) -> Network {
-  Network.new(List.filled_by(rank_count, rank => "Rank {rank}"), copy routes)
+  ranks: List<Name> = List.filled_by(rank_count, rank => "Rank {rank}")
+  Network.new(ranks, routes.sorted_by(each => (each.from, each.to)))
 }
 
 // A town has few ranks, fares and times, so that ties, loops and rival routes are common.
@@ -30,7 +32,7 @@ pub fn town_of(drawn: [TownRoute]) -> Network {
     Route { name: "T{at}", from, to, cents, wait_minutes: wait, ride_minutes: ride }
   })
 
-  network_of(town_size, routes.sorted_by(each => (each.from, each.to)))
+  network_of(town_size, routes)
 }
 
 // Routes join only nearby ranks and the dearer ones are quicker, so that trips are long and many
@@ -65,7 +67,7 @@ pub fn region(rank_count: Size, spread: Size, seed: u64) -> Network {
     }
   }
 
-  network_of(rank_count, routes.sorted_by(each => (each.from, each.to)))
+  network_of(rank_count, routes)
 }
 
 // How many routes go one way between two ranks that are joined.

@@ -21,6 +21,12 @@ pub fn Tree.goes_on(self, stop: Stop, hop: Size) -> Bool {
   (@onward[stop.first_word + hop / hops_per_word] >> (hop % hops_per_word)) & 1 == 1
 }
 
+// The set of hops that go on from the stop at this position.
+pub inline fn Tree.hops_of(self, at: Size) -> [u32] {
+  end = if at + 1 < @stops.size { Int(@stops[at + 1].first_word) } else { @onward.size }
+  @onward[@stops[at].first_word..end]
+}
+
 pub fn Tree.pattern_count(self) -> Int { @onward.sum(word => word.count_ones()) }
 
 // Makes a tree of what the plain search found.
