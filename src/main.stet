@@ -9,6 +9,7 @@ import ./plain_packer
 import ./query
 import ./report
 import ./route_list
+import ./walk_v1
 
 // Finds where to change minibus taxis.
 type Command =
@@ -53,8 +54,9 @@ fn ask(path: Path, from: Str, to: Str) -> u8 {
     fail Refusal { message: "you're already at {file.city.ranks[origin]}" }
   }
 
-  choices = query.choices(file, origin, destination)
-  Console.print(report.answer(file.city, origin, destination, choices))
+  part = walk_v1.excerpt_of(file, origin, destination)
+  choices = query.choices(part)
+  Console.print(report.answer(part.city, origin, destination, choices))
   if choices.trips.is_empty() { exit_no_trip } else { 0 }
 }
 

@@ -126,6 +126,8 @@ fn read_name(edit input: Cursor) -> Name {
 
 fn read_u32(edit input: Cursor) -> u32 { u32.of(input.varint()) else fail Unreadable.damaged }
 
+pub fn Packed.into_city(take self) -> Network { take @city }
+
 // The node where the patterns from this rank begin.
 pub fn Packed.root(self, rank: RankId) -> Node {
   require rank < @city.ranks.size

@@ -1,30 +1,30 @@
-// Answers a rider's question by walking the packed graph from the origin's root.
+// Answers a rider's question by pricing the patterns that lead to the destination.
+import ./excerpt { Excerpt }
 import ./network { Network, RankId }
-import ./packed_v1 { Node, Packed, Unreadable }
 import ./trips { Choices, Trip }
 
-pub fn choices(file: Packed, origin: RankId, destination: RankId) -> Choices fails Unreadable {
-  require origin < file.city.ranks.size
-  claim if succeeds { all_run(result, file.city, origin, destination) }
+pub fn choices(part: Excerpt) -> Choices {
+  claim all_run(result, part.city, part.origin(), part.destination)
 
-  root = file.root(origin)
-  var uses_left = nodes_below(file, root, destination)
+  var last_uses = List.filled(part.nodes.size, 0)
+  for at, node in part.nodes {
+    for next in node.next { last_uses[next] = at }
+  }
 
-  // The choices from each node on are worked out once, however many patterns share that node. In
-  // the order of their records, nodes come after all that they lead to.
-  var onward = Map<Node, Choices>()
-  for node in uses_left.keys().sorted_by(each => each.record) {
-    found = choices_from(file, node, destination, onward)
-    if found.trips.is_empty() { continue }
+  // The choices from each node on are worked out once, however many patterns share that node.
+  var onward = List<Choices>()
+  for at in 0..part.nodes.size - 1 {
+    invariant onward.size == at and all_lead_on(onward, part)
 
-    onward[node] = found
-    for next in next_nodes(file, node, destination) {
-      uses_left[next] -= 1
-      if uses_left[next] == 0 { onward.swap_remove(next) }
+    onward.push(choices_from(part, at, onward))
+    for next in part.nodes[at].next {
+      invariant onward.size == at + 1 and all_lead_on(onward, part)
+
+      if last_uses[next] == at { onward[next] = Choices.new() }
     }
   }
 
-  choices_from(file, root, destination, onward)
+  choices_from(part, part.nodes.size - 1, onward)
 }
 
 // Whether every trip goes between these ranks, and only by the city's routes.
@@ -36,47 +36,29 @@ spec fn all_run(found: Choices, city: Network, origin: RankId, destination: Rank
   }
 }
 
-// The nodes that may lie between the root and the destination, and how many edges lead to each.
-fn nodes_below(file: Packed, root: Node, destination: RankId) -> Map<Node, Int> {
-  var edge_counts = Map<Node, Int>(), waiting: List<Node> = [root]
-  while waiting.pop() is some(node) {
-    for next in next_nodes(file, node, destination) {
-      if not edge_counts.has(next) { waiting.push(next) }
-      edge_counts.increment(next)
-    }
+// Whether these are choices from each of the first nodes to the destination.
+spec fn all_lead_on(onward: [Choices], part: Excerpt) -> Bool {
+  onward.size <= part.nodes.size and every at, rest in onward {
+    all_run(rest, part.city, part.nodes[at].rank, part.destination)
   }
-
-  edge_counts
 }
 
-// A walk stops at the destination, and passes over the patterns that end anywhere else.
-fn next_nodes(file: Packed, node: Node, destination: RankId) -> List<Node> {
-  if node.rank == destination { return [] }
+fn choices_from(part: Excerpt, at: Size, onward: [Choices]) -> Choices {
+  proved require at < part.nodes.size and all_lead_on(onward, part)
+  claim all_run(result, part.city, part.nodes[at].rank, part.destination)
 
-  file.edges(node)
-    .map(edge => edge.to)
-    .filter(next => next.record != packed_v1.leaf_record or next.rank == destination)
-}
-
-// `onward` has the choices from each of the next nodes that leads to the destination.
-fn choices_from(
-  file: Packed,
-  node: Node,
-  destination: RankId,
-  onward: Map<Node, Choices>,
-) -> Choices {
-  proved require every below, rest in onward { all_run(rest, file.city, below.rank, destination) }
-  claim if succeeds { all_run(result, file.city, node.rank, destination) }
-
+  node = part.nodes[at]
   var found = Choices.new()
-  if node.rank == destination {
-    found.offer(Trip.arrived(destination))
+  if node.rank == part.destination {
+    found.offer(Trip.arrived(node.rank))
     return found
   }
 
-  for edge in file.edges(node) {
-    rest = onward.get(edge.to) else continue
-    for route in file.city.routes[edge.hop.start..edge.hop.end] {
+  for next in node.next {
+    rest = onward[next]
+    hop = part.city.hops[node.rank].first_where(each => each.to == part.nodes[next].rank)
+      else continue
+    for route in part.city.routes[hop.start..hop.end] {
       for trip in rest.trips { found.offer(trip.preceded_by(route)) }
     }
   }

@@ -1,8 +1,14 @@
 import random
 import ./model
 import ./network { Route }
+import ./packed_v1
+import ./walk_v1
 import ./samples {
   FewRoutes, TownRoute, corridor, file_of, network_of, resealed, route, town_of, town_size,
+}
+
+fn answer(file: packed_v1.Packed, from: RankId, to: RankId) -> Choices {
+  choices(walk_v1.excerpt_of(file, from, to))
 }
 
 fn compare_with_every_trip(city: Network) {
@@ -10,7 +16,7 @@ fn compare_with_every_trip(city: Network) {
   file = packed_v1.open(bytes)
   for from in 0..u32(city.ranks.size) {
     for to in 0..u32(city.ranks.size) {
-      listed = choices(file, from, to).trips
+      listed = answer(file, from, to).trips
       unbeaten = model.unbeaten_trips(city.routes, from, to)
       expect listed.all(trip => unbeaten.has(trip.legs))
       expect listed.map(trip => (trip.cents, trip.minutes, Int(trip.legs.size))).sorted()
@@ -32,7 +38,7 @@ fn compare_with_plain_search(city: Network, origins: [RankId]) {
   file = packed_v1.open(bytes)
   for from in origins {
     for to, expected in model.unbeaten_measures(city.routes, city.ranks.size, from) {
-      listed = choices(file, from, u32(to)).trips
+      listed = answer(file, from, u32(to)).trips
       expect listed.map(trip => model.measures_of(trip.legs)).sorted() == expected.sorted()
     }
   }
@@ -58,7 +64,7 @@ test "so does a city that takes several batches to search" {
 
 test "there's no limit on changes, and a one-way ring is never ridden backward" {
   bytes = file_of(network_of(300, List.filled_by(300, at => route(u32(at), u32((at + 1) % 300)))))
-  listed = choices(packed_v1.open(bytes), 200, 199).trips
+  listed = answer(packed_v1.open(bytes), 200, 199).trips
   expect listed.size == 1 and listed[0].legs.size == 299 and listed[0].cents == 299_000
 }
 
@@ -68,7 +74,7 @@ test "a hub can have more hops than a word has bits" {
   bytes = file_of(network_of(100, routes))
   file = packed_v1.open(bytes)
   for spoke in spokes[1..] {
-    expect choices(file, 1, spoke).trips.map(trip => trip.cents) == [1000 + Int(spoke)]
+    expect answer(file, 1, spoke).trips.map(trip => trip.cents) == [1000 + Int(spoke)]
   }
 }
 
@@ -76,7 +82,7 @@ test "the largest fares and times add up exactly" {
   most = u32.max_value()
   first = Route { ..route(0, 1, most, most), wait_minutes: most }
   bytes = file_of(network_of(3, [first, Route { ..first, from: 1, to: 2 }]))
-  trip = choices(packed_v1.open(bytes), 0, 2).trips[0]
+  trip = answer(packed_v1.open(bytes), 0, 2).trips[0]
   expect trip.cents == 8_589_934_590 and trip.minutes == 17_179_869_180
 }
 
@@ -88,7 +94,7 @@ test "a forged file is refused, or gives trips by its own routes" (edits: List<(
   file = packed_v1.open(bytes) catch _ { return }
   for from in 0..u32(file.city.ranks.size) {
     for to in 0..u32(file.city.ranks.size) {
-      found = choices(file, from, to) catch _ { continue }
+      found = answer(file, from, to) catch _ { continue }
       expect found.trips.all(trip => trip.legs.all(leg => file.city.routes.has(leg)))
     }
   }
