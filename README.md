@@ -5,7 +5,7 @@
     $ stet build -o tmp/taxis
     $ tmp/taxis pack examples/cape-town.csv tmp/cape-town.taxis
     Found 264 transfer patterns among 15 ranks and 58 routes.
-    Packed a graph of 206 edges into 985 bytes.
+    Packed a graph of 206 edges into 1,719 bytes.
     $ tmp/taxis ask tmp/cape-town.taxis Khayelitsha Wynberg
     Khayelitsha to Wynberg: 3 choices
 

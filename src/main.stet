@@ -2,13 +2,17 @@
 import cli
 import io
 import system
-import ./plain_merge
-import ./network { Network, RankId }
+import ./excerpt { Excerpt }
+import ./format
+import ./merge
+import ./network { Name, RankId }
+import ./packed
 import ./packed_v1
-import ./plain_packer
+import ./packer
 import ./query
 import ./report
 import ./route_list
+import ./stream
 import ./walk_v1
 
 // Finds where to change minibus taxis.
@@ -39,34 +43,91 @@ fn pack(routes_path: Path, packed_path: Path) {
   }
 
   city = route_list.parse(io.read_text(routes_path))
-  graph = plain_merge.graph_of(city)
-  bytes = plain_packer.pack(city, graph)
+  graph = merge.graph_of(city)
+  bytes = packer.pack(city, graph)
   io.save(packed_path, bytes)
   Console.print(report.packing(city, graph, bytes.size))
 }
 
-fn ask(path: Path, from: Str, to: Str) -> u8 {
-  bytes = io.read(path)
-  file = packed_v1.open(bytes)
-  origin = rank_named(file.city, from)
-  destination = rank_named(file.city, to)
-  if origin == destination {
-    fail Refusal { message: "you're already at {file.city.ranks[origin]}" }
+// A packed file that's been opened. One that can't be read at an offset, such as a pipe, is held
+// whole.
+type Source = file(io.File) | held(List<u8>)
+
+fn Source.open(path: Path) -> Source {
+  file = io.open(path)
+  if file.stat().kind is :file { :file(file) } else { :held(file.read_all()) }
+}
+
+fn Source.read_at(self, offset: Size, edit into: [u8]) -> Size {
+  match self {
+    :file(file) => file.read_at(offset, edit into)
+    :held(bytes) => stream.read_from(bytes, offset, edit into)
+  }
+}
+
+fn Source.into_bytes(take self) -> List<u8> {
+  match take self {
+    :file(file) => file.read_all()
+    :held(bytes) => bytes
+  }
+}
+
+fn Source.is_current(self) -> Bool {
+  packed.is_current((at, edit into) => @read_at(at, edit into))
+}
+
+fn Source.ranks(self) -> List<Name> { packed.ranks((at, edit into) => @read_at(at, edit into)) }
+
+fn Source.excerpt(take self, from: Str, to: Str) -> Excerpt {
+  if not @is_current() {
+    bytes = @into_bytes()
+    file = packed_v1.open(bytes)
+    (origin, destination) = ends_named(file.city.ranks, from, to)
+    return walk_v1.excerpt_of(file, origin, destination)
   }
 
-  part = walk_v1.excerpt_of(file, origin, destination)
+  packed.excerpt_of(
+    (at, edit into) => @read_at(at, edit into),
+    directory => {
+      if directory.find_rank(from) is some(origin)
+          and directory.find_rank(to) is some(destination) {
+        if origin != destination { return (origin, destination) }
+      }
+
+      // The fault may be the file's, so check it all before blaming the rider.
+      ends_named(@ranks(), from, to)
+    },
+  )
+}
+
+fn ends_named(ranks: [Name], from: Str, to: Str) -> (RankId, RankId) {
+  (origin, destination) = (rank_named(ranks, from), rank_named(ranks, to))
+  if origin == destination {
+    fail Refusal { message: "you're already at {ranks[origin]}" }
+  }
+
+  (origin, destination)
+}
+
+fn rank_named(ranks: [Name], name: Str) -> RankId {
+  network.find_rank(ranks, name) else fail Refusal { message: report.unknown_rank(ranks, name) }
+}
+
+fn ask(path: Path, from: Str, to: Str) -> u8 {
+  part = Source.open(path).excerpt(from, to)
   choices = query.choices(part)
-  Console.print(report.answer(part.city, origin, destination, choices))
+  Console.print(report.answer(part.city, part.origin(), part.destination, choices))
   if choices.trips.is_empty() { exit_no_trip } else { 0 }
 }
 
-fn rank_named(city: Network, name: Str) -> RankId {
-  city.find_rank(name) else fail Refusal { message: report.unknown_rank(city, name) }
-}
-
 fn list_ranks(path: Path) {
-  bytes = io.read(path)
-  for name in packed_v1.open(bytes).city.ranks { Console.print(name) }
+  source = Source.open(path)
+  if source.is_current() {
+    for name in source.ranks() { Console.print(name) }
+  } else {
+    bytes = source.into_bytes()
+    for name in packed_v1.open(bytes).city.ranks { Console.print(name) }
+  }
 }
 
 fn run(command: Command) -> u8 {
@@ -87,7 +148,7 @@ fn main() -> u8 {
     message: Text = match failure {
       Refusal(refusal) => refusal.message
       route_list.BadLine(line) => "{line}"
-      packed_v1.Unreadable(reason) => "can't use that file: {reason.message}"
+      format.Unreadable(reason) => "can't use that file: {reason.message}"
       io.Error(e) => "{e}"
     }
 

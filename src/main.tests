@@ -2,6 +2,7 @@
 import server/scenarios {
   CommandResult, check_all_or_nothing, run_command, read_file, read_file_bytes, write_file,
 }
+import ./samples { v1_file_of }
 
 const routes = """
   route,from,to,fare,minutes,wait
@@ -125,5 +126,42 @@ test "part of a name gets a suggestion, and not a guess" with scenarios {
   with_city(() => {
     expect run_command("ask city.taxis plain Wynberg")
       == refused("there's no rank called 'plain'. Did you mean Mitchells Plain?")
+  })
+}
+
+test "a file of version 1 still gives the same answers" with scenarios {
+  with_city(() => {
+    write_file("old.taxis", v1_file_of(route_list.parse(routes)))
+    for question in ["Khayelitsha Wynberg", "Wynberg Nyanga", "plain Nyanga", "Nyanga nyanga"] {
+      expect run_command("ask old.taxis {question}") == run_command("ask city.taxis {question}")
+    }
+
+    expect run_command("ranks old.taxis") == run_command("ranks city.taxis")
+  })
+}
+
+test "damage is reported before anything that's wrong with the question" with scenarios {
+  with_city(() => {
+    var bytes = read_file_bytes("city.taxis") else panic("nothing was saved")
+    bytes[bytes.size - 6] ^= 1
+    write_file("bad.taxis", bytes)
+    for command in [
+      "ask bad.taxis Nyanga Soweto",
+      "ask bad.taxis Nyanga nyanga",
+      "ranks bad.taxis",
+    ] {
+      expect run_command(command)
+        == refused("can't use that file: it's damaged, and needs to be copied or packed again")
+    }
+  })
+}
+
+test "a file of a later version is told from a damaged one" with scenarios {
+  with_city(() => {
+    var bytes = read_file_bytes("city.taxis") else panic("nothing was saved")
+    bytes[4] = 3
+    write_file("later.taxis", samples.resealed(bytes))
+    expect run_command("ask later.taxis Nyanga Wynberg")
+      == refused("can't use that file: it was packed by another version of this program")
   })
 }

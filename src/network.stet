@@ -65,7 +65,13 @@ pub fn Network.new(take ranks: List<Name>, take routes: List<Route>) -> Network 
   Network { ranks, routes, hops }
 }
 
-pub fn Network.find_rank(self, name: Str) -> RankId? {
+pub fn find_rank(ranks: [Name], name: Str) -> RankId? {
   key = rank_key(name)
-  u32(try @ranks.find_where(rank => rank_key(rank) == key))
+  u32(try ranks.find_where(rank => rank_key(rank) == key))
+}
+
+// The position of the hop that joins these ranks. There has to be one, in a network whose routes
+// are sorted.
+pub inline fn Network.hop_to(self, from: RankId, to: RankId) -> Size {
+  @hops[from].partition_point(hop => hop.to < to)
 }

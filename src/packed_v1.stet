@@ -1,4 +1,5 @@
-// Reads a packed file. The graph is never unpacked: a node is decoded when a query reaches it.
+// Reads a packed file of version 1, which `pack` used to write. The graph is never unpacked: a node
+// is decoded when a query reaches it.
 //
 // Numbers are LEB128 varints, and each list, name and area begins with its size.
 //
@@ -23,21 +24,15 @@
 import crc
 import cursor { Cursor }
 import cursor/low_bits
+import ./format { Unreadable, bits_for, signature }
 import ./network { Hop, Name, Network, RankId, Route }
 
 must not panic
 
-pub const signature = "TAXI"
 pub const version: u8 = 1
 pub const leaf_record = 0
 
 const checksum_size = 4
-
-pub table Unreadable | message: Str {
-  not_packed         | "it isn't a packed file of taxi routes"
-  other_version      | "it was packed by another version of this program"
-  damaged            | "it's damaged, and needs to be copied or packed again"
-}
 
 // `record` is an offset into the area of records.
 pub data Node { record: Size, rank: RankId }
@@ -48,14 +43,6 @@ data Entry { root: Size, first_record: u32, record_count: u32 }
 
 pub type Packed { pub readonly city: Network, directory: List<Entry>, index: [u8], records: [u8] }
   claim @directory.size == @city.ranks.size
-
-// How many bits it takes to tell this many things apart.
-pub fn bits_for(count: Size) -> Int {
-  claim 0 <= result <= 56 and count <= 1 << result
-  claim result == 0 or count > 1 << (result - 1)
-
-  if count == 0 { 0 } else { u64(count - 1).bit_width() }
-}
 
 pub fn open(file: [u8]) -> Packed fails Unreadable {
   claim terminates

@@ -1,9 +1,9 @@
 import ./plain_merge
 import ./plain_packer
-import ./samples { TownRoute, file_of, network_of, resealed, route, town_of }
+import ./samples { TownRoute, v1_file_of, network_of, resealed, route, town_of }
 
 fn line_of_three() -> List<u8> {
-  file_of(network_of(3, [route(0, 1, 100, 5), route(1, 2, 300, 6)]))
+  v1_file_of(network_of(3, [route(0, 1, 100, 5), route(1, 2, 300, 6)]))
 }
 
 test "the format, worked by hand" {

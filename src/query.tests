@@ -4,19 +4,30 @@ import ./network { Route }
 import ./packed_v1
 import ./walk_v1
 import ./samples {
-  FewRoutes, TownRoute, corridor, file_of, network_of, resealed, route, town_of, town_size,
+  FewRoutes, TownRoute, corridor, excerpt_of, region, v1_file_of, file_of, network_of, resealed,
+  route, town_of, town_size,
 }
 
-fn answer(file: packed_v1.Packed, from: RankId, to: RankId) -> Choices {
-  choices(walk_v1.excerpt_of(file, from, to))
+data Listed { legs: List<Route>, cents: Int, minutes: Int }
+
+// An excerpt numbers its own ranks, but the samples' names say what their numbers were.
+fn listed_in(part: Excerpt) -> List<Listed> {
+  ranks = part.city.ranks.map(name => u32(name.trim_prefix("Rank ").to_int() else 0))
+  choices(part).trips.map(trip => {
+    legs = trip.legs.map(leg => Route { ..leg, from: ranks[leg.from], to: ranks[leg.to] })
+    Listed { legs, cents: trip.cents, minutes: trip.minutes }
+  })
+}
+
+fn answer(file: [u8], from: RankId, to: RankId) -> List<Listed> {
+  listed_in(excerpt_of(file, from, to))
 }
 
 fn compare_with_every_trip(city: Network) {
-  bytes = file_of(city)
-  file = packed_v1.open(bytes)
+  file = file_of(city)
   for from in 0..u32(city.ranks.size) {
     for to in 0..u32(city.ranks.size) {
-      listed = answer(file, from, to).trips
+      listed = answer(file, from, to)
       unbeaten = model.unbeaten_trips(city.routes, from, to)
       expect listed.all(trip => unbeaten.has(trip.legs))
       expect listed.map(trip => (trip.cents, trip.minutes, Int(trip.legs.size))).sorted()
@@ -34,11 +45,10 @@ test "the same holds for long trips with many trade-offs" {
 }
 
 fn compare_with_plain_search(city: Network, origins: [RankId]) {
-  bytes = file_of(city)
-  file = packed_v1.open(bytes)
+  file = file_of(city)
   for from in origins {
     for to, expected in model.unbeaten_measures(city.routes, city.ranks.size, from) {
-      listed = answer(file, from, u32(to)).trips
+      listed = answer(file, from, u32(to))
       expect listed.map(trip => model.measures_of(trip.legs)).sorted() == expected.sorted()
     }
   }
@@ -64,17 +74,16 @@ test "so does a city that takes several batches to search" {
 
 test "there's no limit on changes, and a one-way ring is never ridden backward" {
   bytes = file_of(network_of(300, List.filled_by(300, at => route(u32(at), u32((at + 1) % 300)))))
-  listed = answer(packed_v1.open(bytes), 200, 199).trips
+  listed = answer(bytes, 200, 199)
   expect listed.size == 1 and listed[0].legs.size == 299 and listed[0].cents == 299_000
 }
 
 test "a hub can have more hops than a word has bits" {
   spokes = List.filled_by(99, at => u32(at + 1))
   routes = spokes.map(spoke => route(0, spoke, spoke)) + spokes.map(spoke => route(spoke, 0, 1000))
-  bytes = file_of(network_of(100, routes))
-  file = packed_v1.open(bytes)
+  file = file_of(network_of(100, routes))
   for spoke in spokes[1..] {
-    expect answer(file, 1, spoke).trips.map(trip => trip.cents) == [1000 + Int(spoke)]
+    expect answer(file, 1, spoke).map(trip => trip.cents) == [1000 + Int(spoke)]
   }
 }
 
@@ -82,20 +91,56 @@ test "the largest fares and times add up exactly" {
   most = u32.max_value()
   first = Route { ..route(0, 1, most, most), wait_minutes: most }
   bytes = file_of(network_of(3, [first, Route { ..first, from: 1, to: 2 }]))
-  trip = answer(packed_v1.open(bytes), 0, 2).trips[0]
+  trip = answer(bytes, 0, 2)[0]
   expect trip.cents == 8_589_934_590 and trip.minutes == 17_179_869_180
 }
 
-test "a forged file is refused, or gives trips by its own routes" (edits: List<(u16, u8)>) {
-  var bytes = file_of(corridor(town_size, 1))
+test "a forged file of version 1 is refused, or gives trips by its own routes" (
+  edits: List<(u16, u8)>,
+) {
+  var bytes = v1_file_of(corridor(town_size, 1))
   for (at, byte) in edits.first_items(2) { bytes[bytes.size - 1 - at % bytes.size] = byte }
   bytes = resealed(bytes)
 
   file = packed_v1.open(bytes) catch _ { return }
   for from in 0..u32(file.city.ranks.size) {
     for to in 0..u32(file.city.ranks.size) {
-      found = answer(file, from, to) catch _ { continue }
+      found = choices(walk_v1.excerpt_of(file, from, to)) catch _ { continue }
       expect found.trips.all(trip => trip.legs.all(leg => file.city.routes.has(leg)))
     }
+  }
+}
+
+// Ties are where two versions could differ, so this compares the legs themselves, and their order.
+fn compare_with_version_1(city: Network, origins: [RankId]) {
+  (file, old_bytes) = (file_of(city), v1_file_of(city))
+  old_file = packed_v1.open(old_bytes)
+  for from in origins {
+    for to in 0..u32(city.ranks.size) {
+      expect answer(file, from, to) == listed_in(walk_v1.excerpt_of(old_file, from, to))
+    }
+  }
+}
+
+test "a town's trips are those that version 1 gives" (drawn: List<TownRoute>) {
+  compare_with_version_1(town_of(drawn), List.filled_by(town_size, rank => u32(rank)))
+}
+
+test "so are those of a region with hubs" (seed: u64) {
+  compare_with_version_1(region(50, each(3, 100, 1 << 32), seed), [0, 7])
+  compare_with_version_1(corridor(20, seed), [0, 7])
+}
+
+test "a forged file is refused, or gives trips by its own routes" (
+  edits: List<(u16, u8)>,
+  from: u8,
+) {
+  var bytes = file_of(region(20, 10, 1))
+  for (at, byte) in edits.first_items(2) { bytes[bytes.size - 1 - at % bytes.size] = byte }
+  bytes = resealed(bytes)
+
+  for to in u32(0)..20 {
+    part = excerpt_of(bytes, from % 20, to) catch _ { continue }
+    expect choices(part).trips.all(trip => trip.legs.all(leg => part.city.routes.has(leg)))
   }
 }

@@ -1,25 +1,25 @@
 // Puts results into the words that the command prints.
 import unicode
-import ./plain_merge { Graph }
-import ./network { Network, Rand, RankId, Route }
+import ./graph { Graph }
+import ./network { Name, Network, Rand, RankId, Route }
 import ./trips { Choices, Trip }
 
 const max_suggestions = 5
 
-pub fn packing(city: Network, graph: Graph, file_size: Size) -> Text {
+pub fn packing(city: Network, merged: Graph, file_size: Size) -> Text {
   ranks = city.ranks.size.with_noun("rank", "ranks")
   routes = city.routes.size.with_noun("route", "routes")
-  patterns = graph.pattern_count.with_noun("transfer pattern", "transfer patterns")
-  edges = graph.nodes.sum(node => node.edges.size).with_noun("edge", "edges")
+  patterns = merged.pattern_count.with_noun("transfer pattern", "transfer patterns")
+  edges = merged.edge_count(city).with_noun("edge", "edges")
   """
     Found {patterns} among {ranks} and {routes}.
     Packed a graph of {edges} into {file_size.with_commas()} bytes.
     """
 }
 
-pub fn unknown_rank(city: Network, name: Str) -> Text {
+pub fn unknown_rank(ranks: [Name], name: Str) -> Text {
   key = network.rank_key(name)
-  similar = city.ranks.filter(rank => network.rank_key(rank).contains(key))
+  similar = ranks.filter(rank => network.rank_key(rank).contains(key))
   message = "there's no rank called '{name}'"
   if key.is_empty() or similar.is_empty() { return message }
 

@@ -1,7 +1,12 @@
 // Routes, networks and packed files for the other tests to use.
 import crc
 import random
+import ./excerpt { Excerpt }
+import ./merge
+import ./packed
+import ./packer
 import ./plain_merge
+import ./stream
 import ./network { Name, Network, RankId, Route }
 import ./plain_packer
 
@@ -73,7 +78,14 @@ pub fn region(rank_count: Size, spread: Size, seed: u64) -> Network {
 // How many routes go one way between two ranks that are joined.
 fn each_way(edit rng: random.Rng) -> Size { [0, 1, 1, 1, 1, 1, 2, 3][rng.below(8)] }
 
-pub fn file_of(city: Network) -> List<u8> { plain_packer.pack(city, plain_merge.graph_of(city)) }
+pub fn file_of(city: Network) -> List<u8> { packer.pack(city, merge.graph_of(city)) }
+
+// What the program used to write.
+pub fn v1_file_of(city: Network) -> List<u8> { plain_packer.pack(city, plain_merge.graph_of(city)) }
+
+pub fn excerpt_of(file: [u8], from: RankId, to: RankId) -> Excerpt {
+  packed.excerpt_of((at, edit into) => stream.read_from(file, at, edit into), _ => (from, to))
+}
 
 // Makes a file's checksum right for whatever it holds.
 pub fn resealed(take file: List<u8>) -> List<u8> {

@@ -1,7 +1,8 @@
 // Walks the graph of a version 1 file from the origin's root.
 import ./excerpt { Excerpt }
+import ./format { Unreadable }
 import ./network { RankId }
-import ./packed_v1 { Node, Packed, Unreadable }
+import ./packed_v1 { Node, Packed }
 
 pub fn excerpt_of(take file: Packed, origin: RankId, destination: RankId) -> Excerpt
     fails Unreadable {

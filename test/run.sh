@@ -5,7 +5,7 @@ set -e
 "$PROGRAM" pack "$(dirname "$0")/../examples/cape-town.csv" cape-town.taxis > out
 diff - out <<END
 Found 264 transfer patterns among 15 ranks and 58 routes.
-Packed a graph of 206 edges into 985 bytes.
+Packed a graph of 206 edges into 1,719 bytes.
 END
 
 "$PROGRAM" ask cape-town.taxis Khayelitsha Wynberg > out

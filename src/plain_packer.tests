@@ -1,17 +1,18 @@
-// Writes a packed file, in the format that packed_v1.stet describes.
+// Writes a packed file as version 1 did, for tests. packed_v1.stet describes the format.
 import crc
 import cursor
 import leb128
 import cursor/low_bits
 import ./plain_merge { Graph, Node }
+import ./format { bits_for }
 import ./network { Network }
-import ./packed_v1 { bits_for }
+import ./packed_v1
 
 pub fn pack(city: Network, graph: Graph) -> List<u8> {
   numbering = Numbering.new(graph)
   records = Records.new(city, graph, numbering)
 
-  var file = copy packed_v1.signature.bytes
+  var file = copy format.signature.bytes
   file.push(packed_v1.version)
   put_network(edit file, city)
   for rank, root in graph.roots {

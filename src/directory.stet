@@ -1,0 +1,72 @@
+// What a query keeps from the start of a packed file: the ranks' names, and how to read their
+// trunks.
+import cursor
+import ./format { Unreadable }
+import ./network { Name, RankId }
+import ./numbers { Numbers }
+
+must not panic
+
+pub type Directory {
+  name_starts: Numbers,
+  names: [u8],
+  crown_widths: Numbers,
+  shared_widths: Numbers,
+  pub readonly roots: Numbers,
+  pub readonly branch_starts: Numbers,
+  pub readonly branches: Numbers,
+}
+
+type Width = Int where 0 <= it <= 32
+
+pub fn Directory.of(bytes: [u8]) -> Directory fails Unreadable {
+  claim terminates
+
+  var input = cursor.new(bytes)
+  found = Directory {
+    name_starts: numbers.read(edit input),
+    names: input.length_prefixed(),
+    crown_widths: numbers.read(edit input),
+    shared_widths: numbers.read(edit input),
+    roots: numbers.read(edit input),
+    branch_starts: numbers.read(edit input),
+    branches: numbers.read(edit input),
+  } catch cursor.Error(_) {
+    fail :damaged
+  }
+
+  // No name is empty, so a count that's passed this is safe to make room for.
+  if not input.is_at_end() or found.rank_count() > found.names.size { fail :damaged }
+  found
+}
+
+pub fn Directory.rank_count(self) -> u32 { @roots.count }
+
+pub fn Directory.name(self, rank: RankId) -> Name fails Unreadable {
+  (start, end) = @name_starts.span(rank)
+  Name.of(@names.slice(start, end)?.utf8() else "") else fail :damaged
+}
+
+// Ranks are in order of their names' keys.
+pub fn Directory.find_rank(self, name: Str) -> RankId? fails Unreadable {
+  claim terminates
+
+  key = network.rank_key(name)
+  var low: u32 = 0, high = @rank_count()
+  while low < high {
+    middle = low + (high - low) / 2
+    found = network.rank_key(@name(middle))
+    if found == key { return middle }
+    if found < key { low = middle + 1 } else { high = middle }
+  }
+
+  none
+}
+
+pub inline fn Directory.crown_width(self, rank: RankId) -> Width fails Unreadable {
+  Width.of(@crown_widths.at(rank)) else fail :damaged
+}
+
+pub inline fn Directory.shared_width(self, rank: RankId) -> Width fails Unreadable {
+  Width.of(@shared_widths.at(rank)) else fail :damaged
+}

@@ -1,0 +1,108 @@
+import ./samples { TownRoute, corridor, file_of, network_of, region, resealed, route, town_of }
+import ./plain_search
+import ./route_list
+
+fn line_of_three() -> List<u8> {
+  file_of(network_of(3, [route(0, 1, 100, 5), route(1, 2, 300, 6)]))
+}
+
+fn part(bytes: [u8]) -> List<u8> { concat([u32(bytes.size).le_bytes(), bytes]) }
+
+test "the format, worked by hand" {
+  names = concat([[4, 5, 0b110_00000, 0b0_01100_00, 0b1001], [18], "Rank 0Rank 1Rank 2"])
+  (three_zeros, no_branches): (List<u8>, List<u8>) = ([3, 0], [4, 0, 0, 0])
+  directory = part(concat([names, three_zeros, three_zeros, three_zeros, no_branches]))
+
+  // Each path is in the only crown of its first rank, so it has one flip, at 0.
+  to_1: List<u8> = [1, 0, 1, 0b11]
+  to_2: List<u8> = [2, 0, 1, 1, 0b11, 1, 1, 1, 0b11]
+  endings = concat([part([4, 4, 0x00, 0xd4]), to_1, to_2])
+
+  // Each root has no branches, and a crown whose number takes no bits.
+  root = part([0, 1, 0, 0b1])
+  blocks = concat([[3, 0, 0, 0], [0, 0, 0, 0], root, [1, 0, 0, 0], root, [2, 0, 0, 0], root])
+  routes = concat([part([4, 4, 0x60, 0xdd]), [1, 'T', 1, 100, 0, 5], [1, 'T', 2, 0xac, 0x02, 0, 6]])
+  checksum: List<u8> = [0, 0, 0, 0]
+  expect line_of_three()
+    == resealed(concat(["TAXI", [2], directory, endings, blocks, routes, checksum]))
+}
+
+fn names_in(file: [u8]) -> List<Name> {
+  ranks((at, edit into) => stream.read_from(file, at, edit into))
+}
+
+// The names of the ranks on each path from a node to the destination.
+fn paths_in(found: Excerpt, at: Size) -> List<List<Name>> {
+  node = found.nodes[at]
+  name = found.city.ranks[node.rank]
+  if node.rank == found.destination { return [[name]] }
+  node.next.flat_map(next => paths_in(found, next).map(rest => [name] + rest))
+}
+
+fn compare_with_the_search(city: Network, origin: RankId) {
+  file = file_of(city)
+  expect names_in(file) == city.ranks
+
+  var patterns: List<List<Name>> = [[city.ranks[origin]]]
+  for pattern in plain_search.patterns_from(city, origin)[1..] {
+    patterns.push(patterns[pattern.parent] + [city.ranks[pattern.rank]])
+  }
+
+  for to, name in city.ranks {
+    found = samples.excerpt_of(file, origin, u32(to))
+    expect paths_in(found, found.nodes.size - 1).sorted()
+      == patterns.filter(names => names.last() == name).sorted()
+
+    ids = found.city.ranks.map(each => u32(city.ranks.find(each) else panic("no such rank")))
+    expect found.city.routes.map(each => Route { ..each, from: ids[each.from], to: ids[each.to] })
+      == city.routes.filter(each => ids.has(each.from) and ids.has(each.to))
+  }
+}
+
+test "what's read is just the patterns that were found, and their routes" (drawn: List<TownRoute>) {
+  compare_with_the_search(town_of(drawn), 0)
+}
+
+test "so it is with trunks that are shared" (seed: u64, origin: u8) {
+  compare_with_the_search(region(50, 20, seed), origin % 50)
+  compare_with_the_search(corridor(20, seed), origin % 20)
+}
+
+test "a file with any bit flipped, or cut short anywhere, is refused" {
+  good = file_of(each(network_of(3, [route(0, 1), route(1, 2)]), corridor(8, 1)))
+  for at in 0..good.size {
+    expect samples.excerpt_of(good[..at], 0, 2) fails :damaged
+    expect names_in(good[..at]) fails :damaged
+    for bit in 0..8 {
+      var flipped = copy good
+      flipped[at] ^= u8(1) << bit
+      expect samples.excerpt_of(flipped, 0, 2) fails :damaged
+      expect names_in(flipped) fails :damaged
+    }
+  }
+}
+
+test "a file that makes no sense is refused, even with the right checksum" {
+  (name_at, ending_size_at, block_rank_at) = (15, 55, 68)
+  (at, byte) = each((name_at, u8(0x1b)), (ending_size_at, u8(6)), (block_rank_at, u8(1)))
+  var bytes = line_of_three()
+  bytes[at] = byte
+  expect samples.excerpt_of(resealed(bytes), 0, 2) fails :damaged
+  expect samples.excerpt_of(resealed(line_of_three() + [0]), 0, 2) fails :damaged
+}
+
+test "a rank is found by its name, whatever its case" {
+  city = route_list.parse("route,from,to,fare,minutes\nT,Élan,b,1,1\nT,C,a,1,1\nT,Zed,a b,1,1")
+  file = file_of(city)
+  _ = excerpt_of(
+    (at, edit into) => stream.read_from(file, at, edit into),
+    directory => {
+      for rank, name in city.ranks {
+        expect directory.find_rank(" {name.upper_ascii()}") == u32(rank)
+      }
+
+      expect directory.find_rank(each("", "bb", "elan", "zz")) is none
+      (0, 1)
+    },
+  )
+}

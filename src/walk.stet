@@ -1,0 +1,126 @@
+// Follows the trunks from one origin's root, as a packed file's blocks go by.
+//
+// The checksum isn't known until the end, so the bytes may be anything. No bit is decoded twice, so
+// a damaged file can't make a walk take more time or memory than its size allows.
+import cursor
+import cursor/low_bits
+import ./directory { Directory }
+import ./format { Unreadable }
+import ./network { RankId }
+import ./numbers
+
+// A trunk that's been reached gets a ticket, which is its own however many branches lead to it.
+pub type Ticket = u32
+
+// A trunk that's been decoded. The tickets of its branches end at `end` in the walk's `branches`.
+pub data Visit { ticket: Ticket, rank: RankId, crown: u32, end: u32 }
+
+// A shared trunk whose block hasn't come yet. `next` is its rank's next, in order of their numbers.
+data Wait { ticket: Ticket, number: u32, next: u32 }
+
+// The position of no wait. The one that's there ends every list, as its number is the largest.
+const no_wait: u32 = 0
+
+// A trunk whose record is about to be decoded.
+data Due { ticket: Ticket, rank: RankId }
+
+pub type Walk {
+  pub readonly visits: List<Visit>,  // the root's, and then each before those that it leads to
+  pub readonly branches: List<Ticket>,
+  pub readonly ticket_count: u32,
+  waits: List<Wait>,
+  first_waits: List<u32>,  // by rank
+  due: List<Due>,
+}
+
+pub fn Walk.new(file: Directory, origin: RankId) -> Walk fails Unreadable {
+  var walk = Walk {
+    visits: [],
+    branches: [],
+    ticket_count: 0,
+    waits: [Wait { ticket: 0, number: u32.max_value(), next: no_wait }],
+    first_waits: List.filled(file.rank_count(), no_wait),
+    due: [],
+  }
+
+  _ = walk.wait_for(origin, file.roots.at(origin))
+  walk
+}
+
+pub inline fn Walk.needs(self, rank: RankId) -> Bool {
+  (@first_waits.get(rank) else no_wait) != no_wait
+}
+
+// Whether every trunk that was reached has been found.
+pub fn Walk.is_finished(self) -> Bool { @visits.size == @ticket_count }
+
+inline fn Walk.new_ticket(edit self) -> Ticket fails Unreadable {
+  @ticket_count = @ticket_count.checked_add(1) else fail :damaged
+  @ticket_count - 1
+}
+
+fn Walk.wait_for(edit self, rank: RankId, number: u32) -> Ticket fails Unreadable {
+  if rank >= @first_waits.size or number == u32.max_value() { fail :damaged }
+
+  var before = no_wait, at = @first_waits[rank]
+  while @waits[at].number < number { (before, at) = (at, @waits[at].next) }
+  if @waits[at].number == number { return @waits[at].ticket }
+
+  ticket = @new_ticket()
+  added = u32(@waits.size)
+  @waits.push(Wait { ticket, number, next: at })
+  if before == no_wait { @first_waits[rank] = added } else { @waits[before].next = added }
+  ticket
+}
+
+// Decodes the trunks that are waited for in a block of a rank that the walk needs.
+pub fn Walk.read_block(edit self, file: Directory, rank: RankId, block: [u8]) fails Unreadable {
+  require rank < @first_waits.size
+
+  {
+    var input = cursor.new(block)
+    first = input.varint_size()
+    starts = numbers.read(edit input)
+    var bits = low_bits.reader(input.rest)
+    while @needs(rank) {
+      wait = @waits[@first_waits[rank]]
+      if wait.number >= first + starts.count { break }
+
+      @first_waits[rank] = wait.next
+      start = Int(starts.at(wait.number - first))
+      if start < bits.position { fail Unreadable.damaged }
+
+      bits.skip(start - bits.position)
+      @due.push(Due { ticket: wait.ticket, rank })
+      while @due.pop() is some(trunk) { @read_record(file, trunk, edit bits) }
+    }
+  } catch cursor.Error(_) {
+    fail :damaged
+  }
+}
+
+inline fn Walk.read_record(edit self, file: Directory, trunk: Due, edit bits: low_bits.Reader) {
+  crown = u32(bits.unsigned(file.crown_width(trunk.rank)))
+  count = bits.unary()
+  if count > 0 {
+    (first, end) = file.branch_starts.span(trunk.rank)
+    var at = Int(first)
+    for _ in 0..count {
+      at += bits.unary()
+      if at >= end { fail Unreadable.damaged }
+
+      rank = file.branches.at(at)
+      at += 1
+      if bits.unsigned(1) == 1 {
+        @branches.push(@wait_for(rank, u32(bits.unsigned(file.shared_width(rank)))))
+      } else {
+        ticket = @new_ticket()
+        @branches.push(ticket)
+        @due.push(Due { ticket, rank })
+      }
+    }
+  }
+
+  end = u32.of(@branches.size) else fail Unreadable.damaged
+  @visits.push(Visit { ticket: trunk.ticket, rank: trunk.rank, crown, end })
+}
