@@ -105,7 +105,7 @@ simd fn take_another_taxi(
   edit arrivals: List<Trip>,
 ) -> Size {
   carries = map.layout.carries()
-  var start = 0, word_count = tree.onward.size, count: Size = 0
+  var start = 0, word_count = u32(tree.onward.size), count: Size = 0
   while start < survivors.size {
     // Trips that take different routes through the same ranks share a pattern.
     pattern = survivors[start].pattern
@@ -114,10 +114,17 @@ simd fn take_another_taxi(
     trips = survivors[start..end]
     start = end
 
+    // Whether the loop below ends is only known once these have been fetched.
+    map.junctions.prefetch(survivors[min(end + 8, survivors.size - 1)].junction)
+    ahead = map.junctions[survivors[min(end + 3, survivors.size - 1)].junction]
+    map.turns.prefetch(ahead.first_turn)
+    map.rides.prefetch(ahead.first_ride)
+
     junction = map.junctions[trips[0].junction]
-    tree.stops.push(Stop { pattern, rank: junction.rank, first_word: u32(word_count) })
-    first_pattern = u32(word_count * hops_per_word)
+    first_word = word_count
     word_count += junction.hop_words
+    tree.stops.push(Stop { pattern, rank: junction.rank, first_word, end_word: word_count })
+    first_pattern = first_word * hops_per_word
 
     var first_ride = Int(junction.first_ride)
     for set in map.turns[junction.first_turn..junction.end_turn] {
