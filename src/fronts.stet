@@ -39,7 +39,7 @@ pub type Row = [Word; lanes]
 
 pub type Fronts {
   pub readonly rows: List<Row>,
-  staircases: List<Staircase>,
+  staircases: List<Staircase>,  // by rank, once a front has moved
   layout: Layout,
   carries: Word,
   start: Word,
@@ -52,7 +52,7 @@ pub type Fronts {
 pub fn Fronts.new(rank_count: Size, layout: Layout) -> Fronts {
   Fronts {
     rows: List.filled(rank_count, [layout.carries(); lanes]),
-    staircases: List.filled(rank_count, Staircase.new()),
+    staircases: [],
     layout,
     carries: layout.carries(),
     start: layout.start(),
@@ -111,6 +111,7 @@ fn Fronts.add_to_staircase(edit self, rank: Size, cost: Word) -> Bool {
 
   edit row = @rows[rank]
   if row[0] != @moved {
+    @staircases.grow_to(@rows.size, Staircase.new())
     @staircases[rank].clear()
     for word in row { _ = @staircases[rank].add(@layout.cost(word)) }
     row = [@moved; lanes]

@@ -66,6 +66,8 @@ pub fn Network.new(take ranks: List<Name>, take routes: List<Route>) -> Network 
 }
 
 pub fn find_rank(ranks: [Name], name: Str) -> RankId? {
+  require ranks.size <= u32.max_value()
+
   key = rank_key(name)
   u32(try ranks.find_where(rank => rank_key(rank) == key))
 }
@@ -73,5 +75,7 @@ pub fn find_rank(ranks: [Name], name: Str) -> RankId? {
 // The position of the hop that joins these ranks. There has to be one, in a network whose routes
 // are sorted.
 pub inline fn Network.hop_to(self, from: RankId, to: RankId) -> Size {
+  require from < @hops.size
+
   @hops[from].partition_point(hop => hop.to < to)
 }

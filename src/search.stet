@@ -56,11 +56,6 @@ fn turns_from(all: Roads, first_origin: Size, end_origin: Size) -> Turns {
 
       turns.ends.push(turns.words.size)
     }
-
-    search.fronts.clear(origin)
-    for stop in found.stops {
-      for ride in all.rides_from(stop.rank) { search.fronts.clear(ride.to) }
-    }
   }
 
   turns
@@ -73,16 +68,27 @@ pub fn Search.new(map: Roads) -> Search {
 
 // Replaces `tree` with the patterns from this origin, or returns false if a trip costs too much.
 pub fn Search.start_from(edit self, map: Roads, origin: RankId) -> Bool {
-  fits = @run(map, origin, max_taxis: map.rank_count)
-  @fronts.clear_all()
-  fits
+  @run(map, origin, max_taxis: map.rank_count)
 }
 
-// The fronts have to be empty.
-fn Search.run(edit self, map: Roads, origin: RankId, max_taxis: Size) -> Bool {
+// If the last search was small, it's quicker to visit the ranks that it may have reached.
+fn Search.clear(edit self, map: Roads) {
+  if @tree.stops.size > map.rank_count / 16 {
+    @fronts.clear_all()
+  } else {
+    for stop in @tree.stops {
+      @fronts.clear(stop.rank)
+      for ride in map.rides_from(stop.rank) { @fronts.clear(ride.to) }
+    }
+  }
+
   @tree.stops.clear()
   @tree.round_ends.clear()
   @tree.onward.clear()
+}
+
+fn Search.run(edit self, map: Roads, origin: RankId, max_taxis: Size) -> Bool {
+  @clear(map)
   @survivors[0] = Trip { cost: map.layout.start(), rank: origin, junction: origin }
 
   var count = try_to_add(edit @survivors[..1], edit @fronts) else return false

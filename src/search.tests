@@ -61,3 +61,11 @@ test "a search gives up on just the origins whose trips don't fit" {
 test "routes that cost too much have no roads" {
   expect roads_of(network_of(3, [route(0, 1, 16_384, 16_383), route(1, 2, 1, 1)])) is none
 }
+
+test "a small search leaves nothing behind for the next" {
+  islands = List.filled_by(40, at => u32(3 * at)).flat_map(at => {
+    [route(at, at + 1), route(at + 1, at), route(at + 1, at + 2), route(at + 2, at + 1)]
+  })
+
+  expect compare_with_plain_search(network_of(120, islands)) == 0
+}
