@@ -6,42 +6,54 @@ import ./format { Unreadable }
 import ./network { RankId }
 import ./walk { Walk }
 
+must not panic
+
 // A path to the destination, and the numbers at which its first rank's crowns start or stop having
 // it.
-type Ending { ranks: List<RankId>, flips: List<u32> }
+type Ending { start: RankId, rest: Path, flips: List<u32> }
 
-// The position of no node.
+type Path = List<RankId> where 1 <= it.size <= format.longest_ending
+
+// The place of a trunk that isn't kept, which is past the end of any list of nodes.
 const nowhere = u32.max_value()
+
+// A node that's been kept.
+data Top { rank: RankId, position: Size }
 
 // Returns the nodes of an excerpt, with the ranks of the whole file.
 pub fn nodes_toward(destination: RankId, ending_bytes: [u8], found: Walk) -> List<Node>
     fails Unreadable {
   require not found.visits.is_empty()
+  claim if succeeds { not result.is_empty() }
 
   endings = read_endings(destination, ending_bytes) catch cursor.Error(_) { fail :damaged }
-  starts = endings.map(ending => ending.ranks[0])
-  var nodes = List<Node>(), positions = List.filled(found.ticket_count, nowhere)
-  var next = List<Size>(), paths = List<[RankId]>()
+  starts = endings.map(ending => ending.start)
+  var nodes = List<Node>(), places = List.filled(found.ticket_count, nowhere)
+  var next = List<Top>(), paths = List<[RankId]>()
   for at, visit in reverse found.visits {
     if visit.rank != destination {
-      for ticket in found.branches[(found.visits.get(at - 1)?.end else 0)..visit.end] {
-        if positions[ticket] != nowhere { next.push(positions[ticket]) }
+      for ticket in found.branches[visit.start..visit.end] {
+        if nodes.get(places[ticket]) is some(node) {
+          next.push(Top { rank: node.rank, position: places[ticket] })
+        }
       }
 
       for ending in endings[starts.partition_point(rank => rank < visit.rank)..] {
-        if ending.ranks[0] != visit.rank { break }
-        if ending.is_in(visit.crown) { paths.push(ending.ranks[1..]) }
+        if ending.start != visit.rank { break }
+        if ending.is_in(visit.crown) { paths.push(ending.rest) }
       }
 
       if next.is_empty() and paths.is_empty() and at > 0 { continue }
 
-      next.append(add_paths(edit nodes, paths))
+      next.append(add_paths(edit nodes, paths, format.longest_ending))
       paths.clear()
-      next.sort_by(position => nodes[position].rank)
+      next.sort_by(top => top.rank)
     }
 
-    positions[visit.ticket] = u32(nodes.size)
-    nodes.push(Node { rank: visit.rank, next: next.take() })
+    if nodes.size >= nowhere { fail :damaged }
+    places[visit.ticket] = u32(nodes.size)
+    nodes.push(Node { rank: visit.rank, next: next.map(top => top.position) })
+    next.clear()
   }
 
   nodes
@@ -49,16 +61,21 @@ pub fn nodes_toward(destination: RankId, ending_bytes: [u8], found: Walk) -> Lis
 
 fn Ending.is_in(self, crown: u32) -> Bool { @flips.partition_point(flip => flip <= crown) % 2 == 1 }
 
-// Adds sorted paths as trees that share their beginnings, and returns the positions of those trees.
-fn add_paths(edit nodes: List<Node>, paths: [[RankId]]) -> List<Size> {
-  var positions = List<Size>()
-  for alike in paths.chunks_by(path => path[0]) {
-    next = add_paths(edit nodes, alike.filter(path => path.size > 1).map(path => path[1..]))
-    positions.push(nodes.size)
-    nodes.push(Node { rank: alike[0][0], next })
+// Adds sorted paths as trees that share their beginnings, and returns the tops of those trees.
+fn add_paths(edit nodes: List<Node>, paths: [[RankId]], longest: Size) -> List<Top> {
+  require longest <= format.longest_ending
+  decreases longest
+
+  var tops = List<Top>()
+  for alike in paths.chunks_by(path => path.first()) {
+    rank = alike.first()?.first() else continue
+    rests = alike.filter_map(path => path.slice(1, path.size))
+    next = if longest > 0 { add_paths(edit nodes, rests, longest - 1) } else { [] }
+    tops.push(Top { rank, position: nodes.size })
+    nodes.push(Node { rank, next: next.map(top => top.position) })
   }
 
-  positions
+  tops
 }
 
 fn read_endings(destination: RankId, bytes: [u8]) -> List<Ending> {
@@ -67,9 +84,10 @@ fn read_endings(destination: RankId, bytes: [u8]) -> List<Ending> {
     count = input.varint_size()
     if not (1 <= count <= format.longest_ending) { fail Unreadable.damaged }
 
-    var ranks = List.filled_by(count, _ => u32.of(input.varint()) else fail Unreadable.damaged)
-    ranks.push(destination)
-    endings.push(Ending { ranks, flips: read_flips(input.length_prefixed()) })
+    start = u32.of(input.varint()) else fail Unreadable.damaged
+    var rest = List.filled_by(count - 1, _ => u32.of(input.varint()) else fail Unreadable.damaged)
+    rest.push(destination)
+    endings.push(Ending { start, rest, flips: read_flips(input.length_prefixed()) })
   }
 
   endings

@@ -6,6 +6,8 @@
 import crc
 import ./format { Unreadable }
 
+must only panic explicitly
+
 const checksum_size = 4
 
 // The CRC-32 of any bytes that end with their own.
@@ -32,8 +34,10 @@ fn Stream.fill<E>(edit self, read: fn(Size, edit [u8]) -> Size fails E) -> Bool 
   if kept == @buffer.size { @buffer.grow_by(kept / 2 + 1, 0) }
 
   count = read(@offset, edit @buffer[kept..])
+  if count > @buffer.size - kept { panic("a read gets no more than it has room for") }
+
   @end += count
-  @offset += count
+  @offset = Size.of(@offset + count) else panic("a file is smaller than 2^56 bytes")
   @sum = crc.crc32(@sum, @buffer[kept..@end])
   count > 0
 }

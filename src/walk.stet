@@ -9,11 +9,14 @@ import ./format { Unreadable }
 import ./network { RankId }
 import ./numbers
 
+must not panic
+
 // A trunk that's been reached gets a ticket, which is its own however many branches lead to it.
 pub type Ticket = u32
 
-// A trunk that's been decoded. The tickets of its branches end at `end` in the walk's `branches`.
-pub data Visit { ticket: Ticket, rank: RankId, crown: u32, end: u32 }
+// A trunk that's been decoded. The tickets of its branches are at `start..end` in the walk's
+// `branches`.
+pub data Visit { ticket: Ticket, rank: RankId, crown: u32, start: u32, end: u32 }
 
 // A shared trunk whose block hasn't come yet. `next` is its rank's next, in order of their numbers.
 data Wait { ticket: Ticket, number: u32, next: u32 }
@@ -32,19 +35,27 @@ pub type Walk {
   first_waits: List<u32>,  // by rank
   due: List<Due>,
 }
+  claim every visit in @visits {
+    visit.ticket < @ticket_count and visit.start <= visit.end <= @branches.size
+  }
+  claim @ticket_count > 0
+  claim every ticket in @branches { ticket < @ticket_count }
+  claim every wait in @waits { wait.ticket < @ticket_count and wait.next < @waits.size }
+  claim every first in @first_waits { first < @waits.size }
+  claim every trunk in @due { trunk.ticket < @ticket_count }
 
 pub fn Walk.new(file: Directory, origin: RankId) -> Walk fails Unreadable {
-  var walk = Walk {
+  root = Wait { ticket: 0, number: file.roots.at(origin), next: no_wait }
+  var first_waits = List.filled(file.rank_count(), no_wait)
+  first_waits[origin] = 1
+  Walk {
     visits: [],
     branches: [],
-    ticket_count: 0,
-    waits: [Wait { ticket: 0, number: u32.max_value(), next: no_wait }],
-    first_waits: List.filled(file.rank_count(), no_wait),
+    ticket_count: 1,
+    waits: [Wait { ..root, number: u32.max_value() }, root],
+    first_waits,
     due: [],
   }
-
-  _ = walk.wait_for(origin, file.roots.at(origin))
-  walk
 }
 
 pub inline fn Walk.needs(self, rank: RankId) -> Bool {
@@ -52,7 +63,11 @@ pub inline fn Walk.needs(self, rank: RankId) -> Bool {
 }
 
 // Whether every trunk that was reached has been found.
-pub fn Walk.is_finished(self) -> Bool { @visits.size == @ticket_count }
+pub fn Walk.is_finished(self) -> Bool {
+  claim if result { not @visits.is_empty() }
+
+  @visits.size == @ticket_count
+}
 
 inline fn Walk.new_ticket(edit self) -> Ticket fails Unreadable {
   @ticket_count = @ticket_count.checked_add(1) else fail :damaged
@@ -60,6 +75,10 @@ inline fn Walk.new_ticket(edit self) -> Ticket fails Unreadable {
 }
 
 fn Walk.wait_for(edit self, rank: RankId, number: u32) -> Ticket fails Unreadable {
+  claim @ticket_count >= old @ticket_count and @branches == old @branches
+  claim @first_waits.size == old @first_waits.size
+  claim if succeeds { result < @ticket_count }
+
   if rank >= @first_waits.size or number == u32.max_value() { fail :damaged }
 
   var before = no_wait, at = @first_waits[rank]
@@ -67,7 +86,7 @@ fn Walk.wait_for(edit self, rank: RankId, number: u32) -> Ticket fails Unreadabl
   if @waits[at].number == number { return @waits[at].ticket }
 
   ticket = @new_ticket()
-  added = u32(@waits.size)
+  added = u32.of(@waits.size) else fail :damaged
   @waits.push(Wait { ticket, number, next: at })
   if before == no_wait { @first_waits[rank] = added } else { @waits[before].next = added }
   ticket
@@ -100,7 +119,10 @@ pub fn Walk.read_block(edit self, file: Directory, rank: RankId, block: [u8]) fa
 }
 
 inline fn Walk.read_record(edit self, file: Directory, trunk: Due, edit bits: low_bits.Reader) {
+  proved require trunk.ticket < @ticket_count
+
   crown = u32(bits.unsigned(file.crown_width(trunk.rank)))
+  start = u32.of(@branches.size) else fail Unreadable.damaged
   count = bits.unary()
   if count > 0 {
     (first, end) = file.branch_starts.span(trunk.rank)
@@ -122,5 +144,5 @@ inline fn Walk.read_record(edit self, file: Directory, trunk: Due, edit bits: lo
   }
 
   end = u32.of(@branches.size) else fail Unreadable.damaged
-  @visits.push(Visit { ticket: trunk.ticket, rank: trunk.rank, crown, end })
+  @visits.push(Visit { ticket: trunk.ticket, rank: trunk.rank, crown, start, end })
 }
