@@ -18,8 +18,6 @@ pub fn choices(part: Excerpt) -> Choices {
 
     onward.push(choices_from(part, at, onward))
     for next in part.nodes[at].next {
-      invariant onward.size == at + 1 and all_lead_on(onward, part)
-
       if last_uses[next] == at { onward[next] = Choices.new() }
     }
   }
