@@ -2,7 +2,6 @@
 //
 // Nearly every front is short. So it's kept in a row, in no order, where a few vector instructions
 // compare a cost with all of it at once. A longer one moves to a Staircase.
-import hint
 import ./staircase { Cost, Staircase }
 
 // A fare above a time, so that one instruction adds or compares both. Each has a *carry bit* above
@@ -107,8 +106,6 @@ pub inline fn Fronts.add(edit self, rank: Size, cost: Word) -> Bool {
 }
 
 fn Fronts.add_to_staircase(edit self, rank: Size, cost: Word) -> Bool {
-  hint.no_inline()
-
   edit row = @rows[rank]
   if row[0] != @moved {
     @staircases.grow_to(@rows.size, Staircase.new())
