@@ -33,13 +33,31 @@ expect_at_most() {
 
 city 600 > city.csv
 "$PROGRAM" pack city.csv city.taxis
-expect_at_most city.taxis 300000
+expect_at_most city.taxis 150000
 
 city 3000 > region.csv
-"$PROGRAM" pack region.csv region.taxis
-expect_at_most region.taxis 6000000
+"$PROGRAM" pack region.csv region.taxis > out
+grep -q 'Found 22,613,741 transfer patterns' out
+grep -q 'a graph of 5,802,670 edges' out
+expect_at_most region.taxis 2500000
 "$PROGRAM" ask region.taxis "Rank 2999" "Rank 1111" > out
 grep -q ' to Rank 1111  ' out
+
+# Those counts, and this sum of 100 answers, are what the program gave before it was tuned.
+for rank in $(seq 1 30 2999); do
+  "$PROGRAM" ask region.taxis "Rank $rank" "Rank $((rank * 7 % 3000))"
+done | cksum > out
+grep -qx '2651076051 114364' out
+
+# Damage is found wherever it is, though a question decodes little of the file.
+for at in 20000 200000 1000000 1990000; do
+  cp region.taxis bad.taxis
+  printf 'damage' | dd of=bad.taxis bs=1 seek=$at conv=notrunc 2> /dev/null
+  code=0
+  "$PROGRAM" ask bad.taxis "Rank 2999" "Rank 1111" > out 2>&1 || code=$?
+  [ $code = 2 ]
+  grep -q "it's damaged" out
+done
 
 # A line of ranks has the longest trips, and the most to share.
 awk 'BEGIN {

@@ -23,3 +23,10 @@ R30.00, 57 min, 1 change (quickest)
   Khayelitsha to Mitchells Plain  T3  R12.00  15 min + 5 to fill
   Mitchells Plain to Wynberg      T7  R18.00  30 min + 7 to fill
 END
+
+# A file that version 1 wrote gives the same answer, and so does either kind through a pipe.
+old="$(dirname "$0")/cape-town-v1.taxis"
+"$PROGRAM" ask "$old" Khayelitsha Wynberg | diff out -
+for file in "$old" cape-town.taxis; do
+  cat "$file" | "$PROGRAM" ask /dev/stdin Khayelitsha Wynberg | diff out -
+done
