@@ -24,6 +24,7 @@ data Top { rank: RankId, position: Size }
 pub fn nodes_toward(destination: RankId, ending_bytes: [u8], found: Walk) -> List<Node>
     fails Unreadable {
   require not found.visits.is_empty()
+  claim terminates
   claim if succeeds { not result.is_empty() }
 
   endings = read_endings(destination, ending_bytes) catch cursor.Error(_) { fail :damaged }

@@ -41,6 +41,11 @@ pub type Walk {
   claim @ticket_count > 0
   claim every ticket in @branches { ticket < @ticket_count }
   claim every wait in @waits { wait.ticket < @ticket_count and wait.next < @waits.size }
+
+  // No list of waits goes round in a circle.
+  claim every wait in @waits {
+    wait.number < @waits[wait.next].number or wait.number == u32.max_value()
+  }
   claim every first in @first_waits { first < @waits.size }
   claim every trunk in @due { trunk.ticket < @ticket_count }
 
@@ -82,7 +87,12 @@ fn Walk.wait_for(edit self, rank: RankId, number: u32) -> Ticket fails Unreadabl
   if rank >= @first_waits.size or number == u32.max_value() { fail :damaged }
 
   var before = no_wait, at = @first_waits[rank]
-  while @waits[at].number < number { (before, at) = (at, @waits[at].next) }
+  while @waits[at].number < number {
+    decreases u32.max_value() - @waits[at].number
+
+    (before, at) = (at, @waits[at].next)
+  }
+
   if @waits[at].number == number { return @waits[at].ticket }
 
   ticket = @new_ticket()
@@ -95,6 +105,7 @@ fn Walk.wait_for(edit self, rank: RankId, number: u32) -> Ticket fails Unreadabl
 // Decodes the trunks that are waited for in a block of a rank that the walk needs.
 pub fn Walk.read_block(edit self, file: Directory, rank: RankId, block: [u8]) fails Unreadable {
   require rank < @first_waits.size
+  claim terminates
 
   {
     var input = cursor.new(block)
@@ -102,6 +113,8 @@ pub fn Walk.read_block(edit self, file: Directory, rank: RankId, block: [u8]) fa
     starts = numbers.read(edit input)
     var bits = low_bits.reader(input.rest)
     while @needs(rank) {
+      decreases bits.remaining()
+
       wait = @waits[@first_waits[rank]]
       if wait.number >= first + starts.count { break }
 
@@ -111,7 +124,13 @@ pub fn Walk.read_block(edit self, file: Directory, rank: RankId, block: [u8]) fa
 
       bits.skip(start - bits.position)
       @due.push(Due { ticket: wait.ticket, rank })
-      while @due.pop() is some(trunk) { @read_record(file, trunk, edit bits) }
+      spec unread = bits.remaining()
+      while @due.pop() is some(trunk) {
+        invariant bits.remaining() < unread or (bits.remaining() == unread and not @due.is_empty())
+        decreases bits.remaining()
+
+        @read_record(file, trunk, edit bits)
+      }
     }
   } catch cursor.Error(_) {
     fail :damaged
@@ -120,6 +139,7 @@ pub fn Walk.read_block(edit self, file: Directory, rank: RankId, block: [u8]) fa
 
 inline fn Walk.read_record(edit self, file: Directory, trunk: Due, edit bits: low_bits.Reader) {
   proved require trunk.ticket < @ticket_count
+  claim if succeeds { bits.remaining() < old bits.remaining() }
 
   crown = u32(bits.unsigned(file.crown_width(trunk.rank)))
   start = u32.of(@branches.size) else fail Unreadable.damaged
