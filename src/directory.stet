@@ -47,7 +47,12 @@ pub fn Directory.name(self, rank: RankId) -> Name fails Unreadable {
   Name.of(@names.slice(start, end)?.utf8() else "") else fail :damaged
 }
 
-// Ranks are in order of their names' keys.
+pub fn Directory.all_names(self) -> List<Name> fails Unreadable {
+  List.filled_by(@rank_count(), rank => @name(u32(rank)))
+}
+
+// Ranks are in order of their names' keys. A later Unicode may give other keys than the packer had,
+// so every rank is tried before a name is said to be unknown.
 pub fn Directory.find_rank(self, name: Str) -> RankId? fails Unreadable {
   claim terminates
 
@@ -60,7 +65,7 @@ pub fn Directory.find_rank(self, name: Str) -> RankId? fails Unreadable {
     if found < key { low = middle + 1 } else { high = middle }
   }
 
-  none
+  network.find_rank(@all_names(), name)
 }
 
 pub inline fn Directory.crown_width(self, rank: RankId) -> Width fails Unreadable {

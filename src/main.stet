@@ -5,14 +5,14 @@ import system
 import ./excerpt { Excerpt }
 import ./format
 import ./merge
-import ./network { Name, RankId }
+import ./network { Name, UnknownRank }
 import ./packed
 import ./packed_v1
 import ./packer
 import ./query
 import ./report
 import ./route_list
-import ./stream
+import ./stream { Stream }
 import ./walk_v1
 
 // Finds where to change minibus taxis.
@@ -76,58 +76,36 @@ fn Source.is_current(self) -> Bool {
   packed.is_current((at, edit into) => @read_at(at, edit into))
 }
 
-fn Source.ranks(self) -> List<Name> { packed.ranks((at, edit into) => @read_at(at, edit into)) }
-
-fn Source.excerpt(take self, from: Str, to: Str) -> Excerpt {
+fn Source.ranks(take self) -> List<Name> {
   if not @is_current() {
     bytes = @into_bytes()
-    file = packed_v1.open(bytes)
-    (origin, destination) = ends_named(file.city.ranks, from, to)
-    return walk_v1.excerpt_of(file, origin, destination)
+    return packed_v1.open(bytes).city.ranks
   }
 
-  packed.excerpt_of(
-    (at, edit into) => @read_at(at, edit into),
-    directory => {
-      if directory.find_rank(from) is some(origin)
-          and directory.find_rank(to) is some(destination) {
-        if origin != destination { return (origin, destination) }
-      }
-
-      // The fault may be the file's, so check it all before blaming the rider.
-      ends_named(@ranks(), from, to)
-    },
-  )
+  var input = Stream.new()
+  packed.ranks(edit input, (at, edit into) => @read_at(at, edit into))
 }
 
-fn ends_named(ranks: [Name], from: Str, to: Str) -> (RankId, RankId) {
-  (origin, destination) = (rank_named(ranks, from), rank_named(ranks, to))
-  if origin == destination {
-    fail Refusal { message: "you're already at {ranks[origin]}" }
-  }
+fn Source.excerpt(take self, from: Str, to: Str) -> Excerpt {
+  if not @is_current() { return walk_v1.excerpt_in(@into_bytes(), from, to) }
 
-  (origin, destination)
-}
-
-fn rank_named(ranks: [Name], name: Str) -> RankId {
-  network.find_rank(ranks, name) else fail Refusal { message: report.unknown_rank(ranks, name) }
+  var input = Stream.new()
+  packed.excerpt_of(edit input, (at, edit into) => @read_at(at, edit into), from, to)
 }
 
 fn ask(path: Path, from: Str, to: Str) -> u8 {
   part = Source.open(path).excerpt(from, to)
+  if part.origin() == part.destination {
+    fail Refusal { message: "you're already at {part.city.ranks[part.destination]}" }
+  }
+
   choices = query.choices(part)
   Console.print(report.answer(part.city, part.origin(), part.destination, choices))
   if choices.trips.is_empty() { exit_no_trip } else { 0 }
 }
 
 fn list_ranks(path: Path) {
-  source = Source.open(path)
-  if source.is_current() {
-    for name in source.ranks() { Console.print(name) }
-  } else {
-    bytes = source.into_bytes()
-    for name in packed_v1.open(bytes).city.ranks { Console.print(name) }
-  }
+  for name in Source.open(path).ranks() { Console.print(name) }
 }
 
 fn run(command: Command) -> u8 {
@@ -147,6 +125,7 @@ fn main() -> u8 {
   run(command) catch failure {
     message: Text = match failure {
       Refusal(refusal) => refusal.message
+      UnknownRank(unknown) => report.unknown_rank(unknown.ranks, unknown.name)
       route_list.BadLine(line) => "{line}"
       format.Unreadable(reason) => "can't use that file: {reason.message}"
       io.Error(e) => "{e}"

@@ -18,6 +18,9 @@ pub data Route {
   ride_minutes: u32,
 }
 
+// A rider asked for a name that isn't one of these.
+pub data UnknownRank { name: Text, ranks: List<Name> }
+
 // A step from a rank to the rank `to`, which any of the routes at `start..end` will make.
 pub data Hop { to: RankId, start: Size, end: Size }
 

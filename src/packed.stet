@@ -4,11 +4,13 @@ import cursor { Cursor }
 import ./directory { Directory }
 import ./excerpt { Excerpt, Node }
 import ./format { Unreadable }
-import ./network { Name, Network, RankId, Route }
+import ./network { Name, Network, RankId, Route, UnknownRank }
 import ./numbers
 import ./pruning
 import ./stream { Stream }
 import ./walk { Walk }
+
+must not panic
 
 const heading = concat([format.signature, [format.version]])
 
@@ -18,31 +20,25 @@ pub fn is_current<E>(read: fn(Size, edit [u8]) -> Size fails E) -> Bool {
   read(0, edit start) == heading.size and start == heading
 }
 
-pub fn ranks<E>(read: fn(Size, edit [u8]) -> Size fails E) -> List<Name> {
-  var input = Stream.new()
+pub fn ranks<E>(edit input: Stream, read: fn(Size, edit [u8]) -> Size fails E) -> List<Name> {
   bytes = read_directory(edit input, read)
   file = Directory.of(bytes)
-  _ = read_shelf(edit input, [], read)
-  for _ in 0..input.le32(read) {
-    input.skip(4, read)
-    input.skip(input.le32(read), read)
-  }
-
-  _ = read_shelf(edit input, [], read)
-  input.finish(read)
-  List.filled_by(file.rank_count(), rank => file.name(u32(rank)))
+  check_the_rest(edit input, read)
+  file.all_names()
 }
 
-// Returns the patterns between the origin and the destination that `choose` returns. Only the ranks
-// and routes that they use are kept, in the same order.
+// Returns the patterns between the ranks with these names. Only the ranks and routes that they use
+// are kept, in the same order.
 pub fn excerpt_of<E>(
+  edit input: Stream,
   read: fn(Size, edit [u8]) -> Size fails E,
-  choose: fn(Directory) -> (RankId, RankId) fails E,
+  from: Str,
+  to: Str,
 ) -> Excerpt {
-  var input = Stream.new()
   bytes = read_directory(edit input, read)
   file = Directory.of(bytes)
-  (origin, destination) = choose(file)
+  origin = rank_named(file, from, edit input, read)
+  destination = rank_named(file, to, edit input, read)
   endings = read_shelf(edit input, [destination], read)[0]
 
   var found = Walk.new(file, origin)
@@ -62,6 +58,8 @@ pub fn excerpt_of<E>(
   used.push(destination)
   used.sort()
   used.dedup()
+  if used.size > file.rank_count() { fail Unreadable.damaged }
+
   routes = read_shelf(edit input, used, read)
   input.finish(read)
 
@@ -70,6 +68,47 @@ pub fn excerpt_of<E>(
     nodes: nodes.map(node => Node { rank: position_in(used, node.rank), next: node.next }),
     destination: position_in(used, destination),
   }
+}
+
+// The same, for a file that's in memory. A read from a disk can stall, so it's of these two that
+// the code above is proved to end.
+pub fn ranks_in(file: [u8]) -> List<Name> {
+  claim terminates
+
+  var input = Stream.new()
+  ranks(edit input, (at, edit into) => stream.read_from(file, at, edit into))
+}
+
+pub fn excerpt_in(file: [u8], from: Str, to: Str) -> Excerpt {
+  claim terminates
+
+  var input = Stream.new()
+  excerpt_of(edit input, (at, edit into) => stream.read_from(file, at, edit into), from, to)
+}
+
+fn rank_named<E>(
+  file: Directory,
+  name: Str,
+  edit input: Stream,
+  read: fn(Size, edit [u8]) -> Size fails E,
+) -> RankId {
+  if file.find_rank(name) is some(rank) { return rank }
+
+  // The fault may be the file's, so check it all before blaming the rider.
+  check_the_rest(edit input, read)
+  fail UnknownRank { name, ranks: file.all_names() }
+}
+
+// Passes over all that follows the directory.
+fn check_the_rest<E>(edit input: Stream, read: fn(Size, edit [u8]) -> Size fails E) {
+  _ = read_shelf(edit input, [], read)
+  for _ in 0..input.le32(read) {
+    input.skip(4, read)
+    input.skip(input.le32(read), read)
+  }
+
+  _ = read_shelf(edit input, [], read)
+  input.finish(read)
 }
 
 fn read_directory<E>(edit input: Stream, read: fn(Size, edit [u8]) -> Size fails E) -> List<u8> {
@@ -83,6 +122,8 @@ fn read_shelf<E>(
   wanted: [RankId],
   read: fn(Size, edit [u8]) -> Size fails E,
 ) -> List<List<u8>> {
+  claim if succeeds { result.size == wanted.size }
+
   (spans, size) = spans_of(input.bytes(input.le32(read), read), wanted)
   var found = List<List<u8>>(), passed: u32 = 0
   for (start, end) in spans {
@@ -104,10 +145,14 @@ fn spans_of(table: [u8], wanted: [RankId]) -> (List<(u32, u32)>, u32) fails Unre
 
 // Where a rank is in a sorted list, or would be.
 fn position_in(used: [RankId], rank: RankId) -> RankId {
+  require used.size <= u32.max_value()
+
   u32(used.partition_point(each => each < rank))
 }
 
 fn used_network(file: Directory, used: [RankId], shelf: [List<u8>]) -> Network fails Unreadable {
+  require shelf.size == used.size <= u32.max_value()
+
   var routes = List<Route>()
   for from, bytes in shelf {
     var input = cursor.new(bytes)
@@ -122,6 +167,8 @@ fn used_network(file: Directory, used: [RankId], shelf: [List<u8>]) -> Network f
 
 // Returns none if the route doesn't lead to one of the ranks that are used.
 fn read_route(edit input: Cursor, from: RankId, used: [RankId]) -> Route? {
+  require used.size <= u32.max_value()
+
   name = input.length_prefixed()
   rank = read_u32(edit input)
   cents = read_u32(edit input)

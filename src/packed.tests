@@ -27,10 +27,6 @@ test "the format, worked by hand" {
     == resealed(concat(["TAXI", [2], directory, endings, blocks, routes, checksum]))
 }
 
-fn names_in(file: [u8]) -> List<Name> {
-  ranks((at, edit into) => stream.read_from(file, at, edit into))
-}
-
 // The names of the ranks on each path from a node to the destination.
 fn paths_in(found: Excerpt, at: Size) -> List<List<Name>> {
   node = found.nodes[at]
@@ -41,7 +37,7 @@ fn paths_in(found: Excerpt, at: Size) -> List<List<Name>> {
 
 fn compare_with_the_search(city: Network, origin: RankId) {
   file = file_of(city)
-  expect names_in(file) == city.ranks
+  expect ranks_in(file) == city.ranks
 
   var patterns: List<List<Name>> = [[city.ranks[origin]]]
   for pattern in plain_search.patterns_from(city, origin)[1..] {
@@ -72,12 +68,12 @@ test "a file with any bit flipped, or cut short anywhere, is refused" {
   good = file_of(each(network_of(3, [route(0, 1), route(1, 2)]), corridor(8, 1)))
   for at in 0..good.size {
     expect samples.excerpt_of(good[..at], 0, 2) fails :damaged
-    expect names_in(good[..at]) fails :damaged
+    expect ranks_in(good[..at]) fails :damaged
     for bit in 0..8 {
       var flipped = copy good
       flipped[at] ^= u8(1) << bit
       expect samples.excerpt_of(flipped, 0, 2) fails :damaged
-      expect names_in(flipped) fails :damaged
+      expect ranks_in(flipped) fails :damaged
     }
   }
 }
@@ -94,15 +90,18 @@ test "a file that makes no sense is refused, even with the right checksum" {
 test "a rank is found by its name, whatever its case" {
   city = route_list.parse("route,from,to,fare,minutes\nT,Élan,b,1,1\nT,C,a,1,1\nT,Zed,a b,1,1")
   file = file_of(city)
-  _ = excerpt_of(
-    (at, edit into) => stream.read_from(file, at, edit into),
-    directory => {
-      for rank, name in city.ranks {
-        expect directory.find_rank(" {name.upper_ascii()}") == u32(rank)
-      }
+  for name in city.ranks {
+    found = excerpt_in(file, " {name.upper_ascii()}", "zed")
+    expect found.city.ranks[found.origin()] == name
+  }
 
-      expect directory.find_rank(each("", "bb", "elan", "zz")) is none
-      (0, 1)
-    },
-  )
+  unknown = each("", "bb", "elan", "zz")
+  expect excerpt_in(file, unknown, "zed") fails UnknownRank { .. }
+  expect excerpt_in(file, "zed", unknown) fails UnknownRank { .. }
+}
+
+test "a rank is found even if the names are out of order" {
+  city = Network.new(["C", "A", "B"], [route(0, 1), route(1, 2)])
+  found = excerpt_in(file_of(city), "c", "b")
+  expect paths_in(found, found.nodes.size - 1) == [["C", "A", "B"]]
 }

@@ -6,7 +6,6 @@ import ./merge
 import ./packed
 import ./packer
 import ./plain_merge
-import ./stream
 import ./network { Name, Network, RankId, Route }
 import ./plain_packer
 
@@ -84,7 +83,7 @@ pub fn file_of(city: Network) -> List<u8> { packer.pack(city, merge.graph_of(cit
 pub fn v1_file_of(city: Network) -> List<u8> { plain_packer.pack(city, plain_merge.graph_of(city)) }
 
 pub fn excerpt_of(file: [u8], from: RankId, to: RankId) -> Excerpt {
-  packed.excerpt_of((at, edit into) => stream.read_from(file, at, edit into), _ => (from, to))
+  packed.excerpt_in(file, "Rank {from}", "Rank {to}")
 }
 
 // Makes a file's checksum right for whatever it holds.

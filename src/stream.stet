@@ -37,7 +37,7 @@ fn Stream.fill<E>(edit self, read: fn(Size, edit [u8]) -> Size fails E) -> Bool 
   if count > @buffer.size - kept { panic("a read gets no more than it has room for") }
 
   @end += count
-  @offset = Size.of(@offset + count) else panic("a file is smaller than 2^56 bytes")
+  @offset = Size.of(@offset + count) else fail Unreadable.damaged
   @sum = crc.crc32(@sum, @buffer[kept..@end])
   count > 0
 }

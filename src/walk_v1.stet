@@ -1,8 +1,19 @@
 // Walks the graph of a version 1 file from the origin's root.
 import ./excerpt { Excerpt }
 import ./format { Unreadable }
-import ./network { RankId }
+import ./network { Name, RankId, UnknownRank }
 import ./packed_v1 { Node, Packed }
+
+// Returns the patterns between the ranks with these names.
+pub fn excerpt_in(bytes: [u8], from: Str, to: Str) -> Excerpt {
+  file = packed_v1.open(bytes)
+  (origin, destination) = (rank_named(file.city.ranks, from), rank_named(file.city.ranks, to))
+  excerpt_of(file, origin, destination)
+}
+
+fn rank_named(ranks: [Name], name: Str) -> RankId {
+  network.find_rank(ranks, name) else fail UnknownRank { name, ranks }
+}
 
 pub fn excerpt_of(take file: Packed, origin: RankId, destination: RankId) -> Excerpt
     fails Unreadable {
