@@ -2,7 +2,7 @@
 // trunks.
 import cursor
 import ./format { Unreadable }
-import ./network { Name, RankId }
+import ./network { Name, RankId, rank_key }
 import ./numbers { Numbers }
 
 must not panic
@@ -48,19 +48,34 @@ pub fn Directory.name(self, rank: RankId) -> Name fails Unreadable {
 }
 
 pub fn Directory.all_names(self) -> List<Name> fails Unreadable {
-  List.filled_by(@rank_count(), rank => @name(u32(rank)))
+  claim if succeeds {
+    result.size == @rank_count()
+      and every rank in u32(0)..@rank_count() { @name(rank) returns name and name == result[rank] }
+  }
+
+  var names = List<Name>()
+  for rank in u32(0)..@rank_count() { names.push(@name(rank)) }
+  names
 }
 
 // Ranks are in order of their names' keys. A later Unicode may give other keys than the packer had,
 // so every rank is tried before a name is said to be unknown.
 pub fn Directory.find_rank(self, name: Str) -> RankId? fails Unreadable {
   claim terminates
+  claim if succeeds {
+    match result {
+      some(rank) => rank < @rank_count() and rank_key(@name(rank)) == rank_key(name)
+      none => every rank in u32(0)..@rank_count() {
+        @name(rank) returns other and rank_key(other) != rank_key(name)
+      }
+    }
+  }
 
-  key = network.rank_key(name)
+  key = rank_key(name)
   var low: u32 = 0, high = @rank_count()
   while low < high {
     middle = low + (high - low) / 2
-    found = network.rank_key(@name(middle))
+    found = rank_key(@name(middle))
     if found == key { return middle }
     if found < key { low = middle + 1 } else { high = middle }
   }

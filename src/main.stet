@@ -87,6 +87,8 @@ fn Source.ranks(take self) -> List<Name> {
 }
 
 fn Source.excerpt(take self, from: Str, to: Str) -> Excerpt {
+  claim if succeeds { result.joins(from, to) }
+
   if not @is_current() { return walk_v1.excerpt_in(@into_bytes(), from, to) }
 
   var input = Stream.new()

@@ -70,6 +70,10 @@ pub fn Network.new(take ranks: List<Name>, take routes: List<Route>) -> Network 
 
 pub fn find_rank(ranks: [Name], name: Str) -> RankId? {
   require ranks.size <= u32.max_value()
+  claim match result {
+    some(rank) => rank < ranks.size and rank_key(ranks[rank]) == rank_key(name)
+    none => every rank in ranks { rank_key(rank) != rank_key(name) }
+  }
 
   key = rank_key(name)
   u32(try ranks.find_where(rank => rank_key(rank) == key))

@@ -4,7 +4,7 @@ import cursor { Cursor }
 import ./directory { Directory }
 import ./excerpt { Excerpt, Node }
 import ./format { Unreadable }
-import ./network { Name, Network, RankId, Route, UnknownRank }
+import ./network { Name, Network, RankId, Route, UnknownRank, rank_key }
 import ./numbers
 import ./pruning
 import ./stream { Stream }
@@ -35,6 +35,8 @@ pub fn excerpt_of<E>(
   from: Str,
   to: Str,
 ) -> Excerpt {
+  claim if succeeds { result.joins(from, to) }
+
   bytes = read_directory(edit input, read)
   file = Directory.of(bytes)
   origin = rank_named(file, from, edit input, read)
@@ -43,6 +45,8 @@ pub fn excerpt_of<E>(
 
   var found = Walk.new(file, origin)
   for _ in 0..input.le32(read) {
+    invariant found.starts_at(origin)
+
     (rank, size) = (input.le32(read), input.le32(read))
     if found.needs(rank) {
       found.read_block(file, rank, input.bytes(size, read))
@@ -54,20 +58,14 @@ pub fn excerpt_of<E>(
   if not found.is_finished() { fail Unreadable.damaged }
 
   nodes = pruning.nodes_toward(destination, endings, found)
-  var used = nodes.map(node => node.rank)
-  used.push(destination)
-  used.sort()
-  used.dedup()
+  used = ranks_used(nodes, destination)
   if used.size > file.rank_count() { fail Unreadable.damaged }
 
   routes = read_shelf(edit input, used, read)
   input.finish(read)
 
-  Excerpt {
-    city: used_network(file, used, routes),
-    nodes: nodes.map(node => Node { rank: position_in(used, node.rank), next: node.next }),
-    destination: position_in(used, destination),
-  }
+  city = used_network(file, used, routes)
+  Excerpt.new(city, renumbered(nodes, used), position_in(used, destination))
 }
 
 // The same, for a file that's in memory. A read from a disk can stall, so it's of these two that
@@ -92,6 +90,8 @@ fn rank_named<E>(
   edit input: Stream,
   read: fn(Size, edit [u8]) -> Size fails E,
 ) -> RankId {
+  claim if succeeds { rank_key(file.name(result)) == rank_key(name) }
+
   if file.find_rank(name) is some(rank) { return rank }
 
   // The fault may be the file's, so check it all before blaming the rider.
@@ -143,15 +143,49 @@ fn spans_of(table: [u8], wanted: [RankId]) -> (List<(u32, u32)>, u32) fails Unre
   (wanted.map(rank => starts.span(rank)), starts.at(Int(starts.count) - 1))
 }
 
+spec fn is_rising(ranks: [RankId]) -> Bool {
+  every j in 0..ranks.size {
+    every i in 0..j { ranks[i] < ranks[j] }
+  }
+}
+
+// An excerpt knows each rank by its position in this list.
+fn ranks_used(nodes: [Node], destination: RankId) -> List<RankId> {
+  claim is_rising(result) and result.has(destination)
+  claim every node in nodes { result.has(node.rank) }
+
+  var used = nodes.map(node => node.rank)
+  used.push(destination)
+  used.sort()
+  used.dedup()
+  used
+}
+
+fn renumbered(nodes: [Node], used: [RankId]) -> List<Node> {
+  require used.size <= u32.max_value()
+  proved require is_rising(used) and every node in nodes { used.has(node.rank) }
+  claim result.size == nodes.size
+  claim every at, node in result {
+    used.get(node.rank) == nodes[at].rank and node.next == nodes[at].next
+  }
+
+  nodes.map(node => Node { rank: position_in(used, node.rank), next: node.next })
+}
+
 // Where a rank is in a sorted list, or would be.
 fn position_in(used: [RankId], rank: RankId) -> RankId {
   require used.size <= u32.max_value()
+  claim if is_rising(used) and used.has(rank) { used.get(result) == rank }
 
   u32(used.partition_point(each => each < rank))
 }
 
 fn used_network(file: Directory, used: [RankId], shelf: [List<u8>]) -> Network fails Unreadable {
   require shelf.size == used.size <= u32.max_value()
+  claim if succeeds {
+    result.ranks.size == used.size
+      and every at, rank in used { file.name(rank) == result.ranks[at] }
+  }
 
   var routes = List<Route>()
   for from, bytes in shelf {

@@ -1,7 +1,7 @@
 // Keeps the trunks of a walk that lead to the destination, and adds the endings that get there.
 import cursor
 import cursor/low_bits
-import ./excerpt { Node }
+import ./excerpt { Node, lead_back }
 import ./format { Unreadable }
 import ./network { RankId }
 import ./walk { Walk }
@@ -25,15 +25,22 @@ pub fn nodes_toward(destination: RankId, ending_bytes: [u8], found: Walk) -> Lis
     fails Unreadable {
   require not found.visits.is_empty()
   claim terminates
-  claim if succeeds { not result.is_empty() }
+  claim if succeeds {
+    lead_back(result) and result.last()?.rank == found.visits[0].rank
+  }
 
   endings = read_endings(destination, ending_bytes) catch cursor.Error(_) { fail :damaged }
   starts = endings.map(ending => ending.start)
   var nodes = List<Node>(), places = List.filled(found.ticket_count, nowhere)
   var next = List<Top>(), paths = List<[RankId]>()
   for at, visit in reverse found.visits {
+    invariant lead_back(nodes) and next.is_empty()
+    invariant at > 0 or nodes.last()?.rank == found.visits[0].rank
+
     if visit.rank != destination {
       for ticket in found.branches[visit.start..visit.end] {
+        invariant every top in next { top.position < nodes.size }
+
         if nodes.get(places[ticket]) is some(node) {
           next.push(Top { rank: node.rank, position: places[ticket] })
         }
@@ -65,7 +72,10 @@ fn Ending.is_in(self, crown: u32) -> Bool { @flips.partition_point(flip => flip 
 // Adds sorted paths as trees that share their beginnings, and returns the tops of those trees.
 fn add_paths(edit nodes: List<Node>, paths: [[RankId]], longest: Size) -> List<Top> {
   require longest <= format.longest_ending
+  proved require lead_back(nodes)
   decreases longest
+  claim lead_back(nodes) and nodes.size >= old nodes.size
+  claim every top in result { top.position < nodes.size }
 
   var tops = List<Top>()
   for alike in paths.chunks_by(path => path.first()) {

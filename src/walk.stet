@@ -49,7 +49,15 @@ pub type Walk {
   claim every first in @first_waits { first < @waits.size }
   claim every trunk in @due { trunk.ticket < @ticket_count }
 
+// Whether the first visit is to this rank, or will be.
+pub spec fn Walk.starts_at(self, origin: RankId) -> Bool {
+  if @visits.size > 0 { return @visits[0].rank == origin }
+  every rank, first in @first_waits { first == no_wait or rank == origin }
+}
+
 pub fn Walk.new(file: Directory, origin: RankId) -> Walk fails Unreadable {
+  claim if succeeds { result.starts_at(origin) }
+
   root = Wait { ticket: 0, number: file.roots.at(origin), next: no_wait }
   var first_waits = List.filled(file.rank_count(), no_wait)
   first_waits[origin] = 1
@@ -81,7 +89,7 @@ inline fn Walk.new_ticket(edit self) -> Ticket fails Unreadable {
 
 fn Walk.wait_for(edit self, rank: RankId, number: u32) -> Ticket fails Unreadable {
   claim @ticket_count >= old @ticket_count and @branches == old @branches
-  claim @first_waits.size == old @first_waits.size
+  claim @first_waits.size == old @first_waits.size and @visits == old @visits
   claim if succeeds { result < @ticket_count }
 
   if rank >= @first_waits.size or number == u32.max_value() { fail :damaged }
@@ -102,10 +110,18 @@ fn Walk.wait_for(edit self, rank: RankId, number: u32) -> Ticket fails Unreadabl
   ticket
 }
 
+// Whether it has the same first visit as before, or has made its first at this rank.
+spec fn Walk.goes_on_from(self, before: Walk, rank: RankId) -> Bool {
+  @visits.size > 0 and @visits[0].rank == (before.visits.first()?.rank else rank)
+}
+
 // Decodes the trunks that are waited for in a block of a rank that the walk needs.
 pub fn Walk.read_block(edit self, file: Directory, rank: RankId, block: [u8]) fails Unreadable {
   require rank < @first_waits.size
   claim terminates
+  claim every origin: RankId {
+    if succeeds and (old self).starts_at(origin) and (old self).needs(rank) { @starts_at(origin) }
+  }
 
   {
     var input = cursor.new(block)
@@ -113,6 +129,7 @@ pub fn Walk.read_block(edit self, file: Directory, rank: RankId, block: [u8]) fa
     starts = numbers.read(edit input)
     var bits = low_bits.reader(input.rest)
     while @needs(rank) {
+      invariant identical(self, old self) or @goes_on_from(old self, rank)
       decreases bits.remaining()
 
       wait = @waits[@first_waits[rank]]
@@ -127,6 +144,8 @@ pub fn Walk.read_block(edit self, file: Directory, rank: RankId, block: [u8]) fa
       spec unread = bits.remaining()
       while @due.pop() is some(trunk) {
         invariant bits.remaining() < unread or (bits.remaining() == unread and not @due.is_empty())
+        invariant @goes_on_from(old self, rank)
+          or (@visits == old @visits and @due.last()?.rank == rank)
         decreases bits.remaining()
 
         @read_record(file, trunk, edit bits)
@@ -140,6 +159,7 @@ pub fn Walk.read_block(edit self, file: Directory, rank: RankId, block: [u8]) fa
 inline fn Walk.read_record(edit self, file: Directory, trunk: Due, edit bits: low_bits.Reader) {
   proved require trunk.ticket < @ticket_count
   claim if succeeds { bits.remaining() < old bits.remaining() }
+  claim if succeeds { @goes_on_from(old self, trunk.rank) }
 
   crown = u32(bits.unsigned(file.crown_width(trunk.rank)))
   start = u32.of(@branches.size) else fail Unreadable.damaged

@@ -6,6 +6,8 @@ import ./packed_v1 { Node, Packed }
 
 // Returns the patterns between the ranks with these names.
 pub fn excerpt_in(bytes: [u8], from: Str, to: Str) -> Excerpt {
+  claim if succeeds { result.joins(from, to) }
+
   file = packed_v1.open(bytes)
   (origin, destination) = (rank_named(file.city.ranks, from), rank_named(file.city.ranks, to))
   excerpt_of(file, origin, destination)
@@ -17,25 +19,38 @@ fn rank_named(ranks: [Name], name: Str) -> RankId {
 
 pub fn excerpt_of(take file: Packed, origin: RankId, destination: RankId) -> Excerpt
     fails Unreadable {
-  require origin < file.city.ranks.size
+  require origin < file.city.ranks.size and destination < file.city.ranks.size
+  claim if succeeds {
+    result.city == old file.city and result.origin() == origin and result.destination == destination
+  }
 
   // In the order of their records, nodes come after all that they lead to.
   root = file.root(origin)
   var nodes = List<excerpt.Node>(), positions = Map<Node, Size>()
   for node in nodes_from(file, root, destination).keys().sorted_by(each => each.record) {
+    invariant excerpt.lead_back(nodes)
+    invariant every kept in nodes { kept.rank < file.city.ranks.size }
+    invariant every _, position in positions { position < nodes.size }
+
     next = next_nodes(file, node, destination).filter_map(each => positions.get(each))
-    if next.is_empty() and node.rank != destination and node != root { continue }
+    if next.is_empty() and node.rank != destination { continue }
 
     positions[node] = nodes.size
     nodes.push(excerpt.Node { rank: node.rank, next })
   }
 
-  Excerpt { city: file.into_city(), nodes, destination }
+  next = next_nodes(file, root, destination).filter_map(each => positions.get(each))
+  nodes.push(excerpt.Node { rank: origin, next })
+  Excerpt.new(file.into_city(), nodes, destination)
 }
 
-// The root, and the nodes that may lie between it and the destination.
+// The nodes after the root that may lead to the destination.
 fn nodes_from(file: Packed, root: Node, destination: RankId) -> Set<Node> {
-  var seen = Set.of([root]), waiting: List<Node> = [root]
+  claim if succeeds {
+    every node in result { node.rank < file.city.ranks.size }
+  }
+
+  var seen = Set<Node>(), waiting: List<Node> = [root]
   while waiting.pop() is some(node) {
     for next in next_nodes(file, node, destination) {
       if seen.add(next) { waiting.push(next) }
@@ -47,6 +62,10 @@ fn nodes_from(file: Packed, root: Node, destination: RankId) -> Set<Node> {
 
 // A walk stops at the destination, and passes over the patterns that end anywhere else.
 fn next_nodes(file: Packed, node: Node, destination: RankId) -> List<Node> {
+  claim if succeeds {
+    every next in result { next.rank < file.city.ranks.size }
+  }
+
   if node.rank == destination { return [] }
 
   file.edges(node)
