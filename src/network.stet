@@ -33,6 +33,9 @@ pub type Network {
   claim every from, leaving in @hops {
     every hop in leaving { hop.to < @ranks.size and is_served(from, hop, @routes) }
   }
+  claim every at, route in @routes {
+    route.from < @hops.size and any hop in @hops[route.from] { hop.start <= at < hop.end }
+  }
 
 // Whether all the routes that a hop names go its way.
 spec fn is_served(from: Int, hop: Hop, routes: [Route]) -> Bool {
@@ -57,6 +60,10 @@ pub fn Network.new(take ranks: List<Name>, take routes: List<Route>) -> Network 
 
   var hops = List.filled(ranks.size, List<Hop>())
   for at, route in routes {
+    invariant every done in 0..at {
+      any hop in hops[routes[done].from] { hop.start <= done < hop.end }
+    }
+
     edit leaving = hops[route.from]
     if leaving.last() is some(last) and last.to == route.to and last.end == at {
       leaving[leaving.size - 1].end = at + 1

@@ -1,28 +1,50 @@
 // Answers a rider's question by pricing the patterns that lead to the destination.
-import ./excerpt { Excerpt }
-import ./network { Network, RankId }
+import ./excerpt { Excerpt, Node }
+import ./network { Network, RankId, Route }
 import ./trips { Choices, Trip }
 
 pub fn choices(part: Excerpt) -> Choices {
   claim all_run(result, part.city, part.origin(), part.destination)
+  claim miss_nothing(result, part, part.nodes.size - 1)
 
-  var last_uses = List.filled(part.nodes.size, 0)
-  for at, node in part.nodes {
-    for next in node.next { last_uses[next] = at }
-  }
+  last_uses = last_uses_of(part.nodes)
 
   // The choices from each node on are worked out once, however many patterns share that node.
   var onward = List<Choices>()
   for at in 0..part.nodes.size - 1 {
     invariant onward.size == at and all_lead_on(onward, part)
+    invariant every done in 0..at {
+      last_uses[done] < at or miss_nothing(onward[done], part, done)
+    }
 
     onward.push(choices_from(part, at, onward))
     for next in part.nodes[at].next {
+      invariant onward.size == at + 1 and all_lead_on(onward, part)
+      invariant every done in 0..at + 1 {
+        last_uses[done] <= at or miss_nothing(onward[done], part, done)
+      }
+
       if last_uses[next] == at { onward[next] = Choices.new() }
     }
   }
 
   choices_from(part, part.nodes.size - 1, onward)
+}
+
+// For each node, the position of the last one that leads to it.
+fn last_uses_of(nodes: [Node]) -> List<Int> {
+  proved require excerpt.lead_back(nodes)
+  claim result.size == nodes.size
+  claim every at, node in nodes {
+    every next in node.next { result[next] >= at }
+  }
+
+  var last_uses = List.filled(nodes.size, 0)
+  for at, node in nodes {
+    for next in node.next { last_uses[next] = at }
+  }
+
+  last_uses
 }
 
 // Whether every trip goes between these ranks, and only by the city's routes.
@@ -41,9 +63,50 @@ spec fn all_lead_on(onward: [Choices], part: Excerpt) -> Bool {
   }
 }
 
+// Whether a rider can go by these legs along one of the patterns from this node to the destination.
+pub spec fn is_pattern(part: Excerpt, at: Int, legs: [Route]) -> Bool {
+  decreases legs.size
+
+  node = part.nodes.get(at) else return false
+  if node.rank == part.destination { return legs.size == 0 }
+  legs.size > 0
+    and part.city.routes.has(legs[0])
+    and legs[0].from == node.rank
+    and any next in node.next {
+      part.nodes.get(next)?.rank == legs[0].to and is_pattern(part, next, legs[1..])
+    }
+}
+
+// Whether no way along the patterns from this node is better than the trips that were found.
+pub spec fn miss_nothing(found: Choices, part: Excerpt, at: Int) -> Bool {
+  every legs: List<Route> {
+    if is_pattern(part, at, legs) { found.covers(legs) }
+  }
+}
+
+// Whether every trip that takes this route and then one of the rest is covered.
+spec fn covers_after(found: Choices, route: Route, rest: [Trip]) -> Bool {
+  every trip in rest { found.covers([route] + trip.legs) }
+}
+
+// The same, for every route between two ranks.
+spec fn covers_step(
+  found: Choices,
+  city: Network,
+  from: RankId,
+  to: RankId,
+  rest: Choices,
+) -> Bool {
+  every route in city.routes {
+    if route.from == from and route.to == to { covers_after(found, route, rest.trips) }
+  }
+}
+
 fn choices_from(part: Excerpt, at: Size, onward: [Choices]) -> Choices {
-  proved require at < part.nodes.size and all_lead_on(onward, part)
+  proved require onward.size == at < part.nodes.size and all_lead_on(onward, part)
+  proved require every next in part.nodes[at].next { miss_nothing(onward[next], part, next) }
   claim all_run(result, part.city, part.nodes[at].rank, part.destination)
+  claim miss_nothing(result, part, at)
 
   node = part.nodes[at]
   var found = Choices.new()
@@ -52,14 +115,55 @@ fn choices_from(part: Excerpt, at: Size, onward: [Choices]) -> Choices {
     return found
   }
 
-  for next in node.next {
-    rest = onward[next]
-    hop = part.city.hops[node.rank].first_where(each => each.to == part.nodes[next].rank)
-      else continue
-    for route in part.city.routes[hop.start..hop.end] {
-      for trip in rest.trips { found.offer(trip.preceded_by(route)) }
+  for done, next in node.next {
+    invariant all_run(found, part.city, node.rank, part.destination)
+    invariant every each in node.next[..done] {
+      covers_step(found, part.city, node.rank, part.nodes[each].rank, onward[each])
     }
+
+    offer_step(edit found, part, node.rank, part.nodes[next].rank, onward[next])
   }
 
   found
+}
+
+// Offers each route between two ranks, followed by each of the choices from the second.
+fn offer_step(edit found: Choices, part: Excerpt, from: RankId, to: RankId, rest: Choices) {
+  proved require from < part.city.ranks.size and all_run(found, part.city, from, part.destination)
+  proved require all_run(rest, part.city, to, part.destination)
+  claim all_run(found, part.city, from, part.destination)
+  claim found.covers_all(old found) and covers_step(found, part.city, from, to, rest)
+
+  (hops, routes) = (part.city.hops[from], part.city.routes)
+  for done, hop in hops {
+    invariant all_run(found, part.city, from, part.destination) and found.covers_all(old found)
+    invariant every each in hops[..done] {
+      each.to != to
+        or every at in each.start..each.end { covers_after(found, routes[at], rest.trips) }
+    }
+
+    if hop.to != to { continue }
+
+    spec before = found
+    for at in hop.start..hop.end {
+      invariant all_run(found, part.city, from, part.destination) and found.covers_all(before)
+      invariant every each in hop.start..at { covers_after(found, routes[each], rest.trips) }
+
+      offer_route(edit found, routes[at], rest)
+    }
+  }
+}
+
+fn offer_route(edit found: Choices, route: Route, rest: Choices) {
+  proved require every trip in rest.trips { trip.origin == route.to }
+  claim found.covers_all(old found) and covers_after(found, route, rest.trips)
+  claim every kept in found.trips {
+    (old found).trips.has(kept) or any trip in rest.trips { kept.legs == [route] + trip.legs }
+  }
+
+  for done, trip in rest.trips {
+    invariant found.covers_all(old found) and covers_after(found, route, rest.trips[..done])
+
+    found.offer(trip.preceded_by(route))
+  }
 }

@@ -87,6 +87,13 @@ test "a hub can have more hops than a word has bits" {
   }
 }
 
+test "rival routes are all tried, even if they aren't next to each other" {
+  routes = [route(0, 1, 100, 9), route(0, 2), route(0, 1, 900, 1)]
+  nodes = [Node { rank: 1, next: [] }, Node { rank: 0, next: [0] }]
+  part = Excerpt.new(Network.new(["A", "B", "C"], routes), nodes, 1)
+  expect choices(part).trips.map(trip => trip.cents) == [100, 900]
+}
+
 test "the largest fares and times add up exactly" {
   most = u32.max_value()
   first = Route { ..route(0, 1, most, most), wait_minutes: most }

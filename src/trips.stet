@@ -8,12 +8,18 @@ pub type Trip {
   pub readonly cents: Int,
   pub readonly minutes: Int,
 }
-  claim @cents == @legs.sum(leg => Int(leg.cents))
-  claim @minutes == @legs.sum(leg => Int(leg.wait_minutes) + Int(leg.ride_minutes))
+  claim @cents == fare_of(@legs)
+  claim @minutes == time_of(@legs)
   claim leads(@legs, @origin, @destination)
 
+pub spec fn fare_of(legs: [Route]) -> Int { legs.sum(leg => Int(leg.cents)) }
+
+pub spec fn time_of(legs: [Route]) -> Int {
+  legs.sum(leg => Int(leg.wait_minutes) + Int(leg.ride_minutes))
+}
+
 // Whether a rider can take these legs one after another, from the origin to the destination.
-spec fn leads(legs: [Route], origin: RankId, destination: RankId) -> Bool {
+pub spec fn leads(legs: [Route], origin: RankId, destination: RankId) -> Bool {
   if legs.size == 0 { return origin == destination }
   legs[0].from == origin
     and legs[legs.size - 1].to == destination
@@ -54,6 +60,18 @@ pub type Choices { pub readonly trips: List<Trip> }
 
 spec fn has_an_advantage(trip: Trip, other: Trip) -> Bool {
   trip.cents < other.cents or trip.minutes < other.minutes or trip.legs.size < other.legs.size
+}
+
+// Whether a listed trip is at least as good on all three measures as taking these legs.
+pub spec fn Choices.covers(self, legs: [Route]) -> Bool {
+  any trip in @trips {
+    trip.cents <= fare_of(legs) and trip.minutes <= time_of(legs) and trip.legs.size <= legs.size
+  }
+}
+
+// Whether it covers every trip that the other does.
+pub spec fn Choices.covers_all(self, other: Choices) -> Bool {
+  every listed in other.trips { @covers(listed.legs) }
 }
 
 pub fn Choices.new() -> Choices { Choices { trips: [] } }
