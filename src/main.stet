@@ -96,13 +96,24 @@ fn Source.excerpt(take self, from: Str, to: Str) -> Excerpt {
 }
 
 fn ask(path: Path, from: Str, to: Str) -> u8 {
+  // All that's printed is the answer for the two ranks that the rider named.
+  claim before Console.print(text) {
+    any Source.excerpt returned part {
+      part.joins(from, to)
+        and part.origin() != part.destination
+        and text == report.answer(part, query.choices(part))
+    }
+  }
+
+  claim if succeeds { Console.print.calls.size == 1 }
+
   part = Source.open(path).excerpt(from, to)
   if part.origin() == part.destination {
     fail Refusal { message: "you're already at {part.city.ranks[part.destination]}" }
   }
 
   choices = query.choices(part)
-  Console.print(report.answer(part.city, part.origin(), part.destination, choices))
+  Console.print(report.answer(part, choices))
   if choices.trips.is_empty() { exit_no_trip } else { 0 }
 }
 

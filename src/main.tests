@@ -90,6 +90,24 @@ test "a lone choice isn't compared with anything" with scenarios {
   })
 }
 
+test "trips that tie on a measure aren't marked for it" with scenarios {
+  with_city(() => {
+    write_file(
+      "ties.csv",
+      """
+        route,from,to,fare,minutes
+        Slow,A,C,10,30
+        Fast,A,C,20,20
+        First,A,B,5,10
+        Second,B,C,5,10
+        """,
+    )
+    expect run_command("pack ties.csv ties.taxis").exit_code == 0
+    expect run_command("ask ties.taxis A C").stdout.lines().filter(line => line.starts_with("R"))
+      == ["R10.00, 20 min, 1 change", "R10.00, 30 min, direct", "R20.00, 20 min, direct"]
+  })
+}
+
 test "a route is never ridden against its direction" with scenarios {
   with_city(() => {
     expect run_command("ask city.taxis Wynberg Nyanga")

@@ -6,6 +6,8 @@ import ./trips { Choices, Trip }
 pub fn choices(part: Excerpt) -> Choices {
   claim all_run(result, part.city, part.origin(), part.destination)
   claim miss_nothing(result, part, part.nodes.size - 1)
+  claim never panics except [trips.sum_overflowed]
+  claim terminates
 
   last_uses = last_uses_of(part.nodes)
 
@@ -48,7 +50,7 @@ fn last_uses_of(nodes: [Node]) -> List<Int> {
 }
 
 // Whether every trip goes between these ranks, and only by the city's routes.
-spec fn all_run(found: Choices, city: Network, origin: RankId, destination: RankId) -> Bool {
+pub spec fn all_run(found: Choices, city: Network, origin: RankId, destination: RankId) -> Bool {
   every trip in found.trips {
     trip.origin == origin
       and trip.destination == destination

@@ -1,8 +1,10 @@
 // Puts results into the words that the command prints.
 import unicode
+import ./excerpt { Excerpt }
 import ./graph { Graph }
 import ./network { Name, Network, Rand, RankId, Route }
-import ./trips { Choices, Trip }
+import ./query
+import ./trips { Choices, Trip, fare_of, time_of }
 
 const max_suggestions = 5
 
@@ -26,24 +28,67 @@ pub fn unknown_rank(ranks: [Name], name: Str) -> Text {
   "{message}. Did you mean {similar.first_items(max_suggestions).join(" or ")}?"
 }
 
-// The cheapest trip comes first, and the quicker of two that cost the same.
-pub fn answer(city: Network, origin: RankId, destination: RankId, choices: Choices) -> Text {
-  journey = between(city, origin, destination)
+pub fn answer(part: Excerpt, choices: Choices) -> Text {
+  proved require query.all_run(choices, part.city, part.origin(), part.destination)
+  claim never panics
+  claim terminates
+
+  // Every choice is shown once, under the names of the excerpt's own ends.
+  spec from = part.city.ranks[part.origin()]
+  spec to = part.city.ranks[part.destination]
+  spec count = choices.trips.size
+  claim if count == 0 { result == "No taxis lead from {from} to {to}." }
+  claim if count > 0 {
+    result
+      == "{from} to {to}: {count.with_noun("choice", "choices")}"
+        + in_order(choices).map(trip => paragraph(part.city, trip, choices.trips)).join("")
+  }
+
+  journey = between(part.city, part.origin(), part.destination)
   if choices.trips.is_empty() { return "No taxis lead from {journey}." }
 
-  var text = "{journey}: {choices.trips.size.with_noun("choice", "choices")}"
-  for trip in choices.trips.sorted_by(each => (each.cents, each.minutes)) {
-    text.add("\n\n{headline(trip)}{distinctions(trip, choices.trips)}")
-    rows = trip.legs.map(leg => leg_cells(city, leg))
-    for line in unicode.format_table(rows, [:left, :left, :right]).lines() {
-      text.add("\n  {line}")
+  paragraphs = in_order(choices).map(trip => paragraph(part.city, trip, choices.trips))
+  "{journey}: {choices.trips.size.with_noun("choice", "choices")}" + paragraphs.join("")
+}
+
+// The cheapest trip comes first, and the quicker of two that cost the same.
+fn in_order(choices: Choices) -> List<Trip> {
+  claim is_permutation(result, choices.trips)
+  claim every j, later in result {
+    every earlier in result[..j] {
+      (earlier.cents, earlier.minutes) <= (later.cents, later.minutes)
     }
   }
 
-  text
+  choices.trips.sorted_by(each => (each.cents, each.minutes))
+}
+
+fn paragraph(city: Network, trip: Trip, listed: [Trip]) -> Text {
+  require every leg in trip.legs { leg.from < city.ranks.size and leg.to < city.ranks.size }
+  claim result
+    == "\n\n"
+      + totals_of(trip.legs)
+      + distinctions(trip, listed)
+      + in_columns(rows(city, trip.legs))
+
+  "\n\n{headline(trip)}{distinctions(trip, listed)}{in_columns(rows(city, trip.legs))}"
+}
+
+// What a rider should read above these legs.
+spec fn totals_of(legs: [Route]) -> [u8] {
+  changes = legs.size - 1
+  in_words = if changes == 0 {
+    "direct".bytes
+  } else {
+    decimal_with_commas(changes) + if changes == 1 { " change" } else { " changes" }
+  }
+
+  in_rand(fare_of(legs)) + ", " + signed_decimal(time_of(legs)) + " min, " + in_words
 }
 
 fn headline(trip: Trip) -> Text {
+  claim result == totals_of(trip.legs)
+
   changes = trip.legs.size - 1
   in_words = if changes == 0 { "direct" } else { changes.with_noun("change", "changes") }
   "{fare(trip.cents)}, {trip.minutes} min, {in_words}"
@@ -60,13 +105,58 @@ fn distinctions(trip: Trip, listed: [Trip]) -> Text {
   if words.is_empty() { "" } else { " ({words.join(", ")})" }
 }
 
+fn rows(city: Network, legs: [Route]) -> List<List<Text>> {
+  require every leg in legs { leg.from < city.ranks.size and leg.to < city.ranks.size }
+
+  // Each leg has a row, in order, with its own ranks, route, fare and times.
+  claim result.size == legs.size and every at, leg in legs { describes(result[at], city, leg) }
+
+  legs.map(leg => leg_cells(city, leg))
+}
+
+spec fn describes(cells: [Text], city: Network, leg: Route) -> Bool {
+  wait = if leg.wait_minutes > 0 {
+    " + " + signed_decimal(leg.wait_minutes) + " to fill"
+  } else {
+    []
+  }
+
+  cells.size == 4
+    and city.ranks.get(leg.from) is some(from)
+    and city.ranks.get(leg.to) is some(to)
+    and cells[0] == from + " to " + to
+    and cells[1] == leg.name
+    and cells[2] == in_rand(leg.cents)
+    and cells[3] == signed_decimal(leg.ride_minutes) + " min" + wait
+}
+
 fn leg_cells(city: Network, leg: Route) -> List<Text> {
+  require leg.from < city.ranks.size and leg.to < city.ranks.size
+  claim describes(result, city, leg)
+
   wait = if leg.wait_minutes == 0 { "" } else { " + {leg.wait_minutes} to fill" }
   [between(city, leg.from, leg.to), leg.name, fare(leg.cents), "{leg.ride_minutes} min{wait}"]
 }
 
+// Each row is indented, and begins a line.
+fn in_columns(cells: [List<Text>]) -> Text {
+  var text = ""
+  for line in unicode.format_table(cells, [:left, :left, :right]).lines() { text.add("\n  {line}") }
+  text
+}
+
 fn between(city: Network, from: RankId, to: RankId) -> Text {
+  require from < city.ranks.size and to < city.ranks.size
+
   "{city.ranks[from]} to {city.ranks[to]}"
 }
 
-fn fare(cents: Int) -> Text { "R{Rand.units(cents)}" }
+spec fn in_rand(cents: Int) -> [u8] {
+  "R" + signed_decimal(cents / 100) + "." + zero_padded(cents % 100, 2)
+}
+
+fn fare(cents: Int) -> Text {
+  claim if cents >= 0 { result == in_rand(cents) }
+
+  "R{Rand.units(cents)}"
+}

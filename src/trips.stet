@@ -42,10 +42,12 @@ pub fn Trip.preceded_by(self, route: Route) -> Trip {
     origin: route.from,
     destination: @destination,
     legs,
-    cents: @cents + route.cents,
-    minutes: @minutes + route.minutes(),
+    cents: @cents.checked_add(route.cents) else sum_overflowed(),
+    minutes: @minutes.checked_add(route.minutes()) else sum_overflowed(),
   }
 }
+
+pub fn sum_overflowed() -> never { panic("a trip has fewer than a billion legs") }
 
 // Whether this trip beats or matches the other on fare, time and changes.
 pub fn Trip.is_as_good_as(self, other: Trip) -> Bool {

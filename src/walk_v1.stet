@@ -4,9 +4,12 @@ import ./format { Unreadable }
 import ./network { Name, RankId, UnknownRank }
 import ./packed_v1 { Node, Packed }
 
+must only panic explicitly
+
 // Returns the patterns between the ranks with these names.
 pub fn excerpt_in(bytes: [u8], from: Str, to: Str) -> Excerpt {
   claim if succeeds { result.joins(from, to) }
+  claim terminates
 
   file = packed_v1.open(bytes)
   (origin, destination) = (rank_named(file.city.ranks, from), rank_named(file.city.ranks, to))
@@ -14,6 +17,8 @@ pub fn excerpt_in(bytes: [u8], from: Str, to: Str) -> Excerpt {
 }
 
 fn rank_named(ranks: [Name], name: Str) -> RankId {
+  require ranks.size <= u32.max_value()
+
   network.find_rank(ranks, name) else fail UnknownRank { name, ranks }
 }
 
@@ -46,12 +51,16 @@ pub fn excerpt_of(take file: Packed, origin: RankId, destination: RankId) -> Exc
 
 // The nodes after the root that may lead to the destination.
 fn nodes_from(file: Packed, root: Node, destination: RankId) -> Set<Node> {
+  require root.rank < file.city.ranks.size
   claim if succeeds {
     every node in result { node.rank < file.city.ranks.size }
   }
 
   var seen = Set<Node>(), waiting: List<Node> = [root]
   while waiting.pop() is some(node) {
+    invariant every each in waiting { each.rank < file.city.ranks.size }
+    decreases (u32.max_value() - seen.size, waiting.size)
+
     for next in next_nodes(file, node, destination) {
       if seen.add(next) { waiting.push(next) }
     }
@@ -62,6 +71,7 @@ fn nodes_from(file: Packed, root: Node, destination: RankId) -> Set<Node> {
 
 // A walk stops at the destination, and passes over the patterns that end anywhere else.
 fn next_nodes(file: Packed, node: Node, destination: RankId) -> List<Node> {
+  require node.rank < file.city.ranks.size
   claim if succeeds {
     every next in result { next.rank < file.city.ranks.size }
   }
