@@ -21,6 +21,8 @@ pub fn is_current<E>(read: fn(Size, edit [u8]) -> Size fails E) -> Bool {
 }
 
 pub fn ranks<E>(edit input: Stream, read: fn(Size, edit [u8]) -> Size fails E) -> List<Name> {
+  claim if succeeds { input.is_checked() }
+
   bytes = read_directory(edit input, read)
   file = Directory.of(bytes)
   check_the_rest(edit input, read)
@@ -35,7 +37,7 @@ pub fn excerpt_of<E>(
   from: Str,
   to: Str,
 ) -> Excerpt {
-  claim if succeeds { result.joins(from, to) }
+  claim if succeeds { input.is_checked() and result.joins(from, to) }
 
   bytes = read_directory(edit input, read)
   file = Directory.of(bytes)

@@ -14,17 +14,55 @@ const checksum_size = 4
 const sealed: u32 = 0x2144_df1c
 
 // The bytes at `start..end` of the buffer are yet to be used, and end at `offset` in the file.
-pub type Stream { buffer: List<u8>, start: Size, end: Size, offset: Size, sum: u32 }
-  where start <= end <= buffer.size
+pub type Stream {
+  buffer: List<u8>,
+  start: Size,
+  end: Size,
+  offset: Size,
+  sum: u32,
+  seen: ProofOnly<List<u8>>,   // all that `read` has given
+  has_ended: ProofOnly<Bool>,  // whether the last read gave nothing
+} where start <= end <= buffer.size
+  claim @seen.size == @offset >= @end - @start and @sum == crc.crc32_of(0, @seen)
+  claim @buffer[@start..@end] == @seen[@offset - (@end - @start)..]
+
+// The bytes of the file that have been used or skipped.
+pub spec fn Stream.passed(self) -> [u8] { @seen[..@offset - (@end - @start)] }
+
+pub spec fn Stream.has_passed(self, before: Stream, count: Int) -> Bool {
+  before.passed().is_prefix_of(@passed()) and @passed().size == before.passed().size + count
+}
+
+// Whether the whole file has been passed, and ends with the right checksum for the rest.
+pub spec fn Stream.is_checked(self) -> Bool {
+  @has_ended and @passed() == @seen and crc.crc32_of(0, @seen) == sealed
+}
 
 pub fn Stream.new(buffer_size: Size = 32 * 1024) -> Stream {
   require buffer_size > 0
+  claim result.passed() == []
 
-  Stream { buffer: List.filled(buffer_size, 0), start: 0, end: 0, offset: 0, sum: 0 }
+  proof crc.crc32_of_concatenation(0, [], [])
+  buffer = List.filled(buffer_size, u8(0))
+  Stream {
+    buffer,
+    start: 0,
+    end: 0,
+    offset: 0,
+    sum: 0,
+    seen: proof_only([]),
+    has_ended: proof_only(false),
+  }
 }
 
 // Reads more after the bytes that are yet to be used. Returns false at the end of the file.
 fn Stream.fill<E>(edit self, read: fn(Size, edit [u8]) -> Size fails E) -> Bool {
+  claim @passed() == (old self).passed()
+  claim if succeeds { result != @has_ended }
+  claim if succeeds {
+    @end - @start >= old @end - old @start and result == (@end - @start > old @end - old @start)
+  }
+
   kept = @end - @start
   @buffer.copy_items(@start, 0, kept)
   @start = 0
@@ -36,9 +74,12 @@ fn Stream.fill<E>(edit self, read: fn(Size, edit [u8]) -> Size fails E) -> Bool 
   count = read(@offset, edit @buffer[kept..])
   if count > @buffer.size - kept { panic("a read gets no more than it has room for") }
 
-  @end += count
   @offset = Size.of(@offset + count) else fail Unreadable.damaged
+  @end += count
   @sum = crc.crc32(@sum, @buffer[kept..@end])
+  proof crc.crc32_of_concatenation(0, @seen, @buffer[kept..@end])
+  @seen = proof_only(@seen + @buffer[kept..@end])
+  @has_ended = proof_only(count == 0)
   count > 0
 }
 
@@ -47,21 +88,40 @@ pub inline fn Stream.bytes<E>(
   count: Size,
   read: fn(Size, edit [u8]) -> Size fails E,
 ) -> edit [u8] fails E | Unreadable {
+  @advance(count, read)
+  @buffer[@start - count..@start]
+}
+
+// Passes this many bytes, and leaves them in the buffer just before `start`.
+inline fn Stream.advance<E>(edit self, count: Size, read: fn(Size, edit [u8]) -> Size fails E) {
+  claim if succeeds {
+    count <= @start and @passed() == (old self).passed() + @buffer[@start - count..@start]
+  }
+
   while @end - @start < count {
+    invariant @passed() == (old self).passed()
+
     if not @fill(read) { fail Unreadable.damaged }
   }
 
   @start += count
-  @buffer[@start - count..@start]
 }
 
 pub inline fn Stream.le32<E>(edit self, read: fn(Size, edit [u8]) -> Size fails E) -> u32 {
+  claim if succeeds {
+    @has_passed(old self, 4) and @passed().le32((old self).passed().size) == result
+  }
+
   @bytes(4, read).load_le32(0)
 }
 
 pub inline fn Stream.skip<E>(edit self, count: Size, read: fn(Size, edit [u8]) -> Size fails E) {
+  claim if succeeds { @has_passed(old self, count) }
+
   var left = count
   while @end - @start < left {
+    invariant @has_passed(old self, count - left)
+
     left -= @end - @start
     @start = @end
     if not @fill(read) { fail Unreadable.damaged }
@@ -76,9 +136,15 @@ pub fn Stream.copy_of<E>(
   count: Size,
   read: fn(Size, edit [u8]) -> Size fails E,
 ) -> List<u8> {
+  claim if succeeds {
+    result.size == count and @passed() == (old self).passed() + result
+  }
+
   var copied = List<u8>()
   copied.reserve_exact(min(count, 32 * @buffer.size))
   while copied.size < count {
+    invariant copied.size <= count and @passed() == (old self).passed() + copied
+
     if @start == @end and not @fill(read) { fail Unreadable.damaged }
     copied.extend(@bytes(min(count - copied.size, @end - @start), read))
   }
@@ -88,6 +154,8 @@ pub fn Stream.copy_of<E>(
 
 // Fails unless all that's left of the file is the right checksum for the rest of it.
 pub fn Stream.finish<E>(edit self, read: fn(Size, edit [u8]) -> Size fails E) {
+  claim if succeeds { @has_passed(old self, checksum_size) and @is_checked() }
+
   @skip(checksum_size, read)
   if @start < @end or @fill(read) or @sum != sealed { fail Unreadable.damaged }
 }
