@@ -49,6 +49,11 @@ pub table Unreadable | message: Str {
   damaged            | "it's damaged, and needs to be copied or packed again"
 }
 
+// The bytes at `start..end`, or none if the file doesn't have them all.
+pub spec fn between(file: [u8], start: Int, end: Int) -> [u8] {
+  if 0 <= start <= end <= file.size { file[start..end] } else { [] }
+}
+
 // How many bits it takes to tell this many things apart.
 pub fn bits_for(count: Size) -> Int {
   claim 0 <= result <= 56 and count <= 1 << result
