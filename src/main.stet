@@ -2,6 +2,7 @@
 import cli
 import io
 import system
+import ./contents
 import ./excerpt { Excerpt }
 import ./format
 import ./merge
@@ -36,6 +37,11 @@ fn pack(routes_path: Path, packed_path: Path) {
   // Nothing is saved over the routes, or before they've been read without a mistake.
   claim before io.save(saved, _, _) {
     io.is_same_file(routes_path, saved) returned false and route_list.parse returned _
+  }
+
+  // What's saved has just the ranks and routes that were read.
+  claim before io.save(_, bytes, _) {
+    any route_list.parse returned city { contents.holds(bytes, city) }
   }
 
   if io.is_same_file(routes_path, packed_path) {
