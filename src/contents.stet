@@ -7,10 +7,14 @@ import ./numbers { count_in, number_in }
 
 // Whether the file has just this city's names and routes.
 pub spec fn holds(file: [u8], city: Network) -> Bool {
-  every rank, name in city.ranks {
-    name_in(part_at(file, directory_at), rank) == name.bytes
-      and on_shelf(file, routes_at(file), rank) == leaving(city.routes, rank).flat_map(route_bytes)
+  has_names(part_at(file, directory_at), city) and every rank in 0..city.ranks.size {
+    on_shelf(file, routes_at(file), rank) == leaving(city.routes, rank).flat_map(route_bytes)
   }
+}
+
+pub spec fn has_names(directory: [u8], city: Network) -> Bool {
+  count_in(directory) == city.ranks.size + 1
+    and every rank, name in city.ranks { name_in(directory, rank) == name.bytes }
 }
 
 pub spec fn leaving(routes: [Route], rank: Int) -> [Route] {

@@ -1,6 +1,7 @@
 // What a query keeps from the start of a packed file: the ranks' names, and how to read their
 // trunks.
 import cursor
+import ./contents
 import ./format { Unreadable }
 import ./network { Name, RankId, rank_key }
 import ./numbers { Numbers }
@@ -19,8 +20,14 @@ pub type Directory {
 
 type Width = Int where 0 <= it <= 32
 
+// Whether its names are those in these bytes.
+pub spec fn Directory.is_from(self, bytes: [u8]) -> Bool {
+  @name_starts.is_from(bytes) and @names == contents.names_in(bytes)
+}
+
 pub fn Directory.of(bytes: [u8]) -> Directory fails Unreadable {
   claim terminates
+  claim if succeeds { result.is_from(bytes) }
 
   var input = cursor.new(bytes)
   found = Directory {
@@ -42,7 +49,15 @@ pub fn Directory.of(bytes: [u8]) -> Directory fails Unreadable {
 
 pub fn Directory.rank_count(self) -> u32 { @roots.count }
 
+pub spec fn Directory.has_name(self, rank: RankId, name: Name) -> Bool {
+  rank + 1 < @name_starts.count
+    and name.bytes
+      == format.between(@names, @name_starts.number(rank), @name_starts.number(rank + 1))
+}
+
 pub fn Directory.name(self, rank: RankId) -> Name fails Unreadable {
+  claim if succeeds { @has_name(rank, result) }
+
   (start, end) = @name_starts.span(rank)
   Name.of(@names.slice(start, end)?.utf8() else "") else fail :damaged
 }
@@ -64,7 +79,7 @@ pub fn Directory.find_rank(self, name: Str) -> RankId? fails Unreadable {
   claim terminates
   claim if succeeds {
     match result {
-      some(rank) => rank < @rank_count() and rank_key(@name(rank)) == rank_key(name)
+      some(rank) => rank < @rank_count() and network.means(name, @name(rank))
       none => every rank in u32(0)..@rank_count() {
         @name(rank) returns other and rank_key(other) != rank_key(name)
       }

@@ -1,5 +1,5 @@
 // The part of a packed graph that one question needs.
-import ./network { Network, RankId, rank_key }
+import ./network { Network, RankId, means }
 
 // `next` has the positions of the nodes that this one leads to, in order of their ranks.
 pub data Node { rank: RankId, next: List<Size> }
@@ -36,6 +36,5 @@ pub fn Excerpt.origin(self) -> RankId { @nodes[@nodes.size - 1].rank }
 
 // Whether its origin and destination are the ranks that a rider means by these names.
 pub spec fn Excerpt.joins(self, from: Str, to: Str) -> Bool {
-  rank_key(@city.ranks[@origin()]) == rank_key(from)
-    and rank_key(@city.ranks[@destination]) == rank_key(to)
+  means(from, @city.ranks[@origin()]) and means(to, @city.ranks[@destination])
 }

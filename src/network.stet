@@ -50,6 +50,8 @@ fn is_printable(name: Str) -> Bool {
 // Two names with the same key mean the same rank.
 pub fn rank_key(name: Str) -> Text { unicode.name_key(name) }
 
+pub spec fn means(typed: Str, name: Name) -> Bool { rank_key(typed) == rank_key(name) }
+
 pub fn Route.minutes(self) -> Int { Int(@wait_minutes) + Int(@ride_minutes) }
 
 // Routes between the same two ranks share a hop if they're next to each other in `routes`.
@@ -78,7 +80,7 @@ pub fn Network.new(take ranks: List<Name>, take routes: List<Route>) -> Network 
 pub fn find_rank(ranks: [Name], name: Str) -> RankId? {
   require ranks.size <= u32.max_value()
   claim match result {
-    some(rank) => rank < ranks.size and rank_key(ranks[rank]) == rank_key(name)
+    some(rank) => rank < ranks.size and means(name, ranks[rank])
     none => every rank in ranks { rank_key(rank) != rank_key(name) }
   }
 
@@ -92,4 +94,25 @@ pub inline fn Network.hop_to(self, from: RankId, to: RankId) -> Size {
   require from < @hops.size
 
   @hops[from].partition_point(hop => hop.to < to)
+}
+
+// Whether this network is the part of the whole one that lies among some of its ranks. `ids` has
+// the id that each of this one's ranks has there.
+pub spec fn Network.is_part_of(self, whole: Network, ids: [RankId]) -> Bool {
+  @ranks.size == ids.size
+    and (every at, id in ids { whole.ranks.get(id) == @ranks[at] })
+    and are_kept(@routes, whole.routes, ids, ids)
+}
+
+// Whether `kept` has just the routes that lead from one of the starts to one of the ids.
+pub spec fn are_kept(kept: [Route], routes: [Route], starts: [RankId], ids: [RankId]) -> Bool {
+  (every route in kept { routes.has(route.with_ids(ids)) }) and every route in routes {
+    if starts.has(route.from) and ids.has(route.to) {
+      any each in kept { each.with_ids(ids) == route }
+    }
+  }
+}
+
+pub spec fn Route.with_ids(self, ids: [RankId]) -> Route {
+  Route { ..self, from: ids.get(@from) else 0, to: ids.get(@to) else 0 }
 }

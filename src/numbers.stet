@@ -155,7 +155,7 @@ pub inline fn Numbers.at(self, position: Int) -> u32 fails Unreadable {
 
 // In a table of starts, where this item starts and ends.
 pub inline fn Numbers.span(self, position: u32) -> (u32, u32) fails Unreadable {
-  claim if succeeds { result.0 <= result.1 }
+  claim if succeeds { result.0 <= result.1 and position + 1 < @count }
   claim if succeeds {
     result.0 == @number(position) and result.1 == @number(position + 1)
   }

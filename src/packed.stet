@@ -1,12 +1,14 @@
 // Reads a packed file, in the format that format.stet describes. Nothing is returned until all of
 // the file has been checked. `read` is as in stream.stet.
-import cursor { Cursor }
+import cursor
+import ./contents
 import ./directory { Directory }
-import ./excerpt { Excerpt, Node }
+import ./excerpt { Excerpt }
 import ./format { Unreadable }
-import ./network { Name, Network, RankId, Route, UnknownRank, rank_key }
+import ./network { Name, Network, RankId, UnknownRank }
 import ./numbers
 import ./pruning
+import ./renumbering { position_in, ranks_used, renumbered, used_network }
 import ./stream { Stream }
 import ./walk { Walk }
 
@@ -21,6 +23,7 @@ pub fn is_current<E>(read: fn(Size, edit [u8]) -> Size fails E) -> Bool {
 }
 
 pub fn ranks<E>(edit input: Stream, read: fn(Size, edit [u8]) -> Size fails E) -> List<Name> {
+  proved require input.passed() == []
   claim if succeeds { input.is_checked() }
 
   bytes = read_directory(edit input, read)
@@ -37,7 +40,17 @@ pub fn excerpt_of<E>(
   from: Str,
   to: Str,
 ) -> Excerpt {
+  proved require input.passed() == []
   claim if succeeds { input.is_checked() and result.joins(from, to) }
+
+  // Its ranks and routes are the file's own, and it has every route between two of those ranks.
+  claim every whole: List<u8> {
+    every supplied: Network {
+      if succeeds and input.passed() == whole and contents.holds(whole, supplied) {
+        any ids: List<RankId> { result.city.is_part_of(supplied, ids) }
+      }
+    }
+  }
 
   bytes = read_directory(edit input, read)
   file = Directory.of(bytes)
@@ -45,20 +58,7 @@ pub fn excerpt_of<E>(
   destination = rank_named(file, to, edit input, read)
   endings = read_shelf(edit input, [destination], read)[0]
 
-  var found = Walk.new(file, origin)
-  for _ in 0..input.le32(read) {
-    invariant found.starts_at(origin)
-
-    (rank, size) = (input.le32(read), input.le32(read))
-    if found.needs(rank) {
-      found.read_block(file, rank, input.bytes(size, read))
-    } else {
-      input.skip(size, read)
-    }
-  }
-
-  if not found.is_finished() { fail Unreadable.damaged }
-
+  found = walk_blocks(file, origin, edit input, read)
   nodes = pruning.nodes_toward(destination, endings, found)
   used = ranks_used(nodes, destination)
   if used.size > file.rank_count() { fail Unreadable.damaged }
@@ -67,7 +67,27 @@ pub fn excerpt_of<E>(
   input.finish(read)
 
   city = used_network(file, used, routes)
-  Excerpt.new(city, renumbered(nodes, used), position_in(used, destination))
+  prove every whole: List<u8> {
+    every supplied: Network {
+      if input.passed() == whole and contents.holds(whole, supplied) {
+        city.is_part_of(supplied, used)
+      }
+    }
+  } by {
+    prove contents.part_at(whole, contents.directory_at) == bytes
+    prove every at, rank in used { supplied.ranks.get(rank) == city.ranks[at] }
+    prove every at, rank in used {
+      routes[at] == contents.on_shelf(whole, contents.routes_at(whole), rank)
+    }
+
+    prove renumbering.are_routes_from(routes, supplied, used)
+  }
+
+  part = Excerpt.new(city, renumbered(nodes, used), position_in(used, destination))
+  prove used[part.origin()] == origin and used[part.destination] == destination
+  prove file.name(origin) == part.city.ranks[part.origin()]
+  prove file.name(destination) == part.city.ranks[part.destination]
+  part
 }
 
 // The same, for a file that's in memory. A read from a disk can stall, so it's of these two that
@@ -92,7 +112,8 @@ fn rank_named<E>(
   edit input: Stream,
   read: fn(Size, edit [u8]) -> Size fails E,
 ) -> RankId {
-  claim if succeeds { rank_key(file.name(result)) == rank_key(name) }
+  claim if succeeds { network.means(name, file.name(result)) }
+  claim if succeeds { input.passed() == (old input).passed() }
 
   if file.find_rank(name) is some(rank) { return rank }
 
@@ -114,8 +135,58 @@ fn check_the_rest<E>(edit input: Stream, read: fn(Size, edit [u8]) -> Size fails
 }
 
 fn read_directory<E>(edit input: Stream, read: fn(Size, edit [u8]) -> Size fails E) -> List<u8> {
+  proved require input.passed() == []
+  claim every whole: List<u8> {
+    if succeeds and input.passed().is_prefix_of(whole) {
+      result == contents.part_at(whole, contents.directory_at)
+        and input.passed().size == contents.endings_at(whole)
+    }
+  }
+
   if input.bytes(heading.size, read) != heading { fail Unreadable.damaged }
   input.copy_of(input.le32(read), read)
+}
+
+fn walk_blocks<E>(
+  file: Directory,
+  origin: RankId,
+  edit input: Stream,
+  read: fn(Size, edit [u8]) -> Size fails E,
+) -> Walk {
+  spec before = (old input).passed()
+  claim if succeeds {
+    result.visits.size > 0 and result.starts_at(origin) and before.is_prefix_of(input.passed())
+  }
+
+  claim every whole: List<u8> {
+    if succeeds
+        and input.passed().is_prefix_of(whole)
+        and before.size == contents.blocks_at(whole) {
+      input.passed().size == contents.routes_at(whole)
+    }
+  }
+
+  var found = Walk.new(file, origin)
+  count = input.le32(read)
+  for done in 0..count {
+    invariant found.starts_at(origin) and before.is_prefix_of(input.passed())
+    invariant every whole: List<u8> {
+      if input.passed().is_prefix_of(whole) and before.size == contents.blocks_at(whole) {
+        count == contents.size_at(whole, before.size)
+          and input.passed().size == contents.blocks_end(whole, done)
+      }
+    }
+
+    (rank, size) = (input.le32(read), input.le32(read))
+    if found.needs(rank) {
+      found.read_block(file, rank, input.bytes(size, read))
+    } else {
+      input.skip(size, read)
+    }
+  }
+
+  if not found.is_finished() { fail Unreadable.damaged }
+  found
 }
 
 // Returns the bytes of each of these ranks, which are in order.
@@ -124,11 +195,36 @@ fn read_shelf<E>(
   wanted: [RankId],
   read: fn(Size, edit [u8]) -> Size fails E,
 ) -> List<List<u8>> {
-  claim if succeeds { result.size == wanted.size }
+  spec before = (old input).passed()
+  claim if succeeds {
+    result.size == wanted.size and before.is_prefix_of(input.passed())
+  }
+
+  claim every whole: List<u8> {
+    if succeeds and input.passed().is_prefix_of(whole) {
+      input.passed().size == contents.shelf_end(whole, before.size)
+        and every at, rank in wanted { result[at] == contents.on_shelf(whole, before.size, rank) }
+    }
+  }
 
   (spans, size) = spans_of(input.bytes(input.le32(read), read), wanted)
+  spec base = input.passed()
+  prove every whole: List<u8> {
+    if base.is_prefix_of(whole) {
+      contents.part_end(whole, before.size) == base.size
+        and are_spans(spans, size, contents.part_at(whole, before.size), wanted)
+    }
+  }
+
   var found = List<List<u8>>(), passed: u32 = 0
-  for (start, end) in spans {
+  for at, (start, end) in spans {
+    invariant found.size == at
+    invariant base.is_prefix_of(input.passed()) and input.passed().size == base.size + passed
+    invariant every done in 0..at {
+      spans[done].0 <= spans[done].1 <= passed
+        and found[done] == input.passed()[base.size + spans[done].0..base.size + spans[done].1]
+    }
+
     input.skip(start.checked_sub(passed) else fail Unreadable.damaged, read)
     found.push(input.copy_of(end - start, read))
     passed = end
@@ -138,83 +234,20 @@ fn read_shelf<E>(
   found
 }
 
+spec fn are_spans(spans: [(u32, u32)], size: u32, table: [u8], wanted: [RankId]) -> Bool {
+  size == numbers.number_in(table, numbers.count_in(table) - 1)
+    and spans.size == wanted.size
+    and every at, rank in wanted {
+      spans[at].0 == numbers.number_in(table, rank)
+        and spans[at].1 == numbers.number_in(table, rank + 1)
+    }
+}
+
 // Returns where these ranks' bytes are in a shelf, and its size.
 fn spans_of(table: [u8], wanted: [RankId]) -> (List<(u32, u32)>, u32) fails Unreadable {
+  claim if succeeds { are_spans(result.0, result.1, table, wanted) }
+
   var input = cursor.new(table)
   starts = numbers.read(edit input) catch cursor.Error(_) { fail :damaged }
   (wanted.map(rank => starts.span(rank)), starts.at(Int(starts.count) - 1))
 }
-
-spec fn is_rising(ranks: [RankId]) -> Bool {
-  every j in 0..ranks.size {
-    every i in 0..j { ranks[i] < ranks[j] }
-  }
-}
-
-// An excerpt knows each rank by its position in this list.
-fn ranks_used(nodes: [Node], destination: RankId) -> List<RankId> {
-  claim is_rising(result) and result.has(destination)
-  claim every node in nodes { result.has(node.rank) }
-
-  var used = nodes.map(node => node.rank)
-  used.push(destination)
-  used.sort()
-  used.dedup()
-  used
-}
-
-fn renumbered(nodes: [Node], used: [RankId]) -> List<Node> {
-  require used.size <= u32.max_value()
-  proved require is_rising(used) and every node in nodes { used.has(node.rank) }
-  claim result.size == nodes.size
-  claim every at, node in result {
-    used.get(node.rank) == nodes[at].rank and node.next == nodes[at].next
-  }
-
-  nodes.map(node => Node { rank: position_in(used, node.rank), next: node.next })
-}
-
-// Where a rank is in a sorted list, or would be.
-fn position_in(used: [RankId], rank: RankId) -> RankId {
-  require used.size <= u32.max_value()
-  claim if is_rising(used) and used.has(rank) { used.get(result) == rank }
-
-  u32(used.partition_point(each => each < rank))
-}
-
-fn used_network(file: Directory, used: [RankId], shelf: [List<u8>]) -> Network fails Unreadable {
-  require shelf.size == used.size <= u32.max_value()
-  claim if succeeds {
-    result.ranks.size == used.size
-      and every at, rank in used { file.name(rank) == result.ranks[at] }
-  }
-
-  var routes = List<Route>()
-  for from, bytes in shelf {
-    var input = cursor.new(bytes)
-    while not input.is_at_end() {
-      route = read_route(edit input, u32(from), used) catch cursor.Error(_) { fail :damaged }
-      if route is some(kept) { routes.push(kept) }
-    }
-  }
-
-  Network.new(used.map(rank => file.name(rank)), routes)
-}
-
-// Returns none if the route doesn't lead to one of the ranks that are used.
-fn read_route(edit input: Cursor, from: RankId, used: [RankId]) -> Route? {
-  require used.size <= u32.max_value()
-
-  name = input.length_prefixed()
-  rank = read_u32(edit input)
-  cents = read_u32(edit input)
-  wait_minutes = read_u32(edit input)
-  ride_minutes = read_u32(edit input)
-  to = position_in(used, rank)
-  if used.get(to) != rank { return none }
-
-  checked = Name.of(name.utf8() else "") else fail Unreadable.damaged
-  Route { name: checked, from, to, cents, wait_minutes, ride_minutes }
-}
-
-fn read_u32(edit input: Cursor) -> u32 { u32.of(input.varint()) else fail Unreadable.damaged }

@@ -50,8 +50,11 @@ fn compare_with_the_search(city: Network, origin: RankId) {
       == patterns.filter(names => names.last() == name).sorted()
 
     ids = found.city.ranks.map(each => u32(city.ranks.find(each) else panic("no such rank")))
-    expect found.city.routes.map(each => Route { ..each, from: ids[each.from], to: ids[each.to] })
-      == city.routes.filter(each => ids.has(each.from) and ids.has(each.to))
+    expect found.city.routes.map(each => network.Route {
+      ..each,
+      from: ids[each.from],
+      to: ids[each.to],
+    }) == city.routes.filter(each => ids.has(each.from) and ids.has(each.to))
   }
 }
 

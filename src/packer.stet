@@ -28,7 +28,7 @@ pub fn pack(city: Network, merged: Graph) -> List<u8> {
 }
 
 fn directory(city: Network, merged: Graph, numbering: Numbering) -> List<u8> {
-  claim every rank, name in city.ranks { contents.name_in(result, rank) == name.bytes }
+  claim contents.has_names(result, city)
 
   var out = names_part(city.ranks.map(name => copy name.bytes))
   numbers.put(edit out, numbering.ranks.map(rank => u32(bits_for(rank.crowns.size))))
@@ -43,7 +43,8 @@ fn directory(city: Network, merged: Graph, numbering: Numbering) -> List<u8> {
 fn names_part(names: [List<u8>]) -> List<u8> {
   claim every whole: List<u8> {
     if result.is_prefix_of(whole) {
-      every rank, name in names { contents.name_in(whole, rank) == name }
+      numbers.count_in(whole) == names.size + 1
+        and every rank, name in names { contents.name_in(whole, rank) == name }
     }
   }
 
