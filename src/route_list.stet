@@ -102,17 +102,41 @@ fn rank_id(name: Name, edit ranks: Map<Text, Name>) -> RankId {
 }
 
 fn sorted_network(ranks: Map<Text, Name>, take routes: List<Route>) -> Network {
-  old_ids = List.filled_by(ranks.size, id => id).sorted_by(id => ranks.key_at(id)[..])
-  var new_ids = List.filled(ranks.size, u32(0))
-  for new_id, old_id in old_ids { new_ids[old_id] = u32(new_id) }
+  require every route in routes { route.from < ranks.size and route.to < ranks.size }
 
-  for edit route in routes {
+  // No route is lost or made up, and each still goes between the ranks that its row names.
+  claim any ids: List<RankId> {
+    ids.size == result.ranks.size
+      and (every at, id in ids { id < ranks.size and result.ranks[at] == ranks.value_at(id) })
+      and is_permutation(result.routes.map(route => route.with_ids(ids)), old routes)
+  }
+
+  old_ids = List.filled_by(ranks.size, id => u32(id)).sorted_by(id => ranks.key_at(id)[..])
+  new_ids = inverse(old_ids)
+  prove every id in u32(0)..u32(ranks.size) { old_ids.has(id) and old_ids.get(new_ids[id]) == id }
+  for at, edit route in routes {
+    invariant routes.size == old routes.size
+    invariant every done in 0..at { routes[done].with_ids(old_ids) == (old routes)[done] }
+    invariant every left in at..routes.size { routes[left] == (old routes)[left] }
+
     (route.from, route.to) = (new_ids[route.from], new_ids[route.to])
   }
+
+  prove routes.map(route => route.with_ids(old_ids)) == old routes
 
   routes.sort_by(route => {
     (route.from, route.to, route.name[..], route.cents, route.wait_minutes, route.ride_minutes)
   })
 
+  prove is_permutation(routes.map(route => route.with_ids(old_ids)), old routes)
   Network.new(old_ids.map(id => ranks.value_at(id)), routes)
+}
+
+// The position of each id in the list.
+fn inverse(ids: [RankId]) -> List<RankId> {
+  claim result.size == ids.size and every id in ids { id < ids.size and ids.get(result[id]) == id }
+
+  var positions = List.filled(ids.size, u32(0))
+  for at, id in ids { positions[id] = u32(at) }
+  positions
 }
