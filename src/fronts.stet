@@ -14,12 +14,49 @@ pub const cost_bits = 30
 // How a Word is shared between the fare and the time.
 pub data Layout { minute_bits: Int where 1 <= it < cost_bits }
 
-pub fn Layout.carries(self) -> Word { (u32(1) << 31) | (u32(1) << @minute_bits) }
+// The two parts of a Word, with their carry bits.
+pub spec fn Layout.cents(self, word: Word) -> Int { word >> (@minute_bits + 1) }
+pub spec fn Layout.minutes(self, word: Word) -> Int { word & ((u32(2) << @minute_bits) - 1) }
+
+pub spec fn Layout.has_room_for(self, cents: Int, minutes: Int) -> Bool {
+  0 <= cents < 1 << (cost_bits - @minute_bits) and 0 <= minutes < 1 << @minute_bits
+}
+
+pub spec fn Layout.fits(self, word: Word) -> Bool { @has_room_for(@cents(word), @minutes(word)) }
+
+// Whether one cost is as cheap and as quick as another.
+pub spec fn Layout.beats(self, one: Word, other: Word) -> Bool {
+  @cents(one) <= @cents(other) and @minutes(one) <= @minutes(other)
+}
+
+pub fn Layout.carries(self) -> Word {
+  // A cost fits just when neither of its carry bits is set.
+  claim every word: Word { (word & result == 0) == @fits(word) }
+
+  (u32(1) << 31) | (u32(1) << @minute_bits)
+}
+
+// Adding two costs that fit adds their fares and their times, and neither spills into the other.
+pub proof fn sums_are_exact(layout: Layout, one: Word, other: Word) {
+  require layout.fits(one) and layout.fits(other)
+  claim one + other <= u32.max_value()
+  claim layout.cents(one +% other) == layout.cents(one) + layout.cents(other)
+  claim layout.minutes(one +% other) == layout.minutes(one) + layout.minutes(other)
+}
 
 // What a trip costs before its first taxi. It isn't zero, so that one can be taken from each part.
-pub fn Layout.start(self) -> Word { (u32(2) << @minute_bits) | 1 }
+pub fn Layout.start(self) -> Word {
+  claim @cents(result) == 1 and @minutes(result) == 1 and @fits(result)
+
+  (u32(2) << @minute_bits) | 1
+}
 
 pub fn Layout.word(self, cost: Cost) -> Word? {
+  claim (result is not none) == @has_room_for(cost.cents, cost.minutes)
+  claim if result is some(word) {
+    @cents(word) == cost.cents and @minutes(word) == cost.minutes
+  }
+
   if cost.minutes >> @minute_bits != 0 or cost.cents >> (cost_bits - @minute_bits) != 0 {
     return none
   }
@@ -28,6 +65,10 @@ pub fn Layout.word(self, cost: Cost) -> Word? {
 }
 
 fn Layout.cost(self, word: Word) -> Cost {
+  claim if @fits(word) {
+    result.cents == @cents(word) and result.minutes == @minutes(word)
+  }
+
   Cost { cents: word >> (@minute_bits + 1), minutes: word & ((u32(1) << @minute_bits) - 1) }
 }
 
