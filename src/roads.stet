@@ -24,6 +24,7 @@ pub type Roads {
   pub readonly junctions: List<Junction>,  // one for each origin, and then one for each hop
   pub readonly turns: List<u64>,
 }
+  claim every ride in @rides { @layout.fits(ride.cost) }
 
 // At first, every ride is a turn. Returns none unless any trip of two taxis fits in a Word.
 pub fn Roads.of(city: Network) -> Roads? {
@@ -62,6 +63,8 @@ pub fn Roads.of(city: Network) -> Roads? {
 
 // The largest amounts that all the fares and times are multiples of, such as 50 cents.
 fn unit_of(routes: [Route]) -> Cost {
+  claim every route in routes { divides(result, route) }
+
   var cents = 0, minutes = 0
   for route in routes {
     (cents, minutes) = (cents.gcd(route.cents), minutes.gcd(route.minutes()))
@@ -70,7 +73,20 @@ fn unit_of(routes: [Route]) -> Cost {
   Cost { cents: max(cents, 1), minutes: max(minutes, 1) }
 }
 
+spec fn divides(unit: Cost, route: Route) -> Bool {
+  unit.cents > 0
+    and route.cents % unit.cents == 0
+    and unit.minutes > 0
+    and route.minutes() % unit.minutes == 0
+}
+
 fn cost_of(route: Route, unit: Cost) -> Cost {
+  proved require divides(unit, route)
+
+  // Nothing is rounded.
+  claim result.cents * unit.cents == route.cents
+  claim result.minutes * unit.minutes == route.wait_minutes + route.ride_minutes
+
   Cost { cents: Int(route.cents) / unit.cents, minutes: route.minutes() / unit.minutes }
 }
 

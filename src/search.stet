@@ -7,7 +7,7 @@
 // Whether a trip is beaten is hard to predict, so the loops don't branch on it. They write every
 // trip to their output, and only count the ones to keep.
 import parallel
-import ./fronts { Fronts, Row, Word }
+import ./fronts { Fronts, Layout, Row, Word }
 import ./network { Network, RankId }
 import ./roads { Ride, Roads, Turns, dead_end, rides_per_word }
 import ./tree { Stop, Tree, hops_per_word }
@@ -61,13 +61,20 @@ fn turns_from(all: Roads, first_origin: Size, end_origin: Size) -> Turns {
   turns
 }
 
+pub spec fn Search.is_for(self, map: Roads) -> Bool { @fronts.layout == map.layout }
+
 pub fn Search.new(map: Roads) -> Search {
+  claim result.is_for(map)
+
   fronts = Fronts.new(map.rank_count, map.layout)
   Search { tree: Tree {}, fronts, arrivals: [], survivors: [Trip {}] }
 }
 
 // Replaces `tree` with the patterns from this origin, or returns false if a trip costs too much.
 pub fn Search.start_from(edit self, map: Roads, origin: RankId) -> Bool {
+  proved require @is_for(map)
+  claim @is_for(map)
+
   @run(map, origin, max_taxis: map.rank_count)
 }
 
@@ -88,11 +95,16 @@ fn Search.clear(edit self, map: Roads) {
 }
 
 fn Search.run(edit self, map: Roads, origin: RankId, max_taxis: Size) -> Bool {
+  proved require @is_for(map)
+  claim @is_for(map)
+
   @clear(map)
   @survivors[0] = Trip { cost: map.layout.start(), rank: origin, junction: origin }
 
   var count = try_to_add(edit @survivors[..1], edit @fronts) else return false
   while count > 0 and @tree.round_ends.size < max_taxis {
+    invariant @is_for(map) and count <= @survivors.size and all_fit(@survivors[..count], map.layout)
+
     count = take_another_taxi(map, @survivors[..count], @fronts.rows, edit @tree, edit @arrivals)
     count = try_to_add(edit @arrivals[..count], edit @fronts) else return false
     @survivors.grow_to(count, Trip {})
@@ -100,6 +112,24 @@ fn Search.run(edit self, map: Roads, origin: RankId, max_taxis: Size) -> Bool {
   }
 
   true
+}
+
+spec fn all_fit(trips: [Trip], layout: Layout) -> Bool {
+  every trip in trips { layout.is_cost(trip.cost) }
+}
+
+// Whether each one's fare and time are exactly those of one of the trips before, and of a ride.
+spec fn are_sums(arrivals: [Trip], before: [Trip], rides: [Ride], layout: Layout) -> Bool {
+  every arrival in arrivals {
+    any trip in before {
+      any ride in rides { is_sum(arrival, trip, ride, layout) }
+    }
+  }
+}
+
+spec fn is_sum(arrival: Trip, trip: Trip, ride: Ride, layout: Layout) -> Bool {
+  layout.cents(arrival.cost) == layout.cents(trip.cost) + layout.cents(ride.cost)
+    and layout.minutes(arrival.cost) == layout.minutes(trip.cost) + layout.minutes(ride.cost)
 }
 
 // Lists the trips that no earlier round has beaten, and returns how many there are.
@@ -110,9 +140,15 @@ simd fn take_another_taxi(
   edit tree: Tree,
   edit arrivals: List<Trip>,
 ) -> Size {
+  proved require all_fit(survivors, map.layout)
+  claim result <= arrivals.size and are_sums(arrivals[..result], survivors, map.rides, map.layout)
+
   carries = map.layout.carries()
   var start = 0, word_count = u32(tree.onward.size), count: Size = 0
   while start < survivors.size {
+    invariant count <= arrivals.size
+      and are_sums(arrivals[..count], survivors, map.rides, map.layout)
+
     // Trips that take different routes through the same ranks share a pattern.
     pattern = survivors[start].pattern
     var end = start + 1
@@ -134,13 +170,16 @@ simd fn take_another_taxi(
 
     var first_ride = Int(junction.first_ride)
     for set in map.turns[junction.first_turn..junction.end_turn] {
+      invariant count <= arrivals.size
+        and are_sums(arrivals[..count], survivors, map.rides, map.layout)
+
       arrivals.grow_to(count + rides_per_word * trips.size, Trip {})
       fork = Fork { rides: map.rides[first_ride..], set, first_pattern }
       count = if trips.size == 1 {
         // Most patterns have one trip, and this copy of the code has no loop over them.
-        fork.try_each(trips[..1], rows, carries, edit arrivals, count)
+        fork.try_each(trips[..1], rows, proof_only(map.layout), carries, edit arrivals, count)
       } else {
-        fork.try_each(trips, rows, carries, edit arrivals, count)
+        fork.try_each(trips, rows, proof_only(map.layout), carries, edit arrivals, count)
       }
 
       first_ride += rides_per_word
@@ -159,15 +198,28 @@ inline fn Fork.try_each(
   self,
   trips: [Trip],
   rows: [Row],
+  layout: ProofOnly<Layout>,
   carries: Word,
   edit arrivals: [Trip],
   first: Size,
 ) -> Size {
+  proved require all_fit(trips, layout) and every ride in @rides { layout.fits(ride.cost) }
+  proved require first <= arrivals.size
+  claim first <= result <= arrivals.size and arrivals[..first] == (old arrivals)[..first]
+  claim are_sums(arrivals[first..result], trips, @rides, layout)
+
   var left = @set, count = first
   while left != 0 {
+    invariant first <= count <= arrivals.size and arrivals[..first] == (old arrivals)[..first]
+    invariant are_sums(arrivals[first..count], trips, @rides, layout)
+
     ride = @rides[left.trailing_zeros()]
     left &= left - 1
     for trip in trips {
+      invariant first <= count <= arrivals.size and arrivals[..first] == (old arrivals)[..first]
+      invariant are_sums(arrivals[first..count], trips, @rides, layout)
+
+      proof fronts.sums_are_exact(layout, trip.cost, ride.cost)
       cost = trip.cost + ride.cost
       pattern = @first_pattern + ride.hop
       arrivals[count] = Trip { cost, rank: ride.to, pattern, junction: ride.junction }
@@ -182,8 +234,20 @@ inline fn Fork.try_each(
 // Returns none if one doesn't fit. Such a trip looks cheaper than it is, so if it seemed to be
 // beaten before now, it was.
 simd fn try_to_add(edit trips: [Trip], edit fronts: Fronts) -> Size? {
+  spec layout = old fronts.layout
+  proved require every trip in trips {
+    layout.cents(trip.cost) >= 1 and layout.minutes(trip.cost) >= 1
+  }
+
+  claim fronts.layout == layout
+  claim (result is not none) == all_fit(old trips, layout)
+  claim if result is some(count) { count <= trips.size and all_fit(trips[..count], layout) }
+
   var count: Size = 0
   for at in 0..trips.size {
+    invariant fronts.layout == layout and count <= at and trips[at..] == (old trips)[at..]
+    invariant all_fit(trips[..count], layout) and all_fit((old trips)[..at], layout)
+
     trip = trips[at]
     if not fronts.fits(trip.cost) { return none }
 
@@ -201,8 +265,13 @@ simd fn keep_unbeaten(
   edit onward: [u32],
   edit survivors: [Trip],
 ) -> Size {
+  proved require all_fit(arrivals, fronts.layout)
+  claim result <= survivors.size and all_fit(survivors[..result], fronts.layout)
+
   var count: Size = 0
   for trip in arrivals {
+    invariant count <= survivors.size and all_fit(survivors[..count], fronts.layout)
+
     is_unbeaten = fronts.has(trip.rank, trip.cost)
     onward[trip.pattern / hops_per_word] |= u32(is_unbeaten) << (trip.pattern % hops_per_word)
     survivors[count] = trip
