@@ -1,0 +1,121 @@
+#!/usr/bin/env python3
+"""Checks what the built program, $PROGRAM, prints against a slow search of the CSV itself.
+
+The cities are large enough to have what the small ones in src/ lack, such as full blocks of trunks
+and a file that's many buffers long. Nothing here knows how the program works.
+"""
+import csv
+import heapq
+import os
+import random
+import re
+import subprocess
+import sys
+from collections import defaultdict
+
+PROGRAM = os.environ["PROGRAM"]
+REGION = os.path.join(os.path.dirname(os.path.abspath(__file__)), "..", "bench", "region.py")
+HEADLINE = re.compile(r"R(\d+\.\d\d), (\d+) min, (direct|[\d,]+ changes?)(?: \((.+)\))?")
+LEG = re.compile(r"  (.+) to (.+?)  +(\S+) +R(\d+\.\d\d)  (\d+) min(?: \+ (\d+) to fill)?")
+MARKS = ["cheapest", "quickest", "fewest changes"]
+
+
+def cents_in(fare):
+    return int(fare.replace(".", ""))
+
+
+def region(rank_count):
+    text = subprocess.check_output([sys.executable, REGION, str(rank_count), "2"], text=True)
+    rows = list(csv.reader(text.splitlines()))[1:]
+    return [(a, b, name, cents_in(fare), int(ride), int(wait)) for name, a, b, fare, ride, wait in rows]
+
+
+def grid(side, price):
+    """Joins each rank to its neighbors, with a few one-way streets. `price` gives cents and minutes."""
+    routes = []
+    for x in range(side):
+        for y in range(side):
+            for i, j in (x + 1, y), (x - 1, y), (x, y + 1), (x, y - 1):
+                if 0 <= i < side and 0 <= j < side and rng.random() < 0.9:
+                    routes.append((f"R{x}-{y}", f"R{i}-{j}", f"T{len(routes)}", *price(), 0))
+    return routes
+
+
+def trade_off(total):
+    cents = rng.randrange(total)
+    return cents, total - cents + rng.randrange(3)
+
+
+def unbeaten_from(origin, routes):
+    """For each rank, the (cents, minutes, taxis) of the trips that no other beats, in order."""
+    leaving = defaultdict(list)
+    for start, end, _, cents, ride, wait in routes:
+        leaving[start].append((end, cents, ride + wait))
+
+    best, waiting = defaultdict(list), [(0, 0, 0, origin)]
+    while waiting:
+        cents, minutes, taxis, rank = heapq.heappop(waiting)
+        if any(m <= minutes and t <= taxis for _, m, t in best[rank]):
+            continue
+        best[rank].append((cents, minutes, taxis))
+        for end, fare, time in leaving[rank]:
+            heapq.heappush(waiting, (cents + fare, minutes + time, taxis + 1, end))
+    return best
+
+
+def measures_of(paragraph, origin, destination, supplied):
+    """Checks one printed trip against the routes, and returns its measures and its marks."""
+    headline, *lines = paragraph.split("\n")
+    fare, minutes, changes, marks = HEADLINE.fullmatch(headline).groups()
+    at, cents, time = origin, 0, 0
+    for line in lines:
+        start, end, name, price, ride, wait = LEG.fullmatch(line).groups()
+        leg = (start, end, name, cents_in(price), int(ride), int(wait or 0))
+        assert start == at and leg in supplied, line
+        at, cents, time = end, cents + leg[3], time + leg[4] + leg[5]
+
+    count = 0 if changes == "direct" else int(changes.split()[0].replace(",", ""))
+    assert (at, cents, time, len(lines) - 1) == (destination, cents_in(fare), int(minutes), count), paragraph
+    return (cents, time, len(lines)), marks.split(", ") if marks else []
+
+
+def check_answer(origin, destination, expected, supplied):
+    asked = subprocess.run([PROGRAM, "ask", "city.taxis", origin, destination], capture_output=True, text=True)
+    assert (asked.returncode, asked.stderr) == (0 if expected else 1, ""), asked
+
+    trips = [measures_of(each, origin, destination, supplied) for each in asked.stdout.strip().split("\n\n")[1:]]
+    assert [measures for measures, _ in trips] == expected, (asked.stdout, expected)
+    for measures, marks in trips:
+        others = [each for each in expected if each != measures]
+        best = [mark for k, mark in enumerate(MARKS) if others and all(measures[k] < o[k] for o in others)]
+        assert marks == best, asked.stdout
+
+
+def check_city(routes, origin_count):
+    rng.shuffle(routes)
+    with open("city.csv", "w") as out:
+        out.write("from,to,route,fare,minutes,wait\n")
+        for start, end, name, cents, ride, wait in routes:
+            out.write(f"{start},{end},{name},{cents // 100}.{cents % 100:02},{ride},{wait}\n")
+    subprocess.run([PROGRAM, "pack", "city.csv", "city.taxis"], check=True, stdout=subprocess.DEVNULL)
+
+    supplied = set(routes)
+    ranks = sorted({rank for route in routes for rank in route[:2]})
+    for origin in rng.sample(ranks, origin_count):
+        best = unbeaten_from(origin, routes)
+        for destination in rng.sample([rank for rank in ranks if rank != origin], 40):
+            check_answer(origin, destination, best[destination], supplied)
+
+
+rng = random.Random(1)
+check_city(region(4000), 8)
+
+# Ties everywhere, and free rides.
+check_city(grid(25, lambda: (rng.randrange(2), rng.randrange(2))), 5)
+
+# More trade-offs at a rank than a row of the fast search holds.
+check_city(grid(9, lambda: trade_off(200)), 5)
+
+# Only short trips fit in the fast search's words, and then none do.
+check_city(grid(12, lambda: (rng.randrange(4096), rng.randrange(4096))), 5)
+check_city(grid(12, lambda: (rng.randrange(1 << 32), rng.randrange(1 << 32))), 5)
