@@ -112,6 +112,11 @@ fn ask(path: Path, from: Str, to: Str) -> u8 {
   }
 
   claim if succeeds { Console.print.calls.size == 1 }
+  claim if succeeds {
+    any query.choices returned found {
+      result == if found.trips.size == 0 { 1 } else { 0 }
+    }
+  }
 
   part = Source.open(path).excerpt(from, to)
   if part.origin() == part.destination {

@@ -46,6 +46,9 @@ pub type Packed { pub readonly city: Network, directory: List<Entry>, index: [u8
 
 pub fn open(file: [u8]) -> Packed fails Unreadable {
   claim terminates
+  claim if succeeds {
+    file.size >= 4 and file.le32(file.size - 4) == crc.crc32_of(0, file[..file.size - 4])
+  }
 
   var input = cursor.new(checked_contents(file))
   read_contents(edit input) catch cursor.Error(_) { fail :damaged }

@@ -33,6 +33,27 @@ pub fn choices(part: Excerpt) -> Choices {
   choices_from(part, part.nodes.size - 1, onward)
 }
 
+// In a rider's terms, where `supplied` is what was packed: each taxi that I'm told to take is a
+// supplied route, between the two ranks that I'm shown, in that direction and for that fare.
+pub proof fn legs_are_supplied(part: Excerpt, supplied: Network, ids: [RankId], trip: Trip) {
+  require part.city.is_part_of(supplied, ids)
+  claim if choices(part) returns found and found.trips.has(trip) {
+    every leg in trip.legs {
+      any route in supplied.routes {
+        supplied.ranks.get(route.from) == part.city.ranks[leg.from]
+          and supplied.ranks.get(route.to) == part.city.ranks[leg.to]
+          and leg == Route { ..route, from: leg.from, to: leg.to }
+      }
+    }
+  }
+
+  prove every leg in part.city.routes {
+    supplied.routes.has(leg.with_ids(ids))
+      and supplied.ranks.get(leg.with_ids(ids).from) == part.city.ranks[leg.from]
+      and supplied.ranks.get(leg.with_ids(ids).to) == part.city.ranks[leg.to]
+  }
+}
+
 // For each node, the position of the last one that leads to it.
 fn last_uses_of(nodes: [Node]) -> List<Int> {
   proved require excerpt.lead_back(nodes)

@@ -160,6 +160,15 @@ pub fn Stream.finish<E>(edit self, read: fn(Size, edit [u8]) -> Size fails E) {
   if @start < @end or @fill(read) or @sum != sealed { fail Unreadable.damaged }
 }
 
+// If a file passes that check, it can't do so with any one of its bytes changed.
+pub proof fn a_changed_byte_is_found(good: Stream, bad: Stream, at: Int, byte: u8) {
+  require good.is_checked() and 0 <= at < good.passed().size and byte != good.passed()[at]
+  require bad.passed() == good.passed().with_item_at(at, byte)
+  claim not bad.is_checked()
+
+  crc.crc32_shows_change(0, good.passed(), at, byte)
+}
+
 // A `read` for a file that's already in memory.
 pub fn read_from(file: [u8], offset: Size, edit into: [u8]) -> Size {
   piece = file[min(offset, file.size)..].first_items(into.size)
