@@ -22,6 +22,43 @@ test "the order of the rows makes no difference" {
   expect parse(header + rows.join("\n")) == parse(header + rows.reversed().join("\n"))
 }
 
+test "nor does it for rows that differ in just one column" {
+  one = "T,B,C,2,5,3"
+  other =
+    each("S,B,C,2,5,3", "T,A,C,2,5,3", "T,B,D,2,5,3", "T,B,C,1,5,3", "T,B,C,2,4,3", "T,B,C,2,5,1")
+  expect parse("{header}{one}\n{other}") == parse("{header}{other}\n{one}")
+}
+
+test "a rank is the same however its accents and spaces were typed" {
+  spelling = each("ÉLAN", "E\u{301}lan", "\u{a0}Élan\u{a0}")
+  expect parse("{header}T,\u{a0}Élan,B,1,5,0\nT,B,{spelling},1,5,0").ranks == ["B", "Élan"]
+}
+
+data Row { from: u8, to: u8, cents: u32, ride: u32, wait: u32 }
+
+// Rows by their route's name, with the names of their ranks.
+fn rows_in(city: Network) -> Map<Text, (Text, Text, u32, u32, u32)> {
+  Map.of(city.routes, route => {
+    (from, to): (Text, Text) = (city.ranks[route.from], city.ranks[route.to])
+    ("{route.name}", (from, to, route.cents, route.ride_minutes, route.wait_minutes))
+  })
+}
+
+test "each row becomes one route, with its own ranks and numbers" (drawn: List<Row>) {
+  most = u32.max_value()
+  var text = copy header, expected = Map<Text, (Text, Text, u32, u32, u32)>()
+  for at, row in drawn + [Row { from: 1, to: 0, cents: most, ride: most, wait: most }] {
+    if row.from == row.to { continue }
+
+    fare = "{row.cents / 100}.{Int(row.cents % 100).zero_pad(2)}"
+    text.add("T{at},Rank {row.from},Rank {row.to},{fare},{row.ride},{row.wait}\n")
+    expected["T{at}"] = ("Rank {row.from}", "Rank {row.to}", row.cents, row.ride, row.wait)
+  }
+
+  city = parse(text)
+  expect city.routes.size == expected.size and rows_in(city) == expected
+}
+
 test "a fare is read to the cent, and never rounded" {
   expect parse_cents("0") == 0 and parse_cents("0.29") == 29 and parse_cents("R7.5") == 750
   expect parse_cents("42949672.95") == 4_294_967_295
@@ -51,5 +88,10 @@ test "a mistake is reported with its line" {
 test "a list needs its header and a route" {
   expect parse("route,from,to,minutes\n") fails BadLine { line: 1, mistake: :missing_column(:fare) }
   expect parse("") fails BadLine { line: 1, mistake: :missing_column(:route) }
+  expect parse("route,from,to,fare,minutes,Fare\n") fails BadLine {
+    line: 1,
+    mistake: :not_csv(:duplicate_column),
+  }
+
   expect parse(header) fails BadLine { mistake: :no_routes, .. }
 }
