@@ -10,7 +10,7 @@ import ./network { Network, RankId }
 import ./numbers
 
 // A block's bytes are held whole by a query, so they should fit in its buffer.
-const trunks_per_block = 1024
+pub const trunks_per_block = 1024
 
 // The number of a trunk that isn't shared.
 const unshared = u32.max_value()
@@ -34,7 +34,7 @@ pub type Numbering {
   crown_numbers: List<u32>,  // by twig
 }
 
-pub fn Numbering.new(city: Network, merged: Graph) -> Numbering {
+pub fn Numbering.new(city: Network, merged: Graph, block_size: Size) -> Numbering {
   var ranks = List.filled(city.ranks.size, Rank {}), places = List<Place>()
   var crown_numbers = List.filled(merged.twigs.count(), unshared)
   twig_ranks = List.filled_by(merged.twigs.count(), twig => merged.rank_of_twig(u32(twig)))
@@ -51,7 +51,7 @@ pub fn Numbering.new(city: Network, merged: Graph) -> Numbering {
 
   (uses, blocks) = parallel.both_complete(
     () => branch_counts(city, merged, places),
-    () => blocks_of(merged, places),
+    () => blocks_of(merged, places, block_size),
   )
 
   for rank, edit each in ranks { each.order_branches(city, u32(rank), uses[rank]) }
@@ -111,7 +111,7 @@ fn shared_trunks(merged: Graph) -> List<Bool> {
 
 // A trunk's level is the most shared trunks that a path from it meets. Higher levels come first, so
 // that every reference is to a later block.
-fn blocks_of(merged: Graph, places: [Place]) -> List<Block> {
+fn blocks_of(merged: Graph, places: [Place], block_size: Size) -> List<Block> {
   is_shared = shared_trunks(merged)
   var levels = List.filled(places.size, u32(0)), shared = List<Id>()
   for trunk in 0..u32(places.size) {
@@ -126,7 +126,7 @@ fn blocks_of(merged: Graph, places: [Place]) -> List<Block> {
 
   var blocks = List<Block>()
   for alike in shared.chunks_by(trunk => (levels[trunk], places[trunk].rank)) {
-    for trunks in alike.chunks(trunks_per_block) {
+    for trunks in alike.chunks(block_size) {
       blocks.push(Block { rank: places[trunks[0]].rank, trunks: copy trunks })
     }
   }

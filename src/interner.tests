@@ -34,3 +34,7 @@ test "keys with the same hash are told apart" {
   compare_with_a_set([one], [other, one])
   compare_with_a_set([one, other], [other, one])
 }
+
+test "a key isn't taken for a longer one that starts with it" {
+  expect not is_same([7], [7, 0]) and not is_same([7, 0], [7])
+}

@@ -1,5 +1,5 @@
 import ./plain_merge
-import ./samples { TownRoute, corridor, network_of, region, route, town_of }
+import ./samples { TownRoute, corridor, great_hub, network_of, region, route, town_of }
 
 type Paths = List<List<RankId>>
 
@@ -66,4 +66,8 @@ test "and when a hub has more hops than a word has bits" {
   spokes = List.filled_by(70, at => u32(at + 1))
   routes = spokes.flat_map(spoke => [route(0, spoke), route(spoke, 0), route(spoke, spoke + 70)])
   compare_with_plain_merge(network_of(141, routes))
+}
+
+test "and when patterns go on by just one of a hub's three words" {
+  compare_with_plain_merge(great_hub())
 }

@@ -1,4 +1,8 @@
-import ./samples { TownRoute, corridor, file_of, network_of, region, resealed, route, town_of }
+import ./samples {
+  TownRoute, corridor, file_of, great_hub, network_of, region, resealed, route, town_of,
+}
+import ./merge
+import ./packer
 import ./plain_search
 import ./route_list
 
@@ -36,7 +40,10 @@ fn paths_in(found: Excerpt, at: Size) -> List<List<Name>> {
 }
 
 fn compare_with_the_search(city: Network, origin: RankId) {
-  file = file_of(city)
+  compare_file(file_of(city), city, origin)
+}
+
+fn compare_file(file: [u8], city: Network, origin: RankId) {
   expect ranks_in(file) == city.ranks
 
   var patterns: List<List<Name>> = [[city.ranks[origin]]]
@@ -65,6 +72,17 @@ test "what's read is just the patterns that were found, and their routes" (drawn
 test "so it is with trunks that are shared" (seed: u64, origin: u8) {
   compare_with_the_search(region(50, 20, seed), origin % 50)
   compare_with_the_search(corridor(20, seed), origin % 20)
+}
+
+test "and when a rank's trunks fill several blocks" {
+  city = region(50, 20, 1)
+  file = packer.pack(city, merge.graph_of(city), block_size: each(1, 2))
+  expect file.size > file_of(city).size
+  for origin in u32(0)..50 by 7 { compare_file(file, city, origin) }
+}
+
+test "and through a hub with three words of hops" {
+  compare_with_the_search(great_hub(), each(0, 117, 118, 119))
 }
 
 test "a file with any bit flipped, or cut short anywhere, is refused" {

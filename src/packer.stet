@@ -3,7 +3,7 @@ import crc
 import cursor
 import leb128
 import parallel
-import ./blocks { Block, Numbering }
+import ./blocks { Block, Numbering, trunks_per_block }
 import ./contents
 import ./endings
 import ./format { between, bits_for }
@@ -11,10 +11,10 @@ import ./graph { Graph }
 import ./network { Network, Route }
 import ./numbers
 
-pub fn pack(city: Network, merged: Graph) -> List<u8> {
+pub fn pack(city: Network, merged: Graph, block_size: Size = trunks_per_block) -> List<u8> {
   claim contents.holds(result, city)
 
-  numbering = Numbering.new(city, merged)
+  numbering = Numbering.new(city, merged, block_size)
 
   var file = copy format.signature.bytes
   file.push(format.version)

@@ -74,6 +74,27 @@ pub fn region(rank_count: Size, spread: Size, seed: u64) -> Network {
   network_of(rank_count, routes)
 }
 
+// Rank 0 is a hub with more hops than two words have bits. Every third spoke is a small hub itself,
+// so its node is a trunk. Each of the last three ranks has a route to the hub, and quicker ones to
+// the spokes of two of those words, so its patterns only go on from the hub by the third.
+pub fn great_hub() -> Network {
+  (spoke_count, first_leaf, first_feeder) = (u32(96), u32(97), u32(117))
+  var routes = List<Route>()
+  for spoke in u32(1)..=spoke_count {
+    routes.push(route(0, spoke, spoke))
+    if spoke % 3 == 0 {
+      for leaf in first_leaf..first_feeder { routes.push(route(spoke, leaf, (spoke * leaf) % 200)) }
+    }
+
+    for word in u32(0)..3 {
+      if (spoke - 1) / 32 != word { routes.push(route(first_feeder + word, spoke, 500)) }
+    }
+  }
+
+  for word in u32(0)..3 { routes.push(route(first_feeder + word, 0, 500)) }
+  network_of(first_feeder + 3, routes)
+}
+
 // How many routes go one way between two ranks that are joined.
 fn each_way(edit rng: random.Rng) -> Size { [0, 1, 1, 1, 1, 1, 2, 3][rng.below(8)] }
 

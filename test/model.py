@@ -1,8 +1,8 @@
 #!/usr/bin/env python3
 """Checks what the built program, $PROGRAM, prints against a slow search of the CSV itself.
 
-The cities are large enough to have what the small ones in src/ lack, such as full blocks of trunks
-and a file that's many buffers long. Nothing here knows how the program works.
+The cities are large enough to have what the small ones in src/ lack, such as a file that's many
+buffers long. Nothing here knows how the program works.
 """
 import csv
 import heapq
