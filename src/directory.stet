@@ -86,6 +86,15 @@ pub fn Directory.find_rank(self, name: Str) -> RankId? fails Unreadable {
     }
   }
 
+  if @search_for(name) is some(rank) { return rank }
+  network.find_rank(@all_names(), name)
+}
+
+fn Directory.search_for(self, name: Str) -> RankId? fails Unreadable {
+  claim if succeeds and result is some(rank) {
+    rank < @rank_count() and network.means(name, @name(rank))
+  }
+
   key = rank_key(name)
   var low: u32 = 0, high = @rank_count()
   while low < high {
@@ -95,7 +104,7 @@ pub fn Directory.find_rank(self, name: Str) -> RankId? fails Unreadable {
     if found < key { low = middle + 1 } else { high = middle }
   }
 
-  network.find_rank(@all_names(), name)
+  none
 }
 
 pub inline fn Directory.crown_width(self, rank: RankId) -> Width fails Unreadable {

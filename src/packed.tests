@@ -108,6 +108,39 @@ test "a file that makes no sense is refused, even with the right checksum" {
   expect samples.excerpt_of(resealed(line_of_three() + [0]), 0, 2) fails :damaged
 }
 
+// Where each block's rank is.
+fn block_offsets(file: [u8]) -> List<Size> {
+  var input = cursor.new(file), offsets = List<Size>()
+  _ = input.bytes(heading.size)
+  _ = input.bytes(input.le32())
+  _ = input.bytes(spans_of(input.bytes(input.le32()), []).1)
+  for _ in 0..input.le32() {
+    offsets.push(input.position())
+    _ = input.le32()
+    _ = input.bytes(input.le32())
+  }
+
+  offsets
+}
+
+test "a file that has lost a block is refused, or else the question didn't need it" {
+  good = file_of(region(50, 20, 1))
+  expected = samples.excerpt_of(good, 1, 37)
+  var refusals = 0
+  for at in block_offsets(good) {
+    var bytes = copy good
+    bytes[at] = 0xff
+    found = samples.excerpt_of(resealed(bytes), 1, 37) catch :damaged {
+      refusals += 1
+      continue
+    }
+
+    expect found.nodes == expected.nodes
+  }
+
+  expect refusals > 1  // The first is the root's.
+}
+
 test "a rank is found by its name, whatever its case" {
   city = route_list.parse("route,from,to,fare,minutes\nT,Élan,b,1,1\nT,C,a,1,1\nT,Zed,a b,1,1")
   file = file_of(city)
