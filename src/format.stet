@@ -49,7 +49,7 @@ pub table Unreadable | message: Str {
   damaged            | "it's damaged, and needs to be copied or packed again"
 }
 
-// The bytes at `start..end`, or none if the file doesn't have them all.
+// The bytes at `start..end`, or no bytes if the file doesn't have them all.
 pub spec fn between(file: [u8], start: Int, end: Int) -> [u8] {
   if 0 <= start <= end <= file.size { file[start..end] } else { [] }
 }

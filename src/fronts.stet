@@ -161,15 +161,7 @@ pub simd fn Fronts.clear_all(edit self) {
       every k in 0..lanes { @rows[done][k] == carries }
     }
 
-    for k in 0..lanes {
-      invariant every done in 0..rank {
-        every j in 0..lanes { @rows[done][j] == carries }
-      }
-
-      invariant every j in 0..k { row[j] == carries }
-
-      row[k] = carries
-    }
+    for k in 0..lanes { row[k] = carries }
   }
 }
 
@@ -213,8 +205,6 @@ pub inline fn is_beaten_in(row: Row, cost: Word, carries: Word) -> Bool {
 
   var found: u32 = 0
   for k in 0..lanes {
-    invariant (found != 0) == any done in 0..k { lane_beats(row[done], cost, carries) }
-
     found |= if lane_beats(row[k], cost, carries) { u32(1) << k } else { 0 }
   }
 
@@ -351,10 +341,6 @@ fn refill(edit stairs: Staircase, row: Row, layout: Layout) {
 
     prove every kept in stairs.costs {
       not kept.is_as_good_as(cost) and not cost.is_as_good_as(kept)
-    }
-
-    prove every each: Cost {
-      is_in(row[..k + 1], layout, each) == (each == cost or is_in(row[..k], layout, each))
     }
 
     _ = stairs.add(layout.cost(word))

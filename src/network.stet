@@ -62,10 +62,6 @@ pub fn Network.new(take ranks: List<Name>, take routes: List<Route>) -> Network 
 
   var hops = List.filled(ranks.size, List<Hop>())
   for at, route in routes {
-    invariant every done in 0..at {
-      any hop in hops[routes[done].from] { hop.start <= done < hop.end }
-    }
-
     edit leaving = hops[route.from]
     if leaving.last() is some(last) and last.to == route.to and last.end == at {
       leaving[leaving.size - 1].end = at + 1

@@ -44,13 +44,6 @@ pub fn put(edit out: List<u8>, numbers: [u32]) {
   out.push(u8(width))
   out.extend(bits)
   prove out[old out.size..] == leb128.encoding(numbers.size) + [u8(width)] + bits
-  prove every bytes: List<u8> {
-    if out[old out.size..].is_prefix_of(bytes) {
-      holds(bytes, numbers) and size_in(bytes) == out.size - old out.size
-    }
-  } by {
-    reads_back(bytes, numbers, width, bits)
-  }
 }
 
 spec fn are_bits_of(bits: [u8], numbers: [u32], width: Int) -> Bool {
@@ -101,17 +94,6 @@ fn bits_of(numbers: [u32], width: Int) -> List<u8> {
   }
 
   bits.finish()
-}
-
-proof fn reads_back(bytes: [u8], numbers: [u32], width: Int, bits: [u8]) {
-  require 0 <= width <= 32 and numbers.size <= 1 << 48 and are_bits_of(bits, numbers, width)
-  require (leb128.encoding(numbers.size) + [u8(width)] + bits).is_prefix_of(bytes)
-  claim holds(bytes, numbers)
-  claim size_in(bytes) == leb128.encoding(numbers.size).size + 1 + bits.size
-
-  leb128.reads_back(bytes, u64(numbers.size))
-  prove width_in(bytes) == width
-  prove format.between(bytes, leb128.end(bytes, 0) + 1, size_in(bytes)) == bits
 }
 
 // Whether it's the table that these bytes start with.

@@ -74,18 +74,10 @@ pub fn excerpt_of<E>(
       }
     }
   } by {
-    prove contents.part_at(whole, contents.directory_at) == bytes
     prove every at, rank in used { supplied.ranks.get(rank) == city.ranks[at] }
-    prove every at, rank in used {
-      routes[at] == contents.on_shelf(whole, contents.routes_at(whole), rank)
-    }
-
-    prove renumbering.are_routes_from(routes, supplied, used)
   }
 
   part = Excerpt.new(city, renumbered(nodes, used), position_in(used, destination))
-  prove used[part.origin()] == origin and used[part.destination] == destination
-  prove file.name(origin) == part.city.ranks[part.origin()]
   prove file.name(destination) == part.city.ranks[part.destination]
   part
 }

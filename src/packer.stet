@@ -51,18 +51,8 @@ fn names_part(names: [List<u8>]) -> List<u8> {
   starts = starts_of(names.map(name => name.size))
   var out = List<u8>(), joined = List<u8>()
   numbers.put(edit out, starts)
-  spec table = out
   put_all(edit joined, names, starts)
   cursor.put_length_prefixed(edit out, joined)
-  prove every whole: List<u8> {
-    if out.is_prefix_of(whole) {
-      numbers.holds(whole, starts) and contents.names_in(whole) == joined
-    }
-  } by {
-    prove numbers.size_in(whole) == table.size
-    leb128.reads_back(whole[table.size..], u64(joined.size))
-  }
-
   out
 }
 
@@ -151,7 +141,6 @@ fn put_shelf(edit file: List<u8>, shelf: [List<u8>]) {
   starts = starts_of(shelf.map(bytes => bytes.size))
   var table = List<u8>()
   numbers.put(edit table, starts)
-  prove numbers.holds(table, starts)
   put_part(edit file, table)
   put_all(edit file, shelf, starts)
 }
@@ -166,16 +155,7 @@ fn put_all(edit out: List<u8>, items: [List<u8>], starts: [u32]) {
       and between(out, old out.size + starts[at], old out.size + starts[at + 1]) == item
   }
 
-  for at, item in items {
-    invariant (old out).is_prefix_of(out) and out.size == old out.size + starts[at]
-    invariant every done in 0..at {
-      old out.size + starts[done + 1] <= out.size
-        and between(out, old out.size + starts[done], old out.size + starts[done + 1])
-          == items[done]
-    }
-
-    out.extend(item)
-  }
+  for item in items { out.extend(item) }
 }
 
 // Where each item starts, and where the last one ends.

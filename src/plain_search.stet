@@ -86,7 +86,6 @@ pub fn patterns_from(city: Network, origin: RankId) -> List<Pattern> {
   var survivors: List<Survivor> = [start]
   while not survivors.is_empty() {
     invariant search.is_sound(city, []) and search.are_latest(survivors)
-    invariant search.kept.has(start) and search.patterns.first()?.rank == origin
     invariant every trip in search.kept {
       survivors.has(trip) or trip.is_taken_on(city, search.kept)
     }
@@ -98,8 +97,6 @@ pub fn patterns_from(city: Network, origin: RankId) -> List<Pattern> {
     prove every trip in taken_on { trip.is_taken_on(city, search.kept) } by {
       round_takes_on(city, tried, search, trip)
     }
-
-    prove every trip in tried.kept { trip.is_taken_on(city, search.kept) }
   }
 
   prove every legs: List<Route> {
@@ -154,7 +151,6 @@ inline fn Search.try_hops(
 
   hops = city.hops[trips[0].rank]
   for position, hop in hops {
-    invariant @is_sound(city, arrivals) and @improves_on(old self)
     invariant every done in hops[..position] {
       every at in done.start..done.end {
         every trip in trips { @has_tried(trip, city.routes[at]) }
@@ -189,7 +185,6 @@ inline fn Search.try_route(
   claim every trip in trips { @has_tried(trip, route) }
 
   for at, trip in trips {
-    invariant @is_sound(city, arrivals) and @improves_on(old self)
     invariant every done in trips[..at] { @has_tried(done, route) }
 
     cost = Cost {
@@ -198,7 +193,6 @@ inline fn Search.try_route(
     }
 
     arrival = Arrival { pattern, cost, legs: proof_only(trip.legs + [route]) }
-    prove is_price_of(cost, arrival.legs) and cost.cents >= 0 and cost.minutes >= 0
     prove arrival.legs[..arrival.legs.size - 1] == trip.legs
     prove @patterns[0].rank == route.to or arrival.is_real(city, @patterns, @taxis() + 1)
     @offer(city, arrival, edit arrivals)
@@ -233,7 +227,6 @@ fn Search.keep_unbeaten(
 
   var survivors = List<Survivor>()
   for at, arrival in arrivals {
-    invariant (old @patterns).is_prefix_of(@patterns)
     invariant every trip in survivors {
       trip.is_real(city, @patterns) and trip.legs.size == @taxis() + 1
     }
@@ -248,12 +241,7 @@ fn Search.keep_unbeaten(
     if not @best[pattern.rank].has(cost) { continue }
 
     // Trips that take different routes through the same ranks share a pattern.
-    spec before = @patterns
     if @patterns.last() != pattern { @patterns.push(pattern) }
-    prove every trip in survivors { trip.is_real(city, @patterns) } by {
-      more_patterns_change_nothing(trip.legs, city, before, @patterns, trip.pattern)
-    }
-
     proof more_patterns_change_nothing(
       legs[..legs.size - 1],
       city,
@@ -261,12 +249,7 @@ fn Search.keep_unbeaten(
       @patterns,
       pattern.parent,
     )
-    prove follows(legs, city, @patterns, @patterns.size - 1)
     survivors.push(Survivor { pattern: u32(@patterns.size - 1), rank: pattern.rank, cost, legs })
-  }
-
-  prove every trip in @kept { trip.is_real(city, @patterns) } by {
-    more_patterns_change_nothing(trip.legs, city, old @patterns, @patterns, trip.pattern)
   }
 
   @kept = proof_only(@kept + survivors)

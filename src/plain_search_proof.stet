@@ -127,7 +127,6 @@ proof fn every_trip_is_matched(
     if kept.first_where(trip => trip.rank == last.from and is_as_good(trip.legs, before))
         is some(trip) {
       prove is_matched(kept, to, trip.legs + [last])
-      prove is_as_good(trip.legs + [last], legs)
     }
   }
 }

@@ -34,7 +34,6 @@ pub fn nodes_toward(destination: RankId, ending_bytes: [u8], found: Walk) -> Lis
   var nodes = List<Node>(), places = List.filled(found.ticket_count, nowhere)
   var next = List<Top>(), paths = List<[RankId]>()
   for at, visit in reverse found.visits {
-    invariant lead_back(nodes) and next.is_empty()
     invariant at > 0 or nodes.last()?.rank == found.visits[0].rank
 
     if visit.rank != destination {

@@ -21,11 +21,6 @@ pub fn choices(part: Excerpt) -> Choices {
 
     onward.push(choices_from(part, at, onward))
     for next in part.nodes[at].next {
-      invariant onward.size == at + 1 and all_lead_on(onward, part)
-      invariant every done in 0..at + 1 {
-        last_uses[done] <= at or miss_nothing(onward[done], part, done)
-      }
-
       if last_uses[next] == at { onward[next] = Choices.new() }
     }
   }

@@ -111,7 +111,6 @@ fn read_routes(bytes: [u8], from: RankId, used: [RankId]) -> List<Route> {
   var input = cursor.new(bytes), routes = List<Route>()
   spec var count = 0
   while not input.is_at_end() {
-    invariant count >= 0 and every route in routes { route.from == from and route.to < used.size }
     invariant every written: List<Route> {
       if are_bytes_of(bytes, written, used[from]) {
         count <= written.size

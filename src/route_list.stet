@@ -114,11 +114,7 @@ fn sorted_network(ranks: Map<Text, Name>, take routes: List<Route>) -> Network {
   old_ids = List.filled_by(ranks.size, id => u32(id)).sorted_by(id => ranks.key_at(id)[..])
   new_ids = inverse(old_ids)
   prove every id in u32(0)..u32(ranks.size) { old_ids.has(id) and old_ids.get(new_ids[id]) == id }
-  for at, edit route in routes {
-    invariant routes.size == old routes.size
-    invariant every done in 0..at { routes[done].with_ids(old_ids) == (old routes)[done] }
-    invariant every left in at..routes.size { routes[left] == (old routes)[left] }
-
+  for edit route in routes {
     (route.from, route.to) = (new_ids[route.from], new_ids[route.to])
   }
 

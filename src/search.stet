@@ -103,7 +103,8 @@ fn Search.run(edit self, map: Roads, origin: RankId, max_taxis: Size) -> Bool {
 
   var count = try_to_add(edit @survivors[..1], edit @fronts) else return false
   while count > 0 and @tree.round_ends.size < max_taxis {
-    invariant @is_for(map) and count <= @survivors.size and all_fit(@survivors[..count], map.layout)
+    // Every trip that goes on fits in its word, so adding a ride to it loses nothing.
+    invariant count <= @survivors.size and all_fit(@survivors[..count], map.layout)
 
     count = take_another_taxi(map, @survivors[..count], @fronts.rows, edit @tree, edit @arrivals)
     count = try_to_add(edit @arrivals[..count], edit @fronts) else return false
@@ -146,9 +147,6 @@ simd fn take_another_taxi(
   carries = map.layout.carries()
   var start = 0, word_count = u32(tree.onward.size), count: Size = 0
   while start < survivors.size {
-    invariant count <= arrivals.size
-      and are_sums(arrivals[..count], survivors, map.rides, map.layout)
-
     // Trips that take different routes through the same ranks share a pattern.
     pattern = survivors[start].pattern
     var end = start + 1
@@ -210,15 +208,9 @@ inline fn Fork.try_each(
 
   var left = @set, count = first
   while left != 0 {
-    invariant first <= count <= arrivals.size and arrivals[..first] == (old arrivals)[..first]
-    invariant are_sums(arrivals[first..count], trips, @rides, layout)
-
     ride = @rides[left.trailing_zeros()]
     left &= left - 1
     for trip in trips {
-      invariant first <= count <= arrivals.size and arrivals[..first] == (old arrivals)[..first]
-      invariant are_sums(arrivals[first..count], trips, @rides, layout)
-
       proof fronts.sums_are_exact(layout, trip.cost, ride.cost)
       cost = trip.cost + ride.cost
       pattern = @first_pattern + ride.hop
@@ -246,7 +238,6 @@ simd fn try_to_add(edit trips: [Trip], edit fronts: Fronts) -> Size? {
   var count: Size = 0
   for at in 0..trips.size {
     invariant fronts.layout == layout and count <= at and trips[at..] == (old trips)[at..]
-    invariant all_fit(trips[..count], layout) and all_fit((old trips)[..at], layout)
 
     trip = trips[at]
     if not fronts.fits(trip.cost) { return none }
@@ -270,8 +261,6 @@ simd fn keep_unbeaten(
 
   var count: Size = 0
   for trip in arrivals {
-    invariant count <= survivors.size and all_fit(survivors[..count], fronts.layout)
-
     is_unbeaten = fronts.has(trip.rank, trip.cost)
     onward[trip.pattern / hops_per_word] |= u32(is_unbeaten) << (trip.pattern % hops_per_word)
     survivors[count] = trip

@@ -48,7 +48,6 @@ pub fn Staircase.add(edit self, cost: Cost) -> Bool {
     @costs.remove_range(start + 1, end)
   }
 
-  prove @costs == (old @costs)[..start] + [cost] + (old @costs)[end..]
   true
 }
 

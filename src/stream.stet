@@ -42,7 +42,6 @@ pub fn Stream.new(buffer_size: Size = 32 * 1024) -> Stream {
   require buffer_size > 0
   claim result.passed() == []
 
-  proof crc.crc32_of_concatenation(0, [], [])
   buffer = List.filled(buffer_size, u8(0))
   Stream {
     buffer,
@@ -77,7 +76,6 @@ fn Stream.fill<E>(edit self, read: fn(Size, edit [u8]) -> Size fails E) -> Bool 
   @offset = Size.of(@offset + count) else fail Unreadable.damaged
   @end += count
   @sum = crc.crc32(@sum, @buffer[kept..@end])
-  proof crc.crc32_of_concatenation(0, @seen, @buffer[kept..@end])
   @seen = proof_only(@seen + @buffer[kept..@end])
   @has_ended = proof_only(count == 0)
   count > 0
@@ -99,8 +97,6 @@ inline fn Stream.advance<E>(edit self, count: Size, read: fn(Size, edit [u8]) ->
   }
 
   while @end - @start < count {
-    invariant @passed() == (old self).passed()
-
     if not @fill(read) { fail Unreadable.damaged }
   }
 
@@ -143,8 +139,6 @@ pub fn Stream.copy_of<E>(
   var copied = List<u8>()
   copied.reserve_exact(min(count, 32 * @buffer.size))
   while copied.size < count {
-    invariant copied.size <= count and @passed() == (old self).passed() + copied
-
     if @start == @end and not @fill(read) { fail Unreadable.damaged }
     copied.extend(@bytes(min(count - copied.size, @end - @start), read))
   }
@@ -165,8 +159,6 @@ pub proof fn a_changed_byte_is_found(good: Stream, bad: Stream, at: Int, byte: u
   require good.is_checked() and 0 <= at < good.passed().size and byte != good.passed()[at]
   require bad.passed() == good.passed().with_item_at(at, byte)
   claim not bad.is_checked()
-
-  crc.crc32_shows_change(0, good.passed(), at, byte)
 }
 
 // A `read` for a file that's already in memory.

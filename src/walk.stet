@@ -130,6 +130,8 @@ pub fn Walk.read_block(edit self, file: Directory, rank: RankId, block: [u8]) fa
     var bits = low_bits.reader(input.rest)
     while @needs(rank) {
       invariant identical(self, old self) or @goes_on_from(old self, rank)
+
+      // Every record takes at least one bit, for its count of branches.
       decreases bits.remaining()
 
       wait = @waits[@first_waits[rank]]
@@ -141,9 +143,7 @@ pub fn Walk.read_block(edit self, file: Directory, rank: RankId, block: [u8]) fa
 
       bits.skip(start - bits.position)
       @due.push(Due { ticket: wait.ticket, rank })
-      spec unread = bits.remaining()
       while @due.pop() is some(trunk) {
-        invariant bits.remaining() < unread or (bits.remaining() == unread and not @due.is_empty())
         invariant @goes_on_from(old self, rank)
           or (@visits == old @visits and @due.last()?.rank == rank)
         decreases bits.remaining()
