@@ -36,7 +36,7 @@ Routes are a CSV file in UTF-8. **Each row goes one way,** so a route that runs 
 1. src/search.stet finds the transfer patterns from each rank, as a tree that shares their beginnings. If fares and times are too large for it, src/plain_search.stet finds the same ones more slowly.
 2. src/merge.stet joins the trees into one graph that shares their endings too, which src/graph.stet describes.
 3. src/packer.stet writes that in three or four bits for each edge of a typical city. src/format.stet describes the format.
-4. src/packed.stet reads the file once, through a small buffer. On the way it checks every byte, and walks the graph from the origin.
+4. src/packed.stet reads the file once, through a small buffer. On the way it checks every byte, and walks the graph from the origin. src/renumbering.stet keeps the routes that the question needs.
 5. src/query.stet prices the patterns that reach the destination.
 
 Files from before this format still open, by src/packed_v1.stet. Pack them again to get the quicker queries.
@@ -50,18 +50,35 @@ These are on four cores of a server. The first two are the made-up cities of tes
 | 4,000 | 21,638 | 60,130,552 | 5.9 MB | 1.2 s, in 65 MB | 1.4 ms, in 3 MB |
 
 ## What's proved
-Of the trips that a query finds, whatever the packed file holds:
-- None is beaten or matched on fare, time and changes by another.
+**What a rider reads,** from a file of either format, whatever it holds:
+- The answer is for the two ranks that were named. Whether two spellings are one name is left to the unicode library.
+- No trip is beaten or matched on fare, time and changes by another on the list.
+- Each starts at the origin and ends at the destination, and each leg leaves from where the last one arrived.
 - Every leg is one of the routes that were read from the file, in its stated direction.
-- Each starts at the origin and ends at the destination that the file's reader gave it, and each leg leaves from where the last one arrived.
-- Its fare is exactly the sum of its legs' fares, and its time is the sum of their waits and rides.
+- The fare that's printed is exactly the sum of the legs' fares, the time is the sum of their waits and rides, and the changes are one fewer than the legs.
+- Every choice is printed once, cheapest first. Each leg's cells have its own ranks, route, fare and times. Lining the cells up in columns, and marks such as "cheapest", are only tested.
 
-Also, no bytes can crash the code that decodes a packed file's directory, walks its graph or reads its endings. In a file of the older format, none can crash or hang the code that opens it or decodes one of its nodes. And `pack` only saves once it has read the routes without a mistake, and checked that it isn't saving over them.
+**From the CSV to the query:**
+- Sorting the rows loses no route and makes none up, and each keeps its two ranks. Reading the rows is only tested.
+- The file that `pack` saves holds just those ranks' names and those routes. src/contents.stet says what that means, in bytes.
+- If a query reads those bytes, the ranks and routes that it works with are those same ones, with the same directions, fares and times. It has every route between two of its ranks. For the older format, that's only tested.
 
-## What's only tested or checked
-- That no worthwhile trip is missed is tested, against trying every trip in small towns and a plain search in a larger one.
-- So is that the fast search and merge give the plain ones' patterns, in as few edges, and that both formats give the same trips, ties included.
-- So are reading the CSV, that the file holds just the supplied routes, that a query is handed the right ranks and routes from it, finding a rank by its name, and printing the trips.
-- So is that no file can hang a query, or crash the rest of it.
-- So is that a crash or a failing disk leaves the old packed file or the new one.
-- Damage to a packed file is caught by a checksum of all of it, each time that it's opened. That doesn't stop someone from forging one.
+**That no better trip is missed** is proved of the first and last stages. Those between are only tested, so the rule as a whole isn't proved.
+- However a rider could go, one of the plain search's patterns does at least as well on all three measures. But most cities use the fast search.
+- In the fast search, a word holds a fare and a time exactly, and adding a ride adds both exactly. It gives up just when a trip that it would keep doesn't fit. A rank's front takes and drops just the costs that it should. Which rides it tries, and the tree that it makes, are only tested.
+- However a rider could go along the patterns that a query is handed, a listed trip is at least as good.
+
+**Damage:**
+- No trips or ranks come from a file until it has been read to its end, and its checksum is right. In the current format, no file passes with one byte changed. Greater damage is left to CRC-32's odds, and a checksum doesn't stop someone from forging a file.
+- No bytes can crash the code that reads a file of either format, prices its patterns or words the answer. The exceptions are a trip of a billion legs, and four billion nodes in a file of the older format. Opening the file and printing, in src/main.stet, are only tested.
+- That code always ends, which is proved with the file's bytes in memory, since a disk or a pipe can stall. There's no limit on its time or memory, so a forged file could still make it very slow.
+
+**`pack` only saves** once it has read the routes without a mistake, and checked that it isn't saving over them.
+
+## What's only tested
+- That the fast search and the merge give the plain ones' patterns, in as few edges, and that the file's graph gives those patterns back.
+- That no worthwhile trip is missed from end to end. Small towns are checked against trying every trip. test/model.py checks what the built program prints against a slow search of the CSV, in cities of up to 4,000 ranks.
+- That both formats give the same trips, ties included.
+- That a good CSV or packed file is accepted, and that `pack` ends without crashing.
+- Reading the CSV's rows, the columns and marks of an answer, the names that are suggested, and what `ranks` lists.
+- That a crash or a failing disk leaves the old packed file or the new one.

@@ -20,6 +20,9 @@ pub fn packing(city: Network, merged: Graph, file_size: Size) -> Text {
 }
 
 pub fn unknown_rank(ranks: [Name], name: Str) -> Text {
+  claim never panics
+  claim terminates
+
   key = network.rank_key(name)
   similar = ranks.filter(rank => network.rank_key(rank).contains(key))
   message = "there's no rank called '{name}'"
