@@ -65,7 +65,7 @@ These are on four cores of a server. The first two are the made-up cities of tes
 
 **That no better trip is missed** is proved of the first and last stages. Those between are only tested, so the rule as a whole isn't proved.
 - However a rider could go, one of the plain search's patterns does at least as well on all three measures. But most cities use the fast search.
-- In the fast search, a word holds a fare and a time exactly, and adding a ride adds both exactly. It gives up just when a trip that it would keep doesn't fit. A rank's front takes and drops just the costs that it should. Which rides it tries, and the tree that it makes, are only tested.
+- In the fast search, a word holds a fare and a time exactly, and adding a ride adds both exactly. A round gives up just when one of its trips doesn't fit. A rank's front takes and drops just the costs that it should. Which rides it tries, and the tree that it makes, are only tested.
 - However a rider could go along the patterns that a query is handed, a listed trip is at least as good.
 
 **Damage:**

@@ -292,6 +292,9 @@ spec fn Fronts.has_added(self, before: Fronts, rank: Int, cost: Cost, was_kept: 
           before.holds(rank, each)
         }
     }
+    and every other in 0..before.rows.size {
+      other == rank or every each: Cost { @holds(other, each) == before.holds(other, each) }
+    }
 }
 
 // Adds a cost in place of those that it beats, or returns false if it's beaten or matched itself.

@@ -42,6 +42,7 @@ pub fn excerpt_of<E>(
 ) -> Excerpt {
   proved require input.passed() == []
   claim if succeeds { input.is_checked() and result.joins(from, to) }
+  claim if fails UnknownRank(_) { input.is_checked() }
 
   // Its ranks and routes are the file's own, and it has every route between two of those ranks.
   claim every whole: List<u8> {
@@ -106,6 +107,7 @@ fn rank_named<E>(
 ) -> RankId {
   claim if succeeds { network.means(name, file.name(result)) }
   claim if succeeds { input.passed() == (old input).passed() }
+  claim if fails UnknownRank(_) { input.is_checked() }
 
   if file.find_rank(name) is some(rank) { return rank }
 
