@@ -183,3 +183,22 @@ test "a file of a later version is told from a damaged one" with scenarios {
       == refused("can't use that file: it was packed by another version of this program")
   })
 }
+
+test "a rider can change at a rank that's spelled two ways that look the same" with scenarios {
+  with_city(() => {
+    for spelling in ["Site C\u{200b}", "Site\u{a0}C", "Site  C"] {
+      write_file(
+        "pasted.csv",
+        """
+          route,from,to,fare,minutes
+          Slow,A,B,50,50
+          First,A,Site C,5,10
+          Second,{spelling},B,5,10
+          """,
+      )
+      expect run_command("pack pasted.csv pasted.taxis").exit_code == 0
+      expect run_command("ranks pasted.taxis").stdout == "A\nB\nSite C\n"
+      expect run_command("ask pasted.taxis A B").stdout.contains("R10.00, 20 min, 1 change")
+    }
+  })
+}
