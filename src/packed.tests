@@ -1,5 +1,6 @@
 import ./samples {
-  TownRoute, corridor, file_of, great_hub, network_of, region, resealed, route, town_of,
+  Disguise, TownRoute, corridor, disguised, file_of, great_hub, network_of, region, resealed, route,
+  town_of,
 }
 import ./merge
 import ./packer
@@ -152,6 +153,16 @@ test "a rank is found by its name, whatever its case" {
   unknown = each("", "bb", "elan", "zz")
   expect excerpt_in(file, unknown, "zed") fails UnknownRank { .. }
   expect excerpt_in(file, "zed", unknown) fails UnknownRank { .. }
+}
+
+test "a rank is found by any name that reads the same" (
+  supplied: List<Disguise>,
+  typed: List<Disguise>,
+) {
+  name = disguised("Élan Site C", supplied)
+  city = route_list.parse("route,from,to,fare,minutes\nT,{name},B,1,1\nT,Élan,Zed,2,1")
+  found = excerpt_in(file_of(city), disguised("Élan Site C", typed), "B")
+  expect found.city.routes.map(each => each.cents) == [100]
 }
 
 test "a rank is found even if the names are out of order" {

@@ -1,3 +1,5 @@
+import ./samples { Disguise, disguised }
+
 const header = "route,from,to,fare,minutes,wait\n"
 
 test "columns are found by name, and ranks whatever their case" {
@@ -32,6 +34,18 @@ test "nor does it for rows that differ in just one column" {
 test "a rank is the same however its accents and spaces were typed" {
   spelling = each("ÉLAN", "E\u{301}lan", "\u{a0}Élan\u{a0}")
   expect parse("{header}T,\u{a0}Élan,B,1,5,0\nT,B,{spelling},1,5,0").ranks == ["B", "Élan"]
+}
+
+test "names are one rank just if they read the same" (one: List<Disguise>, other: List<Disguise>) {
+  names: List<Text> = ["Élan Site C", "Elan Site C", "Élan SiteC", "Élan Site B"]
+  rows = names.map(name => "T,A,{disguised(name, one)},1,5,0\nT,{disguised(name, other)},A,1,5,0\n")
+  expect parse(header + rows.join("")).ranks.size == 1 + names.size
+}
+
+test "a name with nothing to see is blank" (disguises: List<Disguise>) {
+  blank = disguised("", disguises)
+  row = each("{blank},A,B", "T,{blank},B", "T,A,{blank}")
+  expect parse("{header}{row},1,5,0") fails BadLine { line: 2, mistake: :bad_name(_) }
 }
 
 data Row { from: u8, to: u8, cents: u32, ride: u32, wait: u32 }

@@ -1,6 +1,7 @@
 // Routes, networks and packed files for the other tests to use.
 import crc
 import random
+import unicode
 import ./excerpt { Excerpt }
 import ./merge
 import ./packed
@@ -112,4 +113,34 @@ pub fn resealed(take file: List<u8>) -> List<u8> {
   file.truncate(file.size - 4)
   file.put_le32(crc.crc32(0, file))
   file
+}
+
+// A change to some text that leaves it reading the same, such as pasting it can make.
+pub type Disguise = capitals | split_accents | spaces(u8) | invisible(u8, u8)
+
+const space_chars = "\u{20}\u{a0}\u{2002}\u{2009}\u{202f}\u{3000}".char_list()
+
+// The marks that change the direction of text are left out, since no name may have one.
+const invisible_chars =
+  "\u{ad}\u{34f}\u{200b}\u{200c}\u{200d}\u{2060}\u{3164}\u{fe0f}\u{feff}".char_list()
+
+pub fn disguised(text: Str, disguises: [Disguise]) -> Text {
+  var shown = copy text
+  for disguise in disguises {
+    shown = match disguise {
+      :capitals => unicode.upper(shown)
+      :split_accents => unicode.nfd(shown)
+      :spaces(pick) => {
+        gap = "{space_chars[pick % space_chars.size]}".repeat(1 + Int(pick) / 128)
+        gap + unicode.words(shown).join(gap) + gap
+      }
+      :invisible(place, pick) => {
+        var chars = shown.char_list()
+        chars.insert(place % (chars.size + 1), invisible_chars[pick % invisible_chars.size])
+        chars.map(char => "{char}").join("")
+      }
+    }
+  }
+
+  shown
 }
