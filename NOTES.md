@@ -3,7 +3,6 @@
 ## Open questions
 - **Does a typical time include the wait for a taxi to fill?** SPEC.md doesn't say. A route may give a typical wait beside its ride, and a trip's time counts both for every leg, the first included.
 - **Can a rider get off partway along a route?** A route is taken to run from one rank to one other for one fare. A stop on the way has to be supplied as a route of its own, with its own fare.
-- **Should an invisible character tell two ranks apart?** "Langa" with a zero-width space in it is a different rank from "Langa", though they look the same, so no trip changes between them.
 - **How small is small enough for a cheap phone?** SPEC.md gives no size. The aim is a few hundred kilobytes for a city of 600 ranks and 3,000 routes.
 
 ## Rules that must always hold
@@ -19,11 +18,12 @@
 - Trips are listed cheapest first, and then quickest. There's no limit on changes.
 - Of trips that tie on all three measures, one is listed. The order of the CSV's rows doesn't decide which.
 - A trip is marked "cheapest", "quickest" or "fewest changes" only if there are others, and none equals it on that measure.
-- A rank's name is matched whatever its case or the spaces around it, and is printed as the CSV first spells it. Part of a name is refused, with up to five suggestions.
+- A rank's name is matched whatever its case, its invisible characters, or the kind and number of spaces around and between its words. It's printed as the CSV first spells it. Part of a name is refused, with up to five suggestions.
+- A file from an older program may have several ranks whose names match in that way. Each is found by its own spelling, and packing again joins them.
 - Asking for a trip from a rank to itself is refused.
 - Columns may come in any order or case, and unknown ones are ignored. Two with the same heading are a mistake, even if it's unknown. Several rows may share a route's name, or join the same two ranks.
 - A fare may start with R. It has a decimal point and not a comma, and a fraction of a cent is refused. Times are whole minutes.
 - A route's fare in cents, its wait and its ride may each be from 0 to 4,294,967,295, which is what the packed file holds.
-- The first mistake in the CSV stops the packing, and its line is named. A blank name, a control character in a name, a route that ends where it starts and a list with no routes are all mistakes.
+- The first mistake in the CSV stops the packing, and its line is named. A name that's blank or invisible, a control character in a name, a route that ends where it starts and a list with no routes are all mistakes.
 - `ask` and `ranks` read a packed file of either version, from a file or a pipe. `pack` writes version 2, which the older program refuses as "packed by another version".
 - A file whose contents make no sense under a correct checksum has been forged. In version 2 it's only refused if the nonsense is in a part that the command decodes.

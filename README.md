@@ -51,7 +51,7 @@ These are on four cores of a server. The first two are the made-up cities of tes
 
 ## What's proved
 **What a rider reads,** from a file of either format, whatever it holds:
-- The answer is for the two ranks that were named. Whether two spellings are one name is left to the unicode library.
+- The answer is for the two ranks that were named. Which spellings are one name is only tested.
 - No trip is beaten or matched on fare, time and changes by another on the list.
 - Each starts at the origin and ends at the destination, and each leg leaves from where the last one arrived.
 - Every leg is one of the routes that were read from the file, in its stated direction.

@@ -73,8 +73,8 @@ pub fn Directory.all_names(self) -> List<Name> fails Unreadable {
   names
 }
 
-// Ranks are in order of their names' keys. A later Unicode may give other keys than the packer had,
-// so every rank is tried before a name is said to be unknown.
+// Ranks are in order of their names' keys. An older packer, or an older Unicode, may have given
+// other keys, so every rank is tried before a name is said to be unknown.
 pub fn Directory.find_rank(self, name: Str) -> RankId? fails Unreadable {
   claim terminates
   claim if succeeds {
@@ -100,7 +100,7 @@ fn Directory.search_for(self, name: Str) -> RankId? fails Unreadable {
   while low < high {
     middle = low + (high - low) / 2
     found = rank_key(@name(middle))
-    if found == key { return middle }
+    if found == key and network.is_spelled_as(@name(middle), name) { return middle }
     if found < key { low = middle + 1 } else { high = middle }
   }
 

@@ -47,8 +47,22 @@ fn is_printable(name: Str) -> Bool {
   not name.is_empty() and not name.chars.any(char => char.is_unsafe_to_print())
 }
 
-// Two names with the same key mean the same rank.
-pub fn rank_key(name: Str) -> Text { unicode.name_key(name) }
+// Names that read the same have the same key, and mean the same rank. Case, invisible characters
+// and the kind or number of spaces make no difference.
+pub fn rank_key(name: Str) -> Text {
+  var visible = ""
+  for char in name.chars {
+    if not unicode.is_default_ignorable(char) { visible.push_char(char) }
+  }
+
+  unicode.name_key(unicode.words(visible).join(" "))
+}
+
+// An older program told ranks apart by their spaces and invisible characters, so in its files
+// several can have one key. Then a rider gets the one that's spelled as it was typed.
+pub fn is_spelled_as(name: Name, typed: Str) -> Bool {
+  unicode.name_key(name) == unicode.name_key(typed)
+}
 
 pub spec fn means(typed: Str, name: Name) -> Bool { rank_key(typed) == rank_key(name) }
 
@@ -81,7 +95,8 @@ pub fn find_rank(ranks: [Name], name: Str) -> RankId? {
   }
 
   key = rank_key(name)
-  u32(try ranks.find_where(rank => rank_key(rank) == key))
+  first = try ranks.find_where(rank => rank_key(rank) == key)
+  u32(ranks.find_where(rank => is_spelled_as(rank, name) and rank_key(rank) == key) else first)
 }
 
 // The position of the hop that joins these ranks. There has to be one, in a network whose routes

@@ -1,3 +1,4 @@
+import unicode
 import ./samples {
   Disguise, TownRoute, corridor, disguised, file_of, great_hub, network_of, region, resealed, route,
   town_of,
@@ -6,6 +7,7 @@ import ./merge
 import ./packer
 import ./plain_search
 import ./route_list
+import ./walk_v1
 
 fn line_of_three() -> List<u8> {
   file_of(network_of(3, [route(0, 1, 100, 5), route(1, 2, 300, 6)]))
@@ -169,4 +171,16 @@ test "a rank is found even if the names are out of order" {
   city = Network.new(["C", "A", "B"], [route(0, 1), route(1, 2)])
   found = excerpt_in(file_of(city), "c", "b")
   expect paths_in(found, found.nodes.size - 1) == [["C", "A", "B"]]
+}
+
+test "in an older file, each of the ranks that read the same is still found by its own spelling" {
+  names: List<Name> = ["Site  C", "Site C", "Site C\u{200b}", "Site\u{a0}C", "Zed"]
+  city = Network.new(names, [route(0, 4), route(1, 4), route(2, 4), route(3, 4)])
+  name = names[each(0..4)]
+  for found in [
+    excerpt_in(file_of(city), unicode.upper(name), "Zed"),
+    walk_v1.excerpt_in(samples.v1_file_of(city), unicode.upper(name), "Zed"),
+  ] {
+    expect found.city.ranks[found.origin()] == name
+  }
 }

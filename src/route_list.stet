@@ -81,7 +81,9 @@ fn read_route(row: csv.Reader, edit ranks: Map<Text, Name>) -> Route {
 fn cell(row: csv.Reader, column: Column) -> Str { unicode.trim(row.get(column.name) else "") }
 
 fn read_name(row: csv.Reader, column: Column) -> Name {
-  Name.of(cell(row, column)) else fail Mistake.bad_name(column)
+  name = Name.of(cell(row, column)) else fail Mistake.bad_name(column)
+  if network.rank_key(name).is_empty() { fail Mistake.bad_name(column) }
+  name
 }
 
 fn read_minutes(row: csv.Reader, column: Column) -> u32 {
