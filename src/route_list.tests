@@ -19,6 +19,10 @@ test "the column of waits can be left out" {
   expect parse("route,from,to,fare,minutes\nT,A,B,1,5").routes[0].minutes() == 5
 }
 
+test "the waits aren't lost to a no-break space in their heading" {
+  expect parse("route,from,to,fare,minutes,wait\u{a0}\nT,A,B,1,5,9").routes[0].minutes() == 14
+}
+
 test "the order of the rows makes no difference" {
   rows: List<Text> = ["T,B,A,1,5,0", "T,A,B,2,5,0", "T,A,C,1,5,0", "T,A,B,2,4,1", "S,A,B,2,5,0"]
   expect parse(header + rows.join("\n")) == parse(header + rows.reversed().join("\n"))
