@@ -23,6 +23,13 @@ test "the waits aren't lost to a no-break space in their heading" {
   expect parse("route,from,to,fare,minutes,wait\u{a0}\nT,A,B,1,5,9").routes[0].minutes() == 14
 }
 
+test "a column is found by any heading that reads the same" (disguises: List<Disguise>) {
+  var headings = Column.all.map(column => "{column.name}")
+  edit heading = headings[each(0..Column.all.size)]
+  heading = disguised(heading, disguises)
+  expect parse("{headings.join(",")}\nT,A,B,1,5,9") == parse("{header}T,A,B,1,5,9")
+}
+
 test "the order of the rows makes no difference" {
   rows: List<Text> = ["T,B,A,1,5,0", "T,A,B,2,5,0", "T,A,C,1,5,0", "T,A,B,2,4,1", "S,A,B,2,5,0"]
   expect parse(header + rows.join("\n")) == parse(header + rows.reversed().join("\n"))
