@@ -21,7 +21,7 @@
 - A rank's name is matched whatever its case, its invisible characters, or the kind and number of spaces around and between its words. It's printed as the CSV first spells it. Part of a name is refused, with up to five suggestions.
 - A file from an older program may have several ranks whose names match in that way. Each is found by its own spelling, and packing again joins them.
 - Asking for a trip from a rank to itself is refused.
-- Columns may come in any order or case, and unknown ones are ignored. Two with the same heading are a mistake, even if it's unknown. Several rows may share a route's name, or join the same two ranks.
+- Columns may come in any order, and their headings are matched as ranks' names are. Unknown ones are ignored. Two with the same heading are a mistake, even if it's unknown. Several rows may share a route's name, or join the same two ranks.
 - A fare may start with R. It has a decimal point and not a comma, and a fraction of a cent is refused. Times are whole minutes.
 - A route's fare in cents, its wait and its ride may each be from 0 to 4,294,967,295, which is what the packed file holds.
 - The first mistake in the CSV stops the packing, and its line is named. A name that's blank or invisible, a control character in a name, a route that ends where it starts and a list with no routes are all mistakes.

@@ -3,7 +3,7 @@
 import cursor
 import ./contents
 import ./format { Unreadable }
-import ./network { Name, RankId, rank_key }
+import ./network { Name, RankId, match_key }
 import ./numbers { Numbers }
 
 must not panic
@@ -81,7 +81,7 @@ pub fn Directory.find_rank(self, name: Str) -> RankId? fails Unreadable {
     match result {
       some(rank) => rank < @rank_count() and network.means(name, @name(rank))
       none => every rank in u32(0)..@rank_count() {
-        @name(rank) returns other and rank_key(other) != rank_key(name)
+        @name(rank) returns other and match_key(other) != match_key(name)
       }
     }
   }
@@ -95,11 +95,11 @@ fn Directory.search_for(self, name: Str) -> RankId? fails Unreadable {
     rank < @rank_count() and network.means(name, @name(rank))
   }
 
-  key = rank_key(name)
+  key = match_key(name)
   var low: u32 = 0, high = @rank_count()
   while low < high {
     middle = low + (high - low) / 2
-    found = rank_key(@name(middle))
+    found = match_key(@name(middle))
     if found == key and network.is_spelled_as(@name(middle), name) { return middle }
     if found < key { low = middle + 1 } else { high = middle }
   }

@@ -47,9 +47,9 @@ fn is_printable(name: Str) -> Bool {
   not name.is_empty() and not name.chars.any(char => char.is_unsafe_to_print())
 }
 
-// Names that read the same have the same key, and mean the same rank. Case, invisible characters
-// and the kind or number of spaces make no difference.
-pub fn rank_key(name: Str) -> Text {
+// Names that read the same have the same key, and mean the same rank or column. Case, invisible
+// characters and the kind or number of spaces make no difference.
+pub fn match_key(name: Str) -> Text {
   var visible = ""
   for char in name.chars {
     if not unicode.is_default_ignorable(char) { visible.push_char(char) }
@@ -64,7 +64,7 @@ pub fn is_spelled_as(name: Name, typed: Str) -> Bool {
   unicode.name_key(name) == unicode.name_key(typed)
 }
 
-pub spec fn means(typed: Str, name: Name) -> Bool { rank_key(typed) == rank_key(name) }
+pub spec fn means(typed: Str, name: Name) -> Bool { match_key(typed) == match_key(name) }
 
 pub fn Route.minutes(self) -> Int { Int(@wait_minutes) + Int(@ride_minutes) }
 
@@ -91,12 +91,12 @@ pub fn find_rank(ranks: [Name], name: Str) -> RankId? {
   require ranks.size <= u32.max_value()
   claim match result {
     some(rank) => rank < ranks.size and means(name, ranks[rank])
-    none => every rank in ranks { rank_key(rank) != rank_key(name) }
+    none => every rank in ranks { match_key(rank) != match_key(name) }
   }
 
-  key = rank_key(name)
-  first = try ranks.find_where(rank => rank_key(rank) == key)
-  u32(ranks.find_where(rank => is_spelled_as(rank, name) and rank_key(rank) == key) else first)
+  key = match_key(name)
+  first = try ranks.find_where(rank => match_key(rank) == key)
+  u32(ranks.find_where(rank => is_spelled_as(rank, name) and match_key(rank) == key) else first)
 }
 
 // The position of the hop that joins these ranks. There has to be one, in a network whose routes

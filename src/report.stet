@@ -23,8 +23,8 @@ pub fn unknown_rank(ranks: [Name], name: Str) -> Text {
   claim never panics
   claim terminates
 
-  key = network.rank_key(name)
-  similar = ranks.filter(rank => network.rank_key(rank).contains(key))
+  key = network.match_key(name)
+  similar = ranks.filter(rank => network.match_key(rank).contains(key))
   message = "there's no rank called '{name}'"
   if key.is_empty() or similar.is_empty() { return message }
 

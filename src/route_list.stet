@@ -46,7 +46,7 @@ pub fn parse(text: Str) -> Network fails BadLine {
 // `ranks` gets each rank's name as it's first spelled, at the position that the routes know it by.
 fn read_routes(text: Str, edit ranks: Map<Text, Name>) -> List<Route> {
   var rows = csv.named_reader(text, ',')
-  rows.rename_columns(name => name.trim().lower_ascii())
+  rows.rename_columns(name => network.match_key(name))
   for column in Column.all {
     if column is not :wait and not rows.names.any(name => name == column.name) {
       fail BadLine { line: rows.line, mistake: :missing_column(column) }
@@ -82,7 +82,7 @@ fn cell(row: csv.Reader, column: Column) -> Str { unicode.trim(row.get(column.na
 
 fn read_name(row: csv.Reader, column: Column) -> Name {
   name = Name.of(cell(row, column)) else fail Mistake.bad_name(column)
-  if network.rank_key(name).is_empty() { fail Mistake.bad_name(column) }
+  if network.match_key(name).is_empty() { fail Mistake.bad_name(column) }
   name
 }
 
@@ -100,7 +100,7 @@ fn parse_cents(fare: Str) -> u32? {
 }
 
 fn rank_id(name: Name, edit ranks: Map<Text, Name>) -> RankId {
-  u32(ranks.position_or_insert(network.rank_key(name), name))
+  u32(ranks.position_or_insert(network.match_key(name), name))
 }
 
 fn sorted_network(ranks: Map<Text, Name>, take routes: List<Route>) -> Network {
