@@ -202,3 +202,11 @@ test "a rider can change at a rank that's spelled two ways that look the same" w
     }
   })
 }
+
+test "a name that was saved in a Windows code page is reported with its line" with scenarios {
+  with_city(() => {
+    write_file("excel.csv", concat([routes, "\nW1,Wynberg,Tygerberg Caf", [0xe9], ",11,15,6\n"]))
+    expect run_command("pack excel.csv city.taxis")
+      == refused("line 7: this isn't UTF-8 text, which the file has to be saved as")
+  })
+}
