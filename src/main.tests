@@ -210,3 +210,19 @@ test "a name that was saved in a Windows code page is reported with its line" wi
       == refused("line 7: this isn't UTF-8 text, which the file has to be saved as")
   })
 }
+
+// A quote or a line feed is left out, as it can move a mistake to another line.
+type StrayByte = u8 where it is not '"' | '\n'
+
+test "if a stray byte stops the packing, its line is named" (at: u8, byte: StrayByte)
+    with scenarios {
+  var bytes = copy routes.bytes
+  bytes.insert(at % bytes.size, byte)
+  line = 1 + bytes[..at % routes.size].count(each => each == '\n')
+  with_city(() => {
+    write_file("stray.csv", bytes)
+    packing = run_command("pack stray.csv city.taxis")
+    expect packing.exit_code == 0
+      or (packing.exit_code == 2 and packing.stderr.starts_with("taxis: line {line}: "))
+  })
+}
