@@ -24,6 +24,6 @@
 - Columns may come in any order, and their headings are matched as ranks' names are. Unknown ones are ignored. Two with the same heading are a mistake, even if it's unknown. Several rows may share a route's name, or join the same two ranks.
 - A fare may start with R. It has a decimal point and not a comma, and a fraction of a cent is refused. Times are whole minutes.
 - A route's fare in cents, its wait and its ride may each be from 0 to 4,294,967,295, which is what the packed file holds.
-- The first mistake in the CSV stops the packing, and its line is named. A name that's blank or invisible, a control character in a name, a route that ends where it starts and a list with no routes are all mistakes.
+- The first mistake in the CSV stops the packing, and its line is named. Bytes that aren't UTF-8 are looked for before anything else. A name that's blank or invisible, a control character in a name, a route that ends where it starts and a list with no routes are all mistakes.
 - `ask` and `ranks` read a packed file of either version, from a file or a pipe. `pack` writes version 2, which the older program refuses as "packed by another version".
 - A file whose contents make no sense under a correct checksum has been forged. In version 2 it's only refused if the nonsense is in a part that the command decodes.

@@ -48,7 +48,7 @@ fn pack(routes_path: Path, packed_path: Path) {
     fail Refusal { message: "the packed file would overwrite the routes" }
   }
 
-  city = route_list.parse(io.read_text(routes_path))
+  city = route_list.parse(io.read(routes_path))
   graph = merge.graph_of(city)
   bytes = packer.pack(city, graph)
   io.save(packed_path, bytes)

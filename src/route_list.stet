@@ -6,6 +6,7 @@ import ./network { Name, Network, Rand, RankId, Route }
 type Column = route | from | to | fare | minutes | wait
 
 pub type Mistake =
+  | not_utf8
   | not_csv(csv.ErrorKind)
   | missing_column(Column)
   | bad_name(Column)
@@ -19,6 +20,7 @@ pub data BadLine { line: Size, mistake: Mistake }
 BadLine is Shown {
   fn text(self) -> Text {
     message: Text = match @mistake {
+      :not_utf8 => "this isn't UTF-8 text, which the file has to be saved as"
       :not_csv(kind) => "{kind.message()}"
       :missing_column(column) => "the header has no '{column.name}' column"
       :bad_name(column) => "'{column.name}' is blank, or has a control character"
@@ -34,13 +36,21 @@ BadLine is Shown {
 
 // Ranks and routes are sorted, so the order of the rows doesn't decide which of two equal trips a
 // rider is shown.
-pub fn parse(text: Str) -> Network fails BadLine {
+pub fn parse(file: [u8]) -> Network fails BadLine {
+  text = text_of(file)
   var ranks = Map<Text, Name>()
   routes = read_routes(text, edit ranks) catch csv.ParseError(e) {
     fail BadLine { line: e.line, mistake: :not_csv(e.kind) }
   }
 
   sorted_network(ranks, routes)
+}
+
+fn text_of(file: [u8]) -> Str fails BadLine {
+  if file.utf8() is some(text) { return text }
+
+  at = file.find_invalid_utf8() else panic("bytes that aren't UTF-8 go wrong somewhere")
+  fail BadLine { line: 1 + file[..at].count(byte => byte == '\n'), mistake: :not_utf8 }
 }
 
 // `ranks` gets each rank's name as it's first spelled, at the position that the routes know it by.
