@@ -30,3 +30,11 @@ old="$(dirname "$0")/cape-town-v1.taxis"
 for file in "$old" cape-town.taxis; do
   cat "$file" | "$PROGRAM" ask /dev/stdin Khayelitsha Wynberg | diff out -
 done
+
+# Something else is refused from its first bytes, so what's writing it is cut off.
+code=0
+{ head -c 20000000 /dev/zero && : > all-was-read; } 2> /dev/null |
+  "$PROGRAM" ask /dev/stdin Khayelitsha Wynberg 2> out || code=$?
+[ $code = 2 ]
+grep -q "it isn't a packed file" out
+[ ! -e all-was-read ] || { echo "all of it was read before it was refused"; exit 1; }
