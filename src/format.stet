@@ -49,6 +49,13 @@ pub table Unreadable | message: Str {
   damaged            | "it's damaged, and needs to be copied or packed again"
 }
 
+// Refuses a file that isn't a packed one of any version, from its first few bytes.
+pub fn check_signature(start: [u8]) fails Unreadable {
+  claim succeeds == start.starts_with(signature)
+
+  if not start.starts_with(signature) { fail :not_packed }
+}
+
 // The bytes at `start..end`, or no bytes if the file doesn't have them all.
 pub spec fn between(file: [u8], start: Int, end: Int) -> [u8] {
   if 0 <= start <= end <= file.size { file[start..end] } else { [] }

@@ -135,6 +135,10 @@ fn list_ranks(path: Path) {
 fn run(command: Command) -> u8 {
   claim never uses files except [files.read, io.save]
 
+  // A file that was picked by mistake may be huge, so none is held whole before it's been looked
+  // at.
+  claim before io.File.read_all(_, _) { format.check_signature returned _ }
+
   match command {
     :pack(routes, output) => pack(routes.path(), output.path())
     :ask(file, from, to) => return ask(file.path(), from, to)

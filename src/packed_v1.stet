@@ -56,7 +56,7 @@ pub fn open(file: [u8]) -> Packed fails Unreadable {
 
 // Returns what lies between the version and the checksum.
 fn checked_contents(file: [u8]) -> [u8] fails Unreadable {
-  if not file.starts_with(signature) { fail :not_packed }
+  format.check_signature(file)
 
   start = signature.size + 1
   end = file.size - checksum_size
