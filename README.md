@@ -81,4 +81,5 @@ These are on four cores of a server. The first two are the made-up cities of tes
 - That both formats give the same trips, ties included.
 - That a good CSV or packed file is accepted, and that `pack` ends without crashing.
 - Reading the CSV's rows, the columns and marks of an answer, the names that are suggested, and what `ranks` lists.
+- That a file which isn't a packed one is refused from its first bytes. It's proved that a signature is checked before a file is held whole, but not whose.
 - That a crash or a failing disk leaves the old packed file or the new one.

@@ -60,8 +60,13 @@ fn pack(routes_path: Path, packed_path: Path) {
 type Source = file(io.File) | held(List<u8>)
 
 fn Source.open(path: Path) -> Source {
+  claim if succeeds { format.check_signature returned _ }
+
   file = io.open(path)
-  if file.stat().kind is :file { :file(file) } else { :held(file.read_all()) }
+  var input = file.reader()
+  _ = input.fill(format.signature.size)
+  format.check_signature(input.buffered())
+  if file.stat().kind is :file { :file(file) } else { :held(input.read_all()) }
 }
 
 fn Source.read_at(self, offset: Size, edit into: [u8]) -> Size {
@@ -135,9 +140,9 @@ fn list_ranks(path: Path) {
 fn run(command: Command) -> u8 {
   claim never uses files except [files.read, io.save]
 
-  // A file that was picked by mistake may be huge, so none is held whole before it's been looked
-  // at.
+  // A file that was picked by mistake may be huge, so none is held whole before it's recognized.
   claim before io.File.read_all(_, _) { format.check_signature returned _ }
+  claim before io.Reader.read_all(_, _) { format.check_signature returned _ }
 
   match command {
     :pack(routes, output) => pack(routes.path(), output.path())

@@ -16,7 +16,7 @@ must not panic
 
 const heading = concat([format.signature, [format.version]])
 
-// Whether this module reads the file. If not, it's an older one, or no packed file at all.
+// Whether this module reads the file. If not, it's of another version, or damaged.
 pub fn is_current<E>(read: fn(Size, edit [u8]) -> Size fails E) -> Bool {
   var start = List.filled(heading.size, u8(0))
   read(0, edit start) == heading.size and start == heading
