@@ -73,7 +73,7 @@ These are on four cores of a server. The first two are the made-up cities of tes
 - No bytes can crash the code that reads a file of either format, prices its patterns or words the answer. The exceptions are a trip of a billion legs, and four billion nodes in a file of the older format. Opening the file and printing, in src/main.stet, are only tested.
 - That code always ends, which is proved with the file's bytes in memory, since a disk or a pipe can stall. There's no limit on its time or memory, so a forged file could still make it very slow.
 
-**`pack` only saves** once it has read the routes without a mistake, and checked that it isn't saving over them.
+**`pack` only saves** once it has read the routes without a mistake, and checked that it isn't saving over them. It only reports success once it has saved the file that was named.
 
 ## What's only tested
 - That the fast search and the merge give the plain ones' patterns, in as few edges, and that the file's graph gives those patterns back.

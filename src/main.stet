@@ -44,6 +44,10 @@ fn pack(routes_path: Path, packed_path: Path) {
     any route_list.parse returned city { contents.holds(bytes, city) }
   }
 
+  // Nobody is told that it was packed while they still have their old file.
+  claim before Console.print(_) { io.save(path: packed_path) returned _ }
+  claim if succeeds { io.save(path: packed_path) returned _ }
+
   if io.is_same_file(routes_path, packed_path) {
     fail Refusal { message: "the packed file would overwrite the routes" }
   }
