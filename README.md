@@ -69,7 +69,7 @@ These are on four cores of a server. The first two are the made-up cities of tes
 - However a rider could go along the patterns that a query is handed, a listed trip is at least as good.
 
 **Damage:**
-- No trips or ranks come from a file until it has been read to its end, and its checksum is right. In the current format, no file passes with one byte changed. Greater damage is left to CRC-32's odds, and a checksum doesn't stop someone from forging a file.
+- No trips or ranks come from a file until it has been read to its end, and its checksum is right. In the current format, no file passes with one byte changed. If that byte is its version, it goes to the other format's reader, and its refusal there is only tested. Greater damage is left to CRC-32's odds, and a checksum doesn't stop someone from forging a file.
 - No bytes can crash the code that reads a file of either format, prices its patterns or words the answer. The exceptions are a trip of a billion legs, and four billion nodes in a file of the older format. Opening the file and printing, in src/main.stet, are only tested.
 - That code always ends, which is proved with the file's bytes in memory, since a disk or a pipe can stall. There's no limit on its time or memory, so a forged file could still make it very slow.
 

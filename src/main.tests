@@ -174,6 +174,18 @@ test "damage is reported before anything that's wrong with the question" with sc
   })
 }
 
+test "a file whose version is damaged isn't read as another version's" with scenarios {
+  with_city(() => {
+    var bytes = read_file_bytes("city.taxis") else panic("nothing was saved")
+    for version in [u8(0), 1, 3] {
+      bytes[format.signature.size] = version
+      write_file("bad.taxis", bytes)
+      expect run_command("ask bad.taxis Nyanga Wynberg")
+        == refused("can't use that file: it's damaged, and needs to be copied or packed again")
+    }
+  })
+}
+
 test "a file of a later version is told from a damaged one" with scenarios {
   with_city(() => {
     var bytes = read_file_bytes("city.taxis") else panic("nothing was saved")
