@@ -22,7 +22,7 @@
 
 `tmp/taxis ranks tmp/cape-town.taxis` lists the ranks. The example's places are real, but its routes, fares and times are made up.
 
-The exit code is 0 on success, 1 if no trip joins the two ranks, and 2 for a bad argument or file.
+The exit code is 0 on success, 1 if no trip joins the two ranks, and 2 for a bad argument or file. It's 101 if the output can't be written, 141 if its pipe is closed, and 102 if memory runs out.
 
 ## Supplying routes
 Routes are a CSV file in UTF-8. **Each row goes one way,** so a route that runs both ways takes two.
@@ -71,7 +71,7 @@ These are on four cores of a server. The first two are the made-up cities of tes
 **Damage:**
 - No trips or ranks come from a file until it has been read to its end, and its checksum is right. In the current format, no file passes with one byte changed. If that byte is its version, it goes to the other format's reader, and its refusal there is only tested. Greater damage is left to CRC-32's odds, and a checksum doesn't stop someone from forging a file.
 - No bytes can crash the code that reads a file of either format, prices its patterns or words the answer. The exceptions are a trip of a billion legs, and four billion nodes in a file of the older format. Opening the file and printing, in src/main.stet, are only tested.
-- That code always ends, which is proved with the file's bytes in memory, since a disk or a pipe can stall. There's no limit on its time or memory, so a forged file could still make it very slow.
+- That code always ends, which is proved with the file's bytes in memory, since a disk or a pipe can stall. There's no limit on its time or memory, and the proofs take it that memory doesn't run out. A small file can use up either, if it's forged or has extreme fares and times. NOTES.md has the cases.
 
 **`pack` only saves** once it has read the routes without a mistake, and checked that it isn't saving over them. It only reports success once it has saved the file that was named.
 

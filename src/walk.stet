@@ -1,7 +1,8 @@
 // Follows the trunks from one origin's root, as a packed file's blocks go by.
 //
 // The checksum isn't known until the end, so the bytes may be anything. No bit is decoded twice, so
-// a damaged file can't make a walk take more time or memory than its size allows.
+// a walk's memory is in proportion to the file's size. Its time can be the square of that, if a
+// forged file has it wait for many trunks of one rank.
 import cursor
 import cursor/low_bits
 import ./directory { Directory }
