@@ -230,7 +230,12 @@ test "if a stray byte stops the packing, its line is named" (at: u8, byte: Stray
     with scenarios {
   var bytes = copy routes.bytes
   bytes.insert(at % bytes.size, byte)
-  line = 1 + bytes[..at % routes.size].count(each => each == '\n')
+
+  // A comma that splits no required heading adds a column, which the first row is then missing.
+  headings = bytes.cut('\n').0.split(',').list()
+  adds_a_column = headings.size == 7
+    and ["route", "from", "to", "fare", "minutes"].all(name => headings.has(name.bytes))
+  line = if adds_a_column { 2 } else { 1 + bytes[..at % routes.size].count(each => each == '\n') }
   with_city(() => {
     write_file("stray.csv", bytes)
     packing = run_command("pack stray.csv city.taxis")
