@@ -11,7 +11,7 @@
 - **Should punctuation tell two ranks apart?** "Mitchell's Plain" is one rank with a straight apostrophe, another with a curly one and a third with none, and no trip changes between them.
 - **Does a typical time include the wait for a taxi to fill?** SPEC.md doesn't say. A route may give a typical wait beside its ride, and a trip's time counts both for every leg, the first included.
 - **Can a rider get off partway along a route?** A route is taken to run from one rank to one other for one fare. A stop on the way has to be supplied as a route of its own, with its own fare.
-- **How small is small enough for a cheap phone?** SPEC.md gives no size. The aim is a few hundred kilobytes for a city of 600 ranks and 3,000 routes. That grid of 625 ranks, with 4,778 routes that nearly all trade fare for time, takes 2.2 MB.
+- **How small is small enough for a cheap phone?** SPEC.md gives no size. The aim is a few hundred kilobytes for a city of 600 ranks and 3,000 routes. A grid of 625 ranks, with 4,778 routes that nearly all trade fare for time, takes 2.2 MB.
 
 ## Rules that must always hold
 1. I'm never shown a trip that another one on the list beats or matches on fare, time and changes.
@@ -34,5 +34,5 @@
 - A route's fare in cents, its wait and its ride may each be from 0 to 4,294,967,295, which is what the packed file holds.
 - The first mistake in the CSV stops the packing, and its line is named. Bytes that aren't UTF-8 are looked for before anything else. A name that's blank or invisible, a control character in a name, a route that ends where it starts and a list with no routes are all mistakes.
 - `ask` and `ranks` read a packed file of either version, from a file or a pipe. `pack` writes version 2, which the older program refuses as "packed by another version".
-- `pack` prints its summary after saving, so the new file stays even if that can't be printed. The summary goes to standard output, so the packed file can't.
+- `pack` prints its summary after saving, so the new file stays even if that can't be printed. Packing to standard output gives a damaged file, as the summary follows it.
 - A file whose contents make no sense under a correct checksum has been forged. In version 2 it's only refused if the nonsense is in a part that the command decodes.
