@@ -243,3 +243,13 @@ test "if a stray byte stops the packing, its line is named" (at: u8, byte: Stray
       or (packing.exit_code == 2 and packing.stderr.starts_with("taxis: line {line}: "))
   })
 }
+
+test "packing over another list of routes is refused" with scenarios {
+  with_city(() => {
+    south = "TAXI ASSOCIATION,route,from,to,fare,minutes\nSouthern,T2,Wynberg,Retreat,11,15\n"
+    write_file("south.csv", south)
+    expect run_command("pack routes.csv south.csv")
+      == refused("\"south.csv\" isn't a packed file, so it wasn't replaced")
+    expect read_file("south.csv") == south
+  })
+}
