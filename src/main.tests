@@ -253,3 +253,20 @@ test "packing over another list of routes is refused" with scenarios {
     expect read_file("south.csv") == south
   })
 }
+
+test "a file is replaced just if it's empty, or begins as a packed one does" (rest: List<u8>)
+    with scenarios {
+  start = each("", "T", "TAXI", "taxi\u{2}", "TAXI\u{0}", "TAXI\u{1}", "TAXI\u{2}", "TAXI\u{3}")
+  with_city(() => {
+    for had in [concat([start]), concat([start, rest])] {
+      write_file("out", had)
+      packing = run_command("pack routes.csv out")
+      if had.is_empty() or had.starts_with("TAXI\u{1}") or had.starts_with("TAXI\u{2}") {
+        expect packing.exit_code == 0 and read_file_bytes("out") == read_file_bytes("city.taxis")
+      } else {
+        expect packing == refused("\"out\" isn't a packed file, so it wasn't replaced")
+        expect read_file_bytes("out") == had
+      }
+    }
+  })
+}

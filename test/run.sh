@@ -38,3 +38,21 @@ code=0
 [ $code = 2 ]
 grep -q "it isn't a packed file" out
 [ ! -e all-was-read ] || { echo "all of it was read before it was refused"; exit 1; }
+
+# A file that turns up while the routes are being read isn't replaced either. The routes are more
+# than a pipe holds, so they're being read by the time that it's written.
+code=0
+{
+  echo route,from,to,fare,minutes
+  yes T,Langa,Athlone,10,10 | head -n 20000
+  echo mine > late.csv
+} | "$PROGRAM" pack /dev/stdin late.csv 2> out || code=$?
+[ $code = 2 ] || { echo "a file that turned up late was replaced"; exit 1; }
+grep -q "late.csv.* isn't a packed file" out
+echo mine | diff - late.csv
+
+# Devices and pipes aren't looked into, and standard output may be an empty file.
+"$PROGRAM" pack "$(dirname "$0")/../examples/cape-town.csv" /dev/null > summary
+"$PROGRAM" pack "$(dirname "$0")/../examples/cape-town.csv" /dev/stdout > out
+cat cape-town.taxis summary | cmp - out
+"$PROGRAM" pack "$(dirname "$0")/../examples/cape-town.csv" /dev/stdout | cmp - out
