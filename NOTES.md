@@ -5,7 +5,6 @@
   - A pattern has only ranks, so a query tries the rival routes along it again. Take a line of 19 ranks, where step i has one route of 2^i cents and no minutes, one that's the reverse, and any ranks farther apart have a route of 1 cent. It packs at once, but its two choices take over 30 s to find. In a grid of 625 ranks with ordinary fares and up to three rivals for each step, a question across it took 0.3 s.
   - A forged file of 11 KB can take 1.8 GB, by giving many trunks the same many endings. That comes before its checksum is known.
   - A forged file of 300 KB can take 11 s, by referring to many shared trunks of one rank.
-- **Should `pack` replace a file that isn't a packed one?** It replaces any file but its own input, so `taxis pack north.csv south.csv` destroys south.csv. It could refuse instead.
 - **Should an unknown column be ignored without a word?** A heading such as "waits" or "Wait (min)" is, and then every wait is 0. `pack` could name the columns that it ignored.
 - **Should two unknown columns be allowed the same heading?** They're refused, though neither would be read.
 - **Should punctuation tell two ranks apart?** "Mitchell's Plain" is one rank with a straight apostrophe, another with a curly one and a third with none, and no trip changes between them.
@@ -21,6 +20,7 @@
 5. I never miss a better trip: whatever way I could go, a listed trip is at least as good on all three measures.
 6. A damaged file is refused. It doesn't crash the program, or send me the wrong way.
 7. A failed attempt to pack never costs me my routes, or the packed file that I had.
+8. Packing never costs me a file that isn't a packed one.
 
 ## Other rules
 - Trips are listed cheapest first, and then quickest. There's no limit on changes.
@@ -34,5 +34,6 @@
 - A route's fare in cents, its wait and its ride may each be from 0 to 4,294,967,295, which is what the packed file holds.
 - The first mistake in the CSV stops the packing, and its line is named. Bytes that aren't UTF-8 are looked for before anything else. A name that's blank or invisible, a control character in a name, a route that ends where it starts and a list with no routes are all mistakes.
 - `ask` and `ranks` read a packed file of either version, from a file or a pipe. `pack` writes version 2, which the older program refuses as "packed by another version".
+- A file that `pack` may not replace is reported ahead of any mistake in the routes. That includes a packed file whose signature or version is damaged, one that can't be read, and one that's reached by a link or as /dev/stdout. It's looked at again just before the save, but isn't locked against other programs.
 - `pack` prints its summary after saving, so the new file stays even if that can't be printed. Packing to standard output gives a damaged file, as the summary follows it.
 - A file whose contents make no sense under a correct checksum has been forged. In version 2 it's only refused if the nonsense is in a part that the command decodes.

@@ -22,6 +22,8 @@
 
 `tmp/taxis ranks tmp/cape-town.taxis` lists the ranks. The example's places are real, but its routes, fares and times are made up.
 
+`pack` only replaces a file that's empty, or begins with the signature and version of a packed file of version 1 or 2. It refuses any other, and leaves it untouched.
+
 The exit code is 0 on success, 1 if no trip joins the two ranks, and 2 for a bad argument or file. It's 101 if the output can't be written, 141 if its pipe is closed, and 102 if memory runs out.
 
 ## Supplying routes
@@ -73,7 +75,7 @@ These are on four cores of a server. The first two are the made-up cities of tes
 - No bytes can crash the code that reads a file of either format, prices its patterns or words the answer. The exceptions are a trip of a billion legs, and four billion nodes in a file of the older format. Opening the file and printing, in src/main.stet, are only tested.
 - That code always ends, which is proved with the file's bytes in memory, since a disk or a pipe can stall. There's no limit on its time or memory, and the proofs take it that memory doesn't run out. A small file can use up either, if it's forged or has extreme fares and times. NOTES.md has the cases.
 
-**`pack` only saves** once it has read the routes without a mistake, and checked that it isn't saving over them. It only reports success once it has saved the file that was named.
+**`pack` only saves** once it has read the routes without a mistake, and checked that it isn't saving over them. Its latest look at the file that it replaces has to have passed, and just the first bytes of version 1 or 2 count as a packed file's. Reading those bytes, and telling a file from a device, are only tested. It only reports success once it has saved the file that was named.
 
 ## What's only tested
 - That the fast search and the merge give the plain ones' patterns, in as few edges, and that the file's graph gives those patterns back.

@@ -40,6 +40,9 @@ must not panic
 pub const signature = "TAXI"
 pub const version: u8 = 2
 
+// The size of the signature and the version.
+pub const heading_size = signature.size + 1
+
 // The most ranks that an ending has before its destination.
 pub const longest_ending = 5
 
@@ -54,6 +57,16 @@ pub fn check_signature(start: [u8]) fails Unreadable {
   claim succeeds == start.starts_with(signature)
 
   if not start.starts_with(signature) { fail :not_packed }
+}
+
+// Whether a file that starts with these bytes was packed by this program or an earlier one. The
+// signature alone won't do, since a CSV can start with it.
+pub fn is_ours(start: [u8]) -> Bool {
+  claim result == (start.starts_with("TAXI\u{1}") or start.starts_with("TAXI\u{2}"))
+
+  start.starts_with(signature)
+    and start.get(signature.size) is some(found)
+    and 1 <= found <= version
 }
 
 // The bytes at `start..end`, or no bytes if the file doesn't have them all.

@@ -49,15 +49,38 @@ fn pack(routes_path: Path, packed_path: Path) {
   claim if succeeds { io.save(path: packed_path) returned _ }
 
   if io.is_same_file(routes_path, packed_path) {
-    fail Refusal { message: "the packed file would overwrite the routes" }
+    reason = if may_replace(packed_path) { "" } else { "{not_packed(packed_path)}, and " }
+    fail Refusal { message: "{reason}the packed file would overwrite the routes" }
   }
 
+  check_replaceable(packed_path)
   city = route_list.parse(io.read(routes_path))
   graph = merge.graph_of(city)
   bytes = packer.pack(city, graph)
+
+  // Packing can take a while, and another file may have been put there since.
+  check_replaceable(packed_path)
   io.save(packed_path, bytes)
   Console.print(report.packing(city, graph, bytes.size))
 }
+
+// Whether saving here would cost nobody a file, other than a packed one.
+fn may_replace(path: Path) -> Bool {
+  // Saving replaces no folder, device or pipe, and reading the last two could block or use them up.
+  if io.stat(path)?.kind is not some(:file) { return true }
+
+  var start = List.filled(format.heading_size, u8(0))
+  size = io.open(path).read_at(0, edit start)
+  size == 0 or format.is_ours(start[..size])
+}
+
+fn check_replaceable(path: Path) {
+  if not may_replace(path) {
+    fail Refusal { message: "{not_packed(path)}, so it wasn't replaced" }
+  }
+}
+
+fn not_packed(path: Path) -> Text { "\"{path.display()}\" isn't a packed file" }
 
 // A packed file that's been opened. One that can't be read at an offset, such as a pipe, is held
 // whole.
@@ -143,6 +166,9 @@ fn list_ranks(path: Path) {
 
 fn run(command: Command) -> u8 {
   claim never uses files except [files.read, io.save]
+
+  // Nothing is saved over a file that wasn't fit to replace when it was last looked at.
+  claim before io.save(saved, _, _) { last may_replace(saved) returned true }
 
   // A file that was picked by mistake may be huge, so none is held whole before it's recognized.
   claim before io.File.read_all(_, _) { format.check_signature returned _ }

@@ -44,9 +44,13 @@ test "a refused pack leaves both files as they were" with scenarios {
       == refused("line 7: the route ends at the rank where it starts")
     expect run_command("pack absent.csv city.taxis")
       == refused("\"absent.csv\": no such file or folder")
-    expect run_command("pack routes.csv ./routes.csv")
+    expect run_command("pack routes.csv ./routes.csv") == refused(
+      "\"./routes.csv\" isn't a packed file, and the packed file would overwrite the routes"
+    )
+    expect run_command("pack city.taxis ./city.taxis")
       == refused("the packed file would overwrite the routes")
-    expect run_command("pack city.taxis routes.csv").exit_code == 2
+    expect run_command("pack city.taxis routes.csv")
+      == refused("\"routes.csv\" isn't a packed file, so it wasn't replaced")
     expect read_file("routes.csv") == routes and read_file_bytes("city.taxis") == before
   })
 }
