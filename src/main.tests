@@ -274,3 +274,37 @@ test "a file is replaced just if it's empty, or begins as a packed one does" (re
     }
   })
 }
+
+test "a rider can change at a rank whose apostrophe is curly in one row" with scenarios {
+  with_city(() => {
+    write_file(
+      "r.csv",
+      """
+        route,from,to,fare,minutes
+        T1,Nyanga,Mitchell's Plain,10,15
+        T2,Mitchell\u{2019}s Plain,Wynberg,12,30
+        T3,Nyanga,Wynberg,30,60
+        T4,Wynberg,Simon's Town,20,40
+        """,
+    )
+    expect run_command("pack r.csv r.taxis").stdout.lines() == [
+      "Found 8 transfer patterns among 4 ranks and 4 routes.",
+      "Packed a graph of 4 edges into 212 bytes.",
+    ]
+
+    expected = """
+      Nyanga to Simon's Town: 2 choices
+
+      R42.00, 85 min, 2 changes (cheapest, quickest)
+        Nyanga to Mitchell's Plain   T1  R10.00  15 min
+        Mitchell's Plain to Wynberg  T2  R12.00  30 min
+        Wynberg to Simon's Town      T4  R20.00  40 min
+
+      R50.00, 100 min, 1 change (fewest changes)
+        Nyanga to Wynberg        T3  R30.00  60 min
+        Wynberg to Simon's Town  T4  R20.00  40 min
+
+      """
+    expect run_command("ask r.taxis Nyanga 'simons town'") == CommandResult { stdout: expected }
+  })
+}
