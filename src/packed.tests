@@ -1,7 +1,7 @@
 import unicode
 import ./samples {
-  Disguise, TownRoute, corridor, disguised, file_of, great_hub, network_of, region, resealed, route,
-  town_of,
+  Apostrophe, Disguise, with_apostrophes, TownRoute, corridor, disguised, file_of, great_hub,
+  network_of, region, resealed, route, town_of,
 }
 import ./merge
 import ./packer
@@ -182,5 +182,32 @@ test "in an older file, each of the ranks that read the same is still found by i
     walk_v1.excerpt_in(samples.v1_file_of(city), unicode.upper(name), "Zed"),
   ] {
     expect found.city.ranks[found.origin()] == name
+  }
+}
+
+test "a rank is found whatever apostrophes it was supplied or typed with" (
+  supplied: List<Apostrophe>,
+  typed: List<Apostrophe>,
+  disguises: List<Disguise>,
+) {
+  name = with_apostrophes("Élan Site C", supplied)
+  city = route_list.parse("route,from,to,fare,minutes\nT,{name},B,1,1\nT,Élan,Zed,2,1")
+  question = with_apostrophes(disguised("Élan Site C", disguises), typed)
+  expect excerpt_in(file_of(city), question, "B").city.routes.map(each => each.cents) == [100]
+}
+
+test "an older file's twins by apostrophe are each found, however the rest is typed" (
+  disguises: List<Disguise>,
+) {
+  names: List<Name> = ["Sam's Bay", "Sams Bay", "Sam\u{2bc}s Bay", "Sam\u{2019}s Bay", "Zed"]
+  city = Network.new(names, [route(0, 4), route(1, 4), route(2, 4), route(3, 4)])
+  for name in names[..4] {
+    typed = disguised(name, disguises)
+    for found in [
+      excerpt_in(file_of(city), typed, "Zed"),
+      walk_v1.excerpt_in(samples.v1_file_of(city), typed, "Zed"),
+    ] {
+      expect found.city.ranks[found.origin()] == name
+    }
   }
 }

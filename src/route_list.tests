@@ -1,4 +1,4 @@
-import ./samples { Disguise, disguised }
+import ./samples { Apostrophe, Disguise, disguised, with_apostrophes }
 
 const header = "route,from,to,fare,minutes,wait\n"
 
@@ -57,6 +57,40 @@ test "a name with nothing to see is blank" (disguises: List<Disguise>) {
   blank = disguised("", disguises)
   row = each("{blank},A,B", "T,{blank},B", "T,A,{blank}")
   expect parse("{header}{row},1,5,0") fails BadLine { line: 2, mistake: :bad_name(_) }
+}
+
+// The ranks' numbers decide ties between trips, so they have to be the same too.
+test "apostrophes in the ranks' names make no difference to the routes" (
+  rows: List<(u8, List<Apostrophe>, List<Apostrophe>)>,
+) {
+  names: List<Text> = ["Sam Bay", "Sama Bay", "Sams Bay", "Samt Bay", "E\u{301}lan"]
+  var plain = "{header}T,A,B,1,5,0\n", marked = copy plain
+  for (pick, one, other) in rows {
+    (from, to) = (names[pick % 5], names[(pick % 5 + 1 + pick / 5 % 4) % 5])
+    plain.add("T,{from},{to},1,5,0\n")
+    marked.add("T,{with_apostrophes(from, one)},{with_apostrophes(to, other)},1,5,0\n")
+  }
+
+  expect parse(marked).routes == parse(plain).routes
+}
+
+test "Afrikaans 'n is the same as one character or two" {
+  spelling = each("'n", "\u{2bc}N", "n")
+  expect parse("{header}T,A,\u{149} Plek,1,5,0\nT,{spelling} Plek,A,1,5,0").ranks.size == 2
+}
+
+test "other punctuation tells ranks apart" {
+  mark = each("-", ".", "`", "\u{b4}", "\u{2bb}", "\u{201b}", "\u{201d}", "\u{2032}")
+  expect parse("{header}T,Sam{mark}s Bay,Sam's Bay,1,5,0").ranks.size == 2
+}
+
+test "apostrophes alone can name a route, but not a rank" {
+  expect parse("{header}'',A,B,1,5,0").routes[0].name == "''"
+  expect parse("{header}T,' \u{2019},B,1,5,0") fails BadLine { line: 2, mistake: :bad_name(:from) }
+}
+
+test "apostrophes don't hide a heading" {
+  expect parse("route,from,to,fare,minutes,'wait'\nT,A,B,1,5,9").routes[0].minutes() == 14
 }
 
 data Row { from: u8, to: u8, cents: u32, ride: u32, wait: u32 }

@@ -144,3 +144,16 @@ pub fn disguised(text: Str, disguises: [Disguise]) -> Text {
 
   shown
 }
+
+// An apostrophe of any of the four kinds, anywhere in a name.
+pub data Apostrophe { place: u8, pick: u8 }
+
+pub fn with_apostrophes(text: Str, marks: [Apostrophe]) -> Text {
+  kinds = "\u{27}\u{2018}\u{2019}\u{2bc}".char_list()
+  var chars = text.char_list()
+  for mark in marks {
+    chars.insert(mark.place % (chars.size + 1), kinds[mark.pick % kinds.size])
+  }
+
+  chars.map(char => "{char}").join("")
+}
