@@ -7,7 +7,6 @@
   - A forged file of 300 KB can take 11 s, by referring to many shared trunks of one rank.
 - **Should an unknown column be ignored without a word?** A heading such as "waits" or "Wait (min)" is, and then every wait is 0. `pack` could name the columns that it ignored.
 - **Should two unknown columns be allowed the same heading?** They're refused, though neither would be read.
-- **Should punctuation tell two ranks apart?** "Mitchell's Plain" is one rank with a straight apostrophe, another with a curly one and a third with none, and no trip changes between them.
 - **Does a typical time include the wait for a taxi to fill?** SPEC.md doesn't say. A route may give a typical wait beside its ride, and a trip's time counts both for every leg, the first included.
 - **Can a rider get off partway along a route?** A route is taken to run from one rank to one other for one fare. A stop on the way has to be supplied as a route of its own, with its own fare.
 - **How small is small enough for a cheap phone?** SPEC.md gives no size. The aim is a few hundred kilobytes for a city of 600 ranks and 3,000 routes. A grid of 625 ranks, with 4,778 routes that nearly all trade fare for time, takes 2.2 MB.
@@ -21,18 +20,19 @@
 6. A damaged file is refused. It doesn't crash the program, or send me the wrong way.
 7. A failed attempt to pack never costs me my routes, or the packed file that I had.
 8. Packing never costs me a file that isn't a packed one.
+9. However I write a rank's apostrophes, I get the same trips from a newly packed file.
 
 ## Other rules
 - Trips are listed cheapest first, and then quickest. There's no limit on changes.
 - Of trips that tie on all three measures, one is listed. The order of the CSV's rows doesn't decide which.
 - A trip is marked "cheapest", "quickest" or "fewest changes" only if there are others, and none equals it on that measure.
-- A rank's name is matched whatever its case, its invisible characters, or the kind and number of spaces around and between its words. It's printed as the CSV first spells it. Part of a name is refused, with up to five suggestions.
-- A file from an older program may have several ranks whose names match in that way. Each is found by its own spelling, and packing again joins them.
+- A rank's name is matched whatever its case, its invisible characters, its apostrophes (U+0027, U+2018, U+2019 and U+02BC, and the one in ŉ), or the kind and number of spaces around and between its words. Other punctuation tells ranks apart. A name is printed as the CSV first spells it. Part of a name is refused, with up to five suggestions.
+- A file from an older program may have several ranks whose names match in that way. Each is found by its own spelling, and packing again joins them. Any other spelling finds the first that has the same apostrophes, or else the first.
 - Asking for a trip from a rank to itself is refused.
 - Columns may come in any order, and their headings are matched as ranks' names are. Unknown ones are ignored. Two with the same heading are a mistake, even if it's unknown. Several rows may share a route's name, or join the same two ranks.
 - A fare may start with R. It has a decimal point and not a comma, and a fraction of a cent is refused. Times are whole minutes.
 - A route's fare in cents, its wait and its ride may each be from 0 to 4,294,967,295, which is what the packed file holds.
-- The first mistake in the CSV stops the packing, and its line is named. Bytes that aren't UTF-8 are looked for before anything else. A name that's blank or invisible, a control character in a name, a route that ends where it starts and a list with no routes are all mistakes.
+- The first mistake in the CSV stops the packing, and its line is named. Bytes that aren't UTF-8 are looked for before anything else. A name that's blank or invisible, a rank's name that has only apostrophes, a control character in a name, a route that ends where it starts and a list with no routes are all mistakes.
 - `ask` and `ranks` read a packed file of either version, from a file or a pipe. `pack` writes version 2, which the older program refuses as "packed by another version".
 - A file that `pack` may not replace is reported ahead of any mistake in the routes. That includes a packed file whose signature or version is damaged, one that can't be read, and one that's reached by a link or as /dev/stdout. It's looked at again just before the save, but isn't locked against other programs.
 - `pack` prints its summary after saving, so the new file stays even if that can't be printed. Packing to standard output gives a damaged file, as the summary follows it.

@@ -34,6 +34,8 @@ Routes are a CSV file in UTF-8. **Each row goes one way,** so a route that runs 
 
 `fare` is in rand, and `minutes` is the typical ride. `wait` is the typical number of minutes that the taxi takes to fill, and is 0 if it's blank or left out.
 
+Case and apostrophes don't matter in a rank's name, so `Mitchell's Plain` and `mitchells plain` are one rank.
+
 ## How it works
 1. src/search.stet finds the transfer patterns from each rank, as a tree that shares their beginnings. If fares and times are too large for it, src/plain_search.stet finds the same ones more slowly.
 2. src/merge.stet joins the trees into one graph that shares their endings too, which src/graph.stet describes.

@@ -47,9 +47,22 @@ fn is_printable(name: Str) -> Bool {
   not name.is_empty() and not name.chars.any(char => char.is_unsafe_to_print())
 }
 
-// Names that read the same have the same key, and mean the same rank or column. Case, invisible
-// characters and the kind or number of spaces make no difference.
+// Names with the same key mean the same rank or column. They read the same, but for apostrophes.
 pub fn match_key(name: Str) -> Text {
+  var bare = ""
+  for char in name.chars {
+    match char {
+      '\u{27}' | '\u{2018}' | '\u{2019}' | '\u{2bc}' => {}
+      '\u{149}' => bare.push('n')  // This is Afrikaans 'n, as one character.
+      else => bare.push_char(char)
+    }
+  }
+
+  reading_of(bare)
+}
+
+// Case, invisible characters and the kind or number of spaces make no difference to this.
+fn reading_of(name: Str) -> Text {
   var visible = ""
   for char in name.chars {
     if not unicode.is_default_ignorable(char) { visible.push_char(char) }
@@ -58,8 +71,11 @@ pub fn match_key(name: Str) -> Text {
   unicode.name_key(unicode.words(visible).join(" "))
 }
 
-// An older program told ranks apart by their spaces and invisible characters, so in its files
-// several can have one key. Then a rider gets the one that's spelled as it was typed.
+pub fn is_invisible(name: Str) -> Bool { reading_of(name).is_empty() }
+
+// Older programs told ranks apart by their apostrophes, spaces and invisible characters, so in
+// their files several can have one key. Then a rider gets the one that's spelled as it was typed,
+// or else one that reads the same.
 pub fn is_spelled_as(name: Name, typed: Str) -> Bool {
   unicode.name_key(name) == unicode.name_key(typed)
 }
@@ -95,8 +111,10 @@ pub fn find_rank(ranks: [Name], name: Str) -> RankId? {
   }
 
   key = match_key(name)
-  first = try ranks.find_where(rank => match_key(rank) == key)
-  u32(ranks.find_where(rank => is_spelled_as(rank, name) and match_key(rank) == key) else first)
+  twins = List.filled_by(ranks.size, id => u32(id)).filter(id => match_key(ranks[id]) == key)
+  if twins.first_where(id => is_spelled_as(ranks[id], name)) is some(id) { return id }
+  if twins.first_where(id => reading_of(ranks[id]) == reading_of(name)) is some(id) { return id }
+  twins.first()
 }
 
 // The position of the hop that joins these ranks. There has to be one, in a network whose routes

@@ -76,8 +76,8 @@ fn read_routes(text: Str, edit ranks: Map<Text, Name>) -> List<Route> {
 fn read_route(row: csv.Reader, edit ranks: Map<Text, Name>) -> Route {
   route = Route {
     name: read_name(row, :route),
-    from: rank_id(read_name(row, :from), edit ranks),
-    to: rank_id(read_name(row, :to), edit ranks),
+    from: read_rank(row, :from, edit ranks),
+    to: read_rank(row, :to, edit ranks),
     cents: parse_cents(cell(row, :fare)) else fail Mistake.bad_fare,
     ride_minutes: read_minutes(row, :minutes),
     wait_minutes: if cell(row, :wait).is_empty() { 0 } else { read_minutes(row, :wait) },
@@ -92,8 +92,15 @@ fn cell(row: csv.Reader, column: Column) -> Str { unicode.trim(row.get(column.na
 
 fn read_name(row: csv.Reader, column: Column) -> Name {
   name = Name.of(cell(row, column)) else fail Mistake.bad_name(column)
-  if network.match_key(name).is_empty() { fail Mistake.bad_name(column) }
+  if network.is_invisible(name) { fail Mistake.bad_name(column) }
   name
+}
+
+fn read_rank(row: csv.Reader, column: Column, edit ranks: Map<Text, Name>) -> RankId {
+  name = read_name(row, column)
+  key = network.match_key(name)
+  if key.is_empty() { fail Mistake.bad_name(column) }
+  u32(ranks.position_or_insert(key, name))
 }
 
 fn read_minutes(row: csv.Reader, column: Column) -> u32 {
@@ -107,10 +114,6 @@ fn parse_cents(fare: Str) -> u32? {
   // Rand.read would also take a slip such as 1e3.
   if not amount.bytes.all(byte => byte is '0'..='9' | '.') { return none }
   u32.of((try Rand.read(amount)).units)
-}
-
-fn rank_id(name: Name, edit ranks: Map<Text, Name>) -> RankId {
-  u32(ranks.position_or_insert(network.match_key(name), name))
 }
 
 fn sorted_network(ranks: Map<Text, Name>, take routes: List<Route>) -> Network {
