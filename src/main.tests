@@ -308,3 +308,30 @@ test "a rider can change at a rank whose apostrophe is curly in one row" with sc
     expect run_command("ask r.taxis Nyanga 'simons town'") == CommandResult { stdout: expected }
   })
 }
+
+test "pack names each column that it ignores" with scenarios {
+  with_city(() => {
+    write_file(
+      "r.csv",
+      "route,from,to,fare,minutes, waits ,Notes,,notes\nT1,Langa,Athlone,10,10,25,busy,,early\n",
+    )
+    expect run_command("pack r.csv r.taxis").stdout.lines() == [
+      "Found 1 transfer pattern among 2 ranks and 1 route.",
+      "Packed a graph of 1 edge into 96 bytes.",
+      "Ignored column 6, 'waits'.",
+      "Ignored column 7, 'Notes'.",
+      "Ignored column 8.",
+      "Ignored column 9, 'notes'.",
+    ]
+
+    write_file(
+      "south.csv",
+      "TAXI ASSOCIATION,route,from,to,fare,minutes\nSouthern,T2,Wynberg,Retreat,11,15\n",
+    )
+    expect run_command("pack south.csv south.taxis").stdout.lines() == [
+      "Found 1 transfer pattern among 2 ranks and 1 route.",
+      "Packed a graph of 1 edge into 98 bytes.",
+      "Ignored column 1, 'TAXI ASSOCIATION'.",
+    ]
+  })
+}
