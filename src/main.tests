@@ -335,3 +335,42 @@ test "pack names each column that it ignores" with scenarios {
     ]
   })
 }
+
+// Unknown headings, and what follows the column's number when each is reported.
+const unknown_headings: List<(Text, Text)> = [
+  ("waits", ", 'waits'."),
+  ("\u{a0} Wait  (min)\t", ", 'Wait  (min)'."),
+  ("\"to, or from\"", ", 'to, or from'."),
+  ("No\u{200b}tes", ", 'No\u{200b}tes'."),
+  ("notes", ", 'notes'."),
+  ("'", ", '''."),
+  ("", "."),
+  (" ", "."),
+  ("\u{200b} \u{2060}", "."),
+  ("\u{1b}[2J", "."),
+  ("\"two\nlines\"", "."),
+]
+
+test "every column is either packed or reported" (extras: List<(u8, u8)>) with scenarios {
+  var headings: List<(Text, Text)> =
+    ["route", "from", "to", "fare", "minutes", "wait"].map(known => ("{known}", ""))
+  var cells: List<Text> = ["T", "A", "B", "1", "5", "9"]
+  plain = "route,from,to,fare,minutes,wait\n{cells.join(",")}"
+  for (place, pick) in extras {
+    at = place % (cells.size + 1)
+    headings.insert(at, unknown_headings[pick % unknown_headings.size])
+    cells.insert(at, "25")
+  }
+
+  with_city(() => {
+    write_file("plain.csv", plain)
+    var expected = run_command("pack plain.csv plain.taxis").stdout
+    for at, (_, ending) in headings {
+      if not ending.is_empty() { expected.add("Ignored column {at + 1}{ending}\n") }
+    }
+
+    write_file("wide.csv", "{headings.map(heading => heading.0).join(",")}\n{cells.join(",")}")
+    expect run_command("pack wide.csv wide.taxis") == CommandResult { stdout: expected }
+    expect read_file_bytes("wide.taxis") == read_file_bytes("plain.taxis")
+  })
+}

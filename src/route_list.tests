@@ -30,6 +30,14 @@ test "a column is found by any heading that reads the same" (disguises: List<Dis
   expect parse("{headings.join(",")}\nT,A,B,1,5,9") == parse("{header}T,A,B,1,5,9")
 }
 
+test "a known column can't come twice, however it's written" (disguises: List<Disguise>) {
+  again = disguised(each(Column.all).name, disguises)
+  expect parse("{header.trim()},{again}\nT,A,B,1,5,25,5") fails BadLine {
+    line: 1,
+    mistake: :not_csv(:duplicate_column),
+  }
+}
+
 test "the order of the rows makes no difference" {
   rows: List<Text> = ["T,B,A,1,5,0", "T,A,B,2,5,0", "T,A,C,1,5,0", "T,A,B,2,4,1", "S,A,B,2,5,0"]
   expect parse(header + rows.join("\n")) == parse(header + rows.reversed().join("\n"))
@@ -135,6 +143,7 @@ test "a mistake is reported with its line" {
     ("T,A,B,1,5,4294967296", Mistake.bad_minutes(:wait)),
     ("T,A,a,1,5,0", Mistake.goes_nowhere),
     ("T,A,B,18,50,5,0", Mistake.not_csv(:wrong_cell_count)),
+    ("T,A,B,1,5", Mistake.not_csv(:wrong_cell_count)),
   )
   _ = parse("{header}T,A,B,1,5,0\n{row}\n") catch e {
     expect e == BadLine { line: 3, mistake: expected }
