@@ -5,8 +5,6 @@
   - A pattern has only ranks, so a query tries the rival routes along it again. Take a line of 19 ranks, where step i has one route of 2^i cents and no minutes, one that's the reverse, and any ranks farther apart have a route of 1 cent. It packs at once, but its two choices take over 30 s to find. In a grid of 625 ranks with ordinary fares and up to three rivals for each step, a question across it took 0.3 s.
   - A forged file of 11 KB can take 1.8 GB, by giving many trunks the same many endings. That comes before its checksum is known.
   - A forged file of 300 KB can take 11 s, by referring to many shared trunks of one rank.
-- **Should an unknown column be ignored without a word?** A heading such as "waits" or "Wait (min)" is, and then every wait is 0. `pack` could name the columns that it ignored.
-- **Should two unknown columns be allowed the same heading?** They're refused, though neither would be read.
 - **Does a typical time include the wait for a taxi to fill?** SPEC.md doesn't say. A route may give a typical wait beside its ride, and a trip's time counts both for every leg, the first included.
 - **Can a rider get off partway along a route?** A route is taken to run from one rank to one other for one fare. A stop on the way has to be supplied as a route of its own, with its own fare.
 - **How small is small enough for a cheap phone?** SPEC.md gives no size. The aim is a few hundred kilobytes for a city of 600 ranks and 3,000 routes. A grid of 625 ranks, with 4,778 routes that nearly all trade fare for time, takes 2.2 MB.
@@ -21,6 +19,7 @@
 7. A failed attempt to pack never costs me my routes, or the packed file that I had.
 8. Packing never costs me a file that isn't a packed one.
 9. However I write a rank's apostrophes, I get the same trips from a newly packed file.
+10. No column is ignored without my being told.
 
 ## Other rules
 - Trips are listed cheapest first, and then quickest. There's no limit on changes.
@@ -29,7 +28,8 @@
 - A rank's name is matched whatever its case, its invisible characters, its apostrophes (U+0027, U+2018, U+2019 and U+02BC, and the one in ŉ), or the kind and number of spaces around and between its words. Other punctuation tells ranks apart. A name is printed as the CSV first spells it. Part of a name is refused, with up to five suggestions.
 - A file from an older program may have several ranks whose names match in that way. Each is found by its own spelling, and packing again joins them. Any other spelling finds the first that has the same apostrophes, or else the first.
 - Asking for a trip from a rank to itself is refused.
-- Columns may come in any order, and their headings are matched as ranks' names are. Unknown ones are ignored. Two with the same heading are a mistake, even if it's unknown. Several rows may share a route's name, or join the same two ranks.
+- Columns may come in any order, and their headings are matched as ranks' names are. Two of a known column are a mistake, but unknown ones may share a heading. Several rows may share a route's name, or join the same two ranks.
+- An ignored column's heading is printed as it's written, without the spaces or tabs around it. If it's blank or invisible, or has a control character, the line is just `Ignored column 6.`
 - A fare may start with R. It has a decimal point and not a comma, and a fraction of a cent is refused. Times are whole minutes.
 - A route's fare in cents, its wait and its ride may each be from 0 to 4,294,967,295, which is what the packed file holds.
 - The first mistake in the CSV stops the packing, and its line is named. Bytes that aren't UTF-8 are looked for before anything else. A name that's blank or invisible, a rank's name that has only apostrophes, a control character in a name, a route that ends where it starts and a list with no routes are all mistakes.

@@ -32,7 +32,9 @@ Routes are a CSV file in UTF-8. **Each row goes one way,** so a route that runs 
     route,from,to,fare,minutes,wait
     T5,Khayelitsha,Nyanga,12.50,15,5
 
-`fare` is in rand, and `minutes` is the typical ride. `wait` is the typical number of minutes that the taxi takes to fill, and is 0 if it's blank or left out.
+`fare` is in rand, and `minutes` is the typical ride. `wait` is the typical number of minutes that the taxi takes to fill, and is 0 if it's blank or left out. Any other column is ignored, and after its summary `pack` prints a line for each, from left to right:
+
+    Ignored column 6, 'waits'.
 
 Case and apostrophes don't matter in a rank's name, so `Mitchell's Plain` and `mitchells plain` are one rank.
 
@@ -84,6 +86,6 @@ These are on four cores of a server. The first two are the made-up cities of tes
 - That no worthwhile trip is missed from end to end. Small towns are checked against trying every trip. test/model.py checks what the built program prints against a slow search of the CSV, in cities of up to 4,000 ranks.
 - That both formats give the same trips, ties included.
 - That a good CSV or packed file is accepted, and that `pack` ends without crashing.
-- Reading the CSV's rows, the columns and marks of an answer, the names that are suggested, and what `ranks` lists.
+- Reading the CSV's rows, reporting each column that's ignored, the columns and marks of an answer, the names that are suggested, and what `ranks` lists.
 - That a file which isn't a packed one is refused from its first bytes. It's proved that a signature is checked before a file is held whole, but not whose.
 - That a crash or a failing disk leaves the old packed file or the new one.

@@ -41,7 +41,7 @@ fn pack(routes_path: Path, packed_path: Path) {
 
   // What's saved has just the ranks and routes that were read.
   claim before io.save(_, bytes, _) {
-    any route_list.parse returned city { contents.holds(bytes, city) }
+    any route_list.parse returned supplied { contents.holds(bytes, supplied.city) }
   }
 
   // Nobody is told that it was packed while they still have their old file.
@@ -54,14 +54,14 @@ fn pack(routes_path: Path, packed_path: Path) {
   }
 
   check_replaceable(packed_path)
-  city = route_list.parse(io.read(routes_path))
-  graph = merge.graph_of(city)
-  bytes = packer.pack(city, graph)
+  supplied = route_list.parse(io.read(routes_path))
+  graph = merge.graph_of(supplied.city)
+  bytes = packer.pack(supplied.city, graph)
 
   // Packing can take a while, and another file may have been put there since.
   check_replaceable(packed_path)
   io.save(packed_path, bytes)
-  Console.print(report.packing(city, graph, bytes.size))
+  Console.print(report.packing(supplied, graph, bytes.size))
 }
 
 // Whether saving here would cost nobody a file, other than a packed one.

@@ -153,7 +153,7 @@ test "part of a name gets a suggestion, and not a guess" with scenarios {
 
 test "a file of version 1 still gives the same answers" with scenarios {
   with_city(() => {
-    write_file("old.taxis", v1_file_of(route_list.parse(routes)))
+    write_file("old.taxis", v1_file_of(route_list.parse(routes).city))
     for question in ["Khayelitsha Wynberg", "Wynberg Nyanga", "plain Nyanga", "Nyanga nyanga"] {
       expect run_command("ask old.taxis {question}") == run_command("ask city.taxis {question}")
     }

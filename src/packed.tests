@@ -145,7 +145,7 @@ test "a file that has lost a block is refused, or else the question didn't need 
 }
 
 test "a rank is found by its name, whatever its case" {
-  city = route_list.parse("route,from,to,fare,minutes\nT,Élan,b,1,1\nT,C,a,1,1\nT,Zed,a b,1,1")
+  city = route_list.parse("route,from,to,fare,minutes\nT,Élan,b,1,1\nT,C,a,1,1\nT,Zed,a b,1,1").city
   file = file_of(city)
   for name in city.ranks {
     found = excerpt_in(file, " {name.upper_ascii()}", "zed")
@@ -162,7 +162,7 @@ test "a rank is found by any name that reads the same" (
   typed: List<Disguise>,
 ) {
   name = disguised("Élan Site C", supplied)
-  city = route_list.parse("route,from,to,fare,minutes\nT,{name},B,1,1\nT,Élan,Zed,2,1")
+  city = route_list.parse("route,from,to,fare,minutes\nT,{name},B,1,1\nT,Élan,Zed,2,1").city
   found = excerpt_in(file_of(city), disguised("Élan Site C", typed), "B")
   expect found.city.routes.map(each => each.cents) == [100]
 }
@@ -191,7 +191,7 @@ test "a rank is found whatever apostrophes it was supplied or typed with" (
   disguises: List<Disguise>,
 ) {
   name = with_apostrophes("Élan Site C", supplied)
-  city = route_list.parse("route,from,to,fare,minutes\nT,{name},B,1,1\nT,Élan,Zed,2,1")
+  city = route_list.parse("route,from,to,fare,minutes\nT,{name},B,1,1\nT,Élan,Zed,2,1").city
   question = with_apostrophes(disguised("Élan Site C", disguises), typed)
   expect excerpt_in(file_of(city), question, "B").city.routes.map(each => each.cents) == [100]
 }

@@ -4,19 +4,29 @@ import ./excerpt { Excerpt }
 import ./graph { Graph }
 import ./network { Name, Network, Rand, RankId, Route }
 import ./query
+import ./route_list { IgnoredColumn, RouteList }
 import ./trips { Choices, Trip, fare_of, time_of }
 
 const max_suggestions = 5
 
-pub fn packing(city: Network, merged: Graph, file_size: Size) -> Text {
+pub fn packing(supplied: RouteList, merged: Graph, file_size: Size) -> Text {
+  city = supplied.city
   ranks = city.ranks.size.with_noun("rank", "ranks")
   routes = city.routes.size.with_noun("route", "routes")
   patterns = merged.pattern_count.with_noun("transfer pattern", "transfer patterns")
   edges = merged.edge_count(city).with_noun("edge", "edges")
-  """
+  summary = """
     Found {patterns} among {ranks} and {routes}.
     Packed a graph of {edges} into {file_size.with_commas()} bytes.
     """
+  summary + supplied.ignored.map(column => "\n{ignoring(column)}").join("")
+}
+
+fn ignoring(column: IgnoredColumn) -> Text {
+  match column.heading {
+    some(heading) => "Ignored column {column.number}, '{heading}'."
+    none => "Ignored column {column.number}."
+  }
 }
 
 pub fn unknown_rank(ranks: [Name], name: Str) -> Text {

@@ -5,6 +5,14 @@ import ./network { Name, Network, Rand, RankId, Route }
 
 type Column = route | from | to | fare | minutes | wait
 
+pub data RouteList { city: Network, ignored: List<IgnoredColumn> }
+
+// `number` counts from 1. There's no heading if it's blank or invisible, or can't be printed.
+pub data IgnoredColumn { number: Int, heading: Name? }
+
+// A row's cells, and for each the column that it's in, unless that's unknown.
+data Cells { texts: [Text], columns: [Column?] } where texts.size == columns.size
+
 pub type Mistake =
   | not_utf8
   | not_csv(csv.ErrorKind)
@@ -36,14 +44,15 @@ BadLine is Shown {
 
 // Ranks and routes are sorted, so the order of the rows doesn't decide which of two equal trips a
 // rider is shown.
-pub fn parse(file: [u8]) -> Network fails BadLine {
-  text = text_of(file)
-  var ranks = Map<Text, Name>()
-  routes = read_routes(text, edit ranks) catch csv.ParseError(e) {
-    fail BadLine { line: e.line, mistake: :not_csv(e.kind) }
-  }
+pub fn parse(file: [u8]) -> RouteList fails BadLine {
+  // A reader that knows columns by name would refuse two unknown ones with the same heading.
+  var rows = csv.reader(text_of(file), ',')
+  headings = if next_row(edit rows) { copy rows.row } else { [] }
+  columns = columns_of(headings) catch mistake { fail BadLine { line: rows.line, mistake } }
 
-  sorted_network(ranks, routes)
+  var ranks = Map<Text, Name>()
+  routes = read_routes(edit rows, columns, edit ranks)
+  RouteList { city: sorted_network(ranks, routes), ignored: ignored_among(headings, columns) }
 }
 
 fn text_of(file: [u8]) -> Str fails BadLine {
@@ -53,19 +62,54 @@ fn text_of(file: [u8]) -> Str fails BadLine {
   fail BadLine { line: 1 + file[..at].count(byte => byte == '\n'), mistake: :not_utf8 }
 }
 
-// `ranks` gets each rank's name as it's first spelled, at the position that the routes know it by.
-fn read_routes(text: Str, edit ranks: Map<Text, Name>) -> List<Route> {
-  var rows = csv.named_reader(text, ',')
-  rows.rename_columns(name => network.match_key(name))
+fn next_row(edit rows: csv.Reader) -> Bool fails BadLine {
+  rows.next() catch e {
+    kind = if e.kind is :too_many_cells { csv.ErrorKind.wrong_cell_count } else { e.kind }
+    fail BadLine { line: e.line, mistake: :not_csv(kind) }
+  }
+}
+
+fn columns_of(headings: [Text]) -> List<Column?> fails Mistake {
+  columns = headings.map(heading => Column.from_name(network.match_key(heading)))
+  if Column.all.any(column => columns.count(each => each == column) > 1) {
+    fail :not_csv(:duplicate_column)
+  }
+
   for column in Column.all {
-    if column is not :wait and not rows.names.any(name => name == column.name) {
-      fail BadLine { line: rows.line, mistake: :missing_column(column) }
+    if column is not :wait and not columns.has(column) { fail :missing_column(column) }
+  }
+
+  columns
+}
+
+fn ignored_among(headings: [Text], columns: [Column?]) -> List<IgnoredColumn> {
+  require headings.size == columns.size
+
+  var ignored = List<IgnoredColumn>()
+  for at, column in columns {
+    if column is none {
+      ignored.push(IgnoredColumn { number: at + 1, heading: name_in(headings[at]) })
     }
   }
 
+  ignored
+}
+
+// `ranks` gets each rank's name as it's first spelled, at the position that the routes know it by.
+fn read_routes(
+  edit rows: csv.Reader,
+  columns: [Column?],
+  edit ranks: Map<Text, Name>,
+) -> List<Route> {
+  rows.max_cells = columns.size
   var routes = List<Route>()
-  while rows.next() {
-    route = read_route(rows, edit ranks) catch mistake { fail BadLine { line: rows.line, mistake } }
+  while next_row(edit rows) {
+    if rows.row.size != columns.size {
+      fail BadLine { line: rows.line, mistake: :not_csv(:wrong_cell_count) }
+    }
+
+    row = Cells { texts: rows.row, columns }
+    route = read_route(row, edit ranks) catch mistake { fail BadLine { line: rows.line, mistake } }
     routes.push(route)
   }
 
@@ -73,7 +117,7 @@ fn read_routes(text: Str, edit ranks: Map<Text, Name>) -> List<Route> {
   routes
 }
 
-fn read_route(row: csv.Reader, edit ranks: Map<Text, Name>) -> Route {
+fn read_route(row: Cells, edit ranks: Map<Text, Name>) -> Route {
   route = Route {
     name: read_name(row, :route),
     from: read_rank(row, :from, edit ranks),
@@ -88,22 +132,27 @@ fn read_route(row: csv.Reader, edit ranks: Map<Text, Name>) -> Route {
 }
 
 // Only the column of waits can be absent, and then its cells count as blank.
-fn cell(row: csv.Reader, column: Column) -> Str { unicode.trim(row.get(column.name) else "") }
-
-fn read_name(row: csv.Reader, column: Column) -> Name {
-  name = Name.of(cell(row, column)) else fail Mistake.bad_name(column)
-  if network.is_invisible(name) { fail Mistake.bad_name(column) }
-  name
+fn cell(row: Cells, column: Column) -> Str {
+  unicode.trim(row.texts[row.columns.find(column) else return ""])
 }
 
-fn read_rank(row: csv.Reader, column: Column, edit ranks: Map<Text, Name>) -> RankId {
+fn name_in(text: Str) -> Name? {
+  name = try Name.of(unicode.trim(text))
+  if network.is_invisible(name) { none } else { name }
+}
+
+fn read_name(row: Cells, column: Column) -> Name {
+  name_in(cell(row, column)) else fail Mistake.bad_name(column)
+}
+
+fn read_rank(row: Cells, column: Column, edit ranks: Map<Text, Name>) -> RankId {
   name = read_name(row, column)
   key = network.match_key(name)
   if key.is_empty() { fail Mistake.bad_name(column) }
   u32(ranks.position_or_insert(key, name))
 }
 
-fn read_minutes(row: csv.Reader, column: Column) -> u32 {
+fn read_minutes(row: Cells, column: Column) -> u32 {
   minutes = cell(row, column).to_u64() else fail Mistake.bad_minutes(column)
   u32.of(minutes) else fail Mistake.bad_minutes(column)
 }

@@ -7,7 +7,7 @@ test "columns are found by name, and ranks whatever their case" {
     Fare, To ,From,Route,Minutes,Wait,Association
     R 18.50,Bellville,"Langa, Zone 1",L1,25,8,CATA
     20, LANGA ,bellville,L2,30,,
-    """)
+    """).city
   expect city.ranks == ["Bellville", "LANGA", "Langa, Zone 1"]
   expect city.routes == [
     Route { name: "L2", from: 0, to: 1, cents: 2000, wait_minutes: 0, ride_minutes: 30 },
@@ -16,11 +16,11 @@ test "columns are found by name, and ranks whatever their case" {
 }
 
 test "the column of waits can be left out" {
-  expect parse("route,from,to,fare,minutes\nT,A,B,1,5").routes[0].minutes() == 5
+  expect parse("route,from,to,fare,minutes\nT,A,B,1,5").city.routes[0].minutes() == 5
 }
 
 test "the waits aren't lost to a no-break space in their heading" {
-  expect parse("route,from,to,fare,minutes,wait\u{a0}\nT,A,B,1,5,9").routes[0].minutes() == 14
+  expect parse("route,from,to,fare,minutes,wait\u{a0}\nT,A,B,1,5,9").city.routes[0].minutes() == 14
 }
 
 test "a column is found by any heading that reads the same" (disguises: List<Disguise>) {
@@ -52,13 +52,13 @@ test "nor does it for rows that differ in just one column" {
 
 test "a rank is the same however its accents and spaces were typed" {
   spelling = each("ÉLAN", "E\u{301}lan", "\u{a0}Élan\u{a0}")
-  expect parse("{header}T,\u{a0}Élan,B,1,5,0\nT,B,{spelling},1,5,0").ranks == ["B", "Élan"]
+  expect parse("{header}T,\u{a0}Élan,B,1,5,0\nT,B,{spelling},1,5,0").city.ranks == ["B", "Élan"]
 }
 
 test "names are one rank just if they read the same" (one: List<Disguise>, other: List<Disguise>) {
   names: List<Text> = ["Élan Site C", "Elan Site C", "Élan SiteC", "Élan Site B"]
   rows = names.map(name => "T,A,{disguised(name, one)},1,5,0\nT,{disguised(name, other)},A,1,5,0\n")
-  expect parse(header + rows.join("")).ranks.size == 1 + names.size
+  expect parse(header + rows.join("")).city.ranks.size == 1 + names.size
 }
 
 test "a name with nothing to see is blank" (disguises: List<Disguise>) {
@@ -79,26 +79,26 @@ test "apostrophes in the ranks' names make no difference to the routes" (
     marked.add("T,{with_apostrophes(from, one)},{with_apostrophes(to, other)},1,5,0\n")
   }
 
-  expect parse(marked).routes == parse(plain).routes
+  expect parse(marked).city.routes == parse(plain).city.routes
 }
 
 test "Afrikaans 'n is the same as one character or two" {
   spelling = each("'n", "\u{2bc}N", "n")
-  expect parse("{header}T,A,\u{149} Plek,1,5,0\nT,{spelling} Plek,A,1,5,0").ranks.size == 2
+  expect parse("{header}T,A,\u{149} Plek,1,5,0\nT,{spelling} Plek,A,1,5,0").city.ranks.size == 2
 }
 
 test "other punctuation tells ranks apart" {
   mark = each("-", ".", "`", "\u{b4}", "\u{2bb}", "\u{201b}", "\u{201d}", "\u{2032}")
-  expect parse("{header}T,Sam{mark}s Bay,Sam's Bay,1,5,0").ranks.size == 2
+  expect parse("{header}T,Sam{mark}s Bay,Sam's Bay,1,5,0").city.ranks.size == 2
 }
 
 test "apostrophes alone can name a route, but not a rank" {
-  expect parse("{header}'',A,B,1,5,0").routes[0].name == "''"
+  expect parse("{header}'',A,B,1,5,0").city.routes[0].name == "''"
   expect parse("{header}T,' \u{2019},B,1,5,0") fails BadLine { line: 2, mistake: :bad_name(:from) }
 }
 
 test "apostrophes don't hide a heading" {
-  expect parse("route,from,to,fare,minutes,'wait'\nT,A,B,1,5,9").routes[0].minutes() == 14
+  expect parse("route,from,to,fare,minutes,'wait'\nT,A,B,1,5,9").city.routes[0].minutes() == 14
 }
 
 data Row { from: u8, to: u8, cents: u32, ride: u32, wait: u32 }
@@ -122,7 +122,7 @@ test "each row becomes one route, with its own ranks and numbers" (drawn: List<R
     expected["T{at}"] = ("Rank {row.from}", "Rank {row.to}", row.cents, row.ride, row.wait)
   }
 
-  city = parse(text)
+  city = parse(text).city
   expect city.routes.size == expected.size and rows_in(city) == expected
 }
 
