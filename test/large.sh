@@ -69,3 +69,36 @@ grep -q 'Found 4,501,500 transfer patterns' out
 grep -q 'a graph of 3,000 edges' out
 "$PROGRAM" ask line.taxis "Rank 0" "Rank 3000" > out
 grep -qx 'R210.00, 6000 min, 2,999 changes' out
+
+# Prints a line of this many ranks. Step i takes 2^i cents or 2^i minutes, so no mix of its routes
+# beats another, but any ranks that are farther apart have a route of 1 cent.
+rival_line() {
+  awk -v ranks="$1" 'BEGIN {
+    print "route,from,to,fare,minutes,wait"
+    for (i = 0; i < ranks - 1; i++) {
+      printf "Fast,P%d,P%d,%.2f,0,0\n", i, i + 1, 2 ^ i / 100
+      printf "Free,P%d,P%d,0.00,%d,0\n", i, i + 1, 2 ^ i
+      for (j = i + 2; j < ranks; j++) printf "Skip,P%d,P%d,0.01,0,0\n", i, j
+    }
+  }'
+}
+
+for last in 29 18; do
+  rival_line $((last + 1)) > rivals.csv
+  "$PROGRAM" pack rivals.csv rivals.taxis > summary
+  timeout 1 "$PROGRAM" ask rivals.taxis P0 P$last > out || { echo "P$last took over 1 s"; exit 1; }
+  {
+    printf 'P0 to P%d: 2 choices\n\n' $last
+    echo "R0.00, $(((1 << last) - 1)) min, $((last - 1)) changes (cheapest)"
+    for i in $(seq 0 $((last - 1))); do
+      printf '  %-10s  Free  R0.00  %d min\n' "P$i to P$((i + 1))" $((1 << i))
+    done
+    printf '\nR0.01, 0 min, direct (quickest, fewest changes)\n'
+    echo "  P0 to P$last  Skip  R0.01  0 min"
+  } | diff - out
+done
+
+diff - summary <<END
+Found 324 transfer patterns among 19 ranks and 189 routes.
+Packed a graph of 187 edges into 2,859 bytes.
+END
