@@ -72,6 +72,51 @@ test "so does a city that takes several batches to search" {
   compare_with_plain_search(network_of(rank_count, routes), [0, 63, 64, 149])
 }
 
+// Long enough that there's no time to try every mix of a line's routes.
+type StepCount = u32 where 24 <= it <= 30
+
+// Each step of a line takes its own power of two in either cents or minutes, in any order, so no
+// mix of them beats another. Cheap shortcuts beat nearly all, directly or through rank 2. Rank 0
+// leads to the line, and the last rank from it, by ordinary rival routes.
+fn rival_line(step_count: StepCount, has_hub: Bool, seed: u64) -> Network {
+  var rng = random.new(seed), routes = List<Route>()
+  var weights = List.filled_by(step_count, step => u32(1 << step))
+  rng.shuffle(edit weights)
+  line = [u32(1)] + List.filled_by(step_count, step => u32(step + 3))
+  last = step_count + 3
+  for at, weight in weights {
+    routes.extend([
+      route(line[at], line[at + 1], weight, 0),
+      route(line[at], line[at + 1], 0, weight),
+    ])
+  }
+
+  (cents, minutes) = (u32(rng.below(6)), u32(rng.below(6)))
+  for at, rank in line {
+    if has_hub {
+      routes.extend([route(rank, 2, cents, minutes), route(2, rank, 0, 0)])
+    } else {
+      routes.extend(line[at + 1..].map(later => route(rank, later, cents, minutes)))
+    }
+  }
+
+  for (from, to) in [(u32(0), u32(1)), (last - 1, last)] {
+    for _ in 0..=rng.below(3) {
+      routes.push(route(from, to, u32(rng.below(3000)), u32(rng.below(60))))
+    }
+  }
+
+  network_of(last + 1, routes)
+}
+
+test "few choices are found quickly, however many mixes of rival routes they beat" (
+  step_count: StepCount,
+  has_hub: Bool,
+  seed: u64,
+) {
+  compare_with_plain_search(rival_line(step_count, has_hub, seed), [0, 1])
+}
+
 test "there's no limit on changes, and a one-way ring is never ridden backward" {
   bytes = file_of(network_of(300, List.filled_by(300, at => route(u32(at), u32((at + 1) % 300)))))
   listed = answer(bytes, 200, 199)
