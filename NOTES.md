@@ -1,10 +1,6 @@
 # Notes
 
 ## Open questions
-- **Should a question have a limit on its time and memory?** It has none, since a limit would refuse some questions that have an answer. These three cases need one, or another format:
-  - A pattern has only ranks, so a query tries the rival routes along it again. Take a line of 19 ranks, where step i has one route of 2^i cents and no minutes, one that's the reverse, and any ranks farther apart have a route of 1 cent. It packs at once, but its two choices take over 30 s to find. In a grid of 625 ranks with ordinary fares and up to three rivals for each step, a question across it took 0.3 s.
-  - A forged file of 11 KB can take 1.8 GB, by giving many trunks the same many endings. That comes before its checksum is known.
-  - A forged file of 300 KB can take 11 s, by referring to many shared trunks of one rank.
 - **Does a typical time include the wait for a taxi to fill?** SPEC.md doesn't say. A route may give a typical wait beside its ride, and a trip's time counts both for every leg, the first included.
 - **Can a rider get off partway along a route?** A route is taken to run from one rank to one other for one fare. A stop on the way has to be supplied as a route of its own, with its own fare.
 - **How small is small enough for a cheap phone?** SPEC.md gives no size. The aim is a few hundred kilobytes for a city of 600 ranks and 3,000 routes. A grid of 625 ranks, with 4,778 routes that nearly all trade fare for time, takes 2.2 MB.
@@ -23,6 +19,7 @@
 
 ## Other rules
 - Trips are listed cheapest first, and then quickest. There's no limit on changes.
+- There's no quota. A question that has an answer is never refused for what it costs.
 - Of trips that tie on all three measures, one is listed. The order of the CSV's rows doesn't decide which.
 - A trip is marked "cheapest", "quickest" or "fewest changes" only if there are others, and none equals it on that measure.
 - A rank's name is matched whatever its case, its invisible characters, its apostrophes (U+0027, U+2018, U+2019 and U+02BC, and the one in ŉ), or the kind and number of spaces around and between its words. Other punctuation tells ranks apart. A name is printed as the CSV first spells it. Part of a name is refused, with up to five suggestions.

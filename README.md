@@ -43,7 +43,7 @@ Case and apostrophes don't matter in a rank's name, so `Mitchell's Plain` and `m
 2. src/merge.stet joins the trees into one graph that shares their endings too, which src/graph.stet describes.
 3. src/packer.stet writes that in three or four bits for each edge of a typical city. src/format.stet describes the format.
 4. src/packed.stet reads the file once, through a small buffer. On the way it checks every byte, and walks the graph from the origin. src/renumbering.stet keeps the routes that the question needs.
-5. src/query.stet prices the patterns that reach the destination.
+5. src/query.stet prices the patterns that reach the destination, working backward from it. If the choices pile up, it finds a few good trips first, and src/rivals.stet drops what those are sure to beat.
 
 Files from before this format still open, by src/packed_v1.stet. Pack them again to get the quicker queries.
 
@@ -54,6 +54,15 @@ These are on four cores of a server. The first two are the made-up cities of tes
 | 600 | 2,500 | 737,315 | 111 KB | 0.02 s, in 14 MB | 0.8 ms, in 3 MB |
 | 3,000 | 12,498 | 22,613,741 | 2.0 MB | 0.3 s, in 29 MB | 1.0 ms, in 3 MB |
 | 4,000 | 21,638 | 60,130,552 | 5.9 MB | 1.2 s, in 65 MB | 1.4 ms, in 3 MB |
+
+## What can be slow
+A pattern has only ranks, so a question tries the rival routes along it again. It's never refused for what that costs. Take a line of ranks where step i has one route of 2^i cents and no minutes, and one that's the reverse, so that no mix of them beats another. If ranks that are farther apart also have a route of 1 cent, there are two choices, and they take about 0.01 s with 19 ranks or 30. These valid lists can still be slow:
+- **Those whose answers have very many choices.** The time grows with the square of their number. Without the 1-cent routes, 16 ranks have 32,768 choices, which take about 8 s.
+- **Those where very many mixes are beaten, but that can't be seen early.** The end of a trip is only dropped if one of the few good trips would beat it even after the cheapest, the quickest and the most direct beginning, all at once. That fails if the few miss the trip that beats it, or if the beginning has extreme trade-offs too. Put a step of either R10,000 or a million minutes before the line of 19, and its four choices take about three minutes. Each further rank makes that about four times as long.
+
+Ordinary fares and times make few such mixes. In a grid of 625 ranks with up to three rivals for each step, the 513 choices from corner to corner take about 0.3 s.
+
+**A file that's forged on purpose can be slow, or use up memory.** One of 11 KB can take 1.8 GB before its checksum is known, and one of 300 KB can take 11 s.
 
 ## What's proved
 **What a rider reads,** from a file of either format, whatever it holds:
@@ -77,13 +86,14 @@ These are on four cores of a server. The first two are the made-up cities of tes
 **Damage:**
 - No trips or ranks come from a file until it has been read to its end, and its checksum is right. In the current format, no file passes with one byte changed. If that byte is its version, it goes to the other format's reader, and its refusal there is only tested. Greater damage is left to CRC-32's odds, and a checksum doesn't stop someone from forging a file.
 - No bytes can crash the code that reads a file of either format, prices its patterns or words the answer. The exceptions are a trip of a billion legs, and four billion nodes in a file of the older format. Opening the file and printing, in src/main.stet, are only tested.
-- That code always ends, which is proved with the file's bytes in memory, since a disk or a pipe can stall. There's no limit on its time or memory, and the proofs take it that memory doesn't run out. A small file can use up either, if it's forged or has extreme fares and times. NOTES.md has the cases.
+- That code always ends, which is proved with the file's bytes in memory, since a disk or a pipe can stall. There's no limit on its time or memory, and the proofs take it that memory doesn't run out. A small file can use up either, as "What can be slow" says.
 
 **`pack` only saves** once it has read the routes without a mistake, and checked that it isn't saving over them. Its latest look at the file that it replaces has to have passed, and just the first bytes of version 1 or 2 count as a packed file's. Reading those bytes, and telling a file from a device, are only tested. It only reports success once it has saved the file that was named.
 
 ## What's only tested
 - That the fast search and the merge give the plain ones' patterns, in as few edges, and that the file's graph gives those patterns back.
 - That no worthwhile trip is missed from end to end. Small towns are checked against trying every trip. test/model.py checks what the built program prints against a slow search of the CSV, in cities of up to 4,000 ranks.
+- That dropping beaten choices early changes no trip, ties included, and that it makes such lines quick.
 - That both formats give the same trips, ties included.
 - That a good CSV or packed file is accepted, and that `pack` ends without crashing.
 - Reading the CSV's rows, reporting each column that's ignored, the columns and marks of an answer, the names that are suggested, and what `ranks` lists.

@@ -1,7 +1,14 @@
 // Answers a rider's question by pricing the patterns that lead to the destination.
 import ./excerpt { Excerpt, Node }
 import ./network { Network, RankId, Route }
+import ./rivals { Rivals }
 import ./trips { Choices, Trip }
+
+// Finding rivals takes a pass of its own, which only pays once a node has more choices than this.
+const crowd_size = 1024
+
+// The most choices that a node keeps in that pass.
+const sample_size: u8 = 8
 
 pub fn choices(part: Excerpt) -> Choices {
   claim all_run(result, part.city, part.origin(), part.destination)
@@ -9,23 +16,75 @@ pub fn choices(part: Excerpt) -> Choices {
   claim never panics except [trips.sum_overflowed]
   claim terminates
 
+  price(part, crowd_size)
+}
+
+// Rival routes at many steps of a pattern can give a node exponentially many choices, though a trip
+// by another pattern beats them all. So once a node is crowded, such choices are dropped early.
+fn price(part: Excerpt, crowd: Size) -> Choices {
+  claim all_run(result, part.city, part.origin(), part.destination)
+  claim miss_nothing(result, part, part.nodes.size - 1)
+
   last_uses = last_uses_of(part.nodes)
 
   // The choices from each node on are worked out once, however many patterns share that node.
+  var onward = List<Choices>(), rivals: Rivals? = none
+  for at in 0..part.nodes.size - 1 {
+    invariant onward.size == at and all_lead_on(onward, part)
+    invariant if rivals is some(them) {
+      them.are_for(part) and all_run(them.known, part.city, part.origin(), part.destination)
+    }
+
+    invariant every done in 0..at {
+      last_uses[done] < at or miss_only_beaten(onward[done], rivals, part, done)
+    }
+
+    var found = choices_from(part, at, onward)
+    proof steps_miss_only_beaten(found, rivals, part, at, onward)
+    if rivals is none and found.trips.size > crowd { rivals = Rivals.new(part, sample_of(part)) }
+    if rivals is some(them) { them.sift(at, edit found) }
+    onward.push(found)
+    free_finished(edit onward, part.nodes[at], last_uses)
+  }
+
+  var found = choices_from(part, part.nodes.size - 1, onward)
+  proof steps_miss_only_beaten(found, rivals, part, part.nodes.size - 1, onward)
+
+  // Whatever was dropped for a rival is then covered by a listed trip.
+  if rivals is some(them) { found.offer_all(them.known) }
+
+  found
+}
+
+// Some good trips, which are quick to find as each node only keeps a few of its choices.
+fn sample_of(part: Excerpt) -> Choices {
+  claim all_run(result, part.city, part.origin(), part.destination)
+
+  last_uses = last_uses_of(part.nodes)
   var onward = List<Choices>()
   for at in 0..part.nodes.size - 1 {
     invariant onward.size == at and all_lead_on(onward, part)
-    invariant every done in 0..at {
-      last_uses[done] < at or miss_nothing(onward[done], part, done)
-    }
 
-    onward.push(choices_from(part, at, onward))
-    for next in part.nodes[at].next {
-      if last_uses[next] == at { onward[next] = Choices.new() }
-    }
+    var found = choices_from(part, at, onward)
+    found.thin_to(sample_size)
+    onward.push(found)
+    free_finished(edit onward, part.nodes[at], last_uses)
   }
 
   choices_from(part, part.nodes.size - 1, onward)
+}
+
+// Frees the choices that no node needs after this one, whose own are the last.
+fn free_finished(edit onward: [Choices], node: Node, last_uses: [Int]) {
+  proved require onward.size <= last_uses.size and every next in node.next { next < onward.size }
+  claim every at in 0..onward.size {
+    onward[at] == old onward[at]
+      or (last_uses[at] == onward.size - 1 and onward[at].trips.size == 0)
+  }
+
+  for next in node.next {
+    if last_uses[next] == onward.size - 1 { onward[next] = Choices.new() }
+  }
 }
 
 // In a rider's terms, where `supplied` is what was packed: each taxi that I'm told to take is a
@@ -102,6 +161,15 @@ pub spec fn miss_nothing(found: Choices, part: Excerpt, at: Int) -> Bool {
   }
 }
 
+// The same, except for ways that can only end trips which are no better than a rival.
+spec fn miss_only_beaten(found: Choices, rivals: Rivals?, part: Excerpt, at: Int) -> Bool {
+  every legs: List<Route> {
+    if is_pattern(part, at, legs) {
+      found.covers(legs) or (rivals is some(them) and them.cover(at, legs))
+    }
+  }
+}
+
 // Whether every trip that takes this route and then one of the rest is covered.
 spec fn covers_after(found: Choices, route: Route, rest: [Trip]) -> Bool {
   every trip in rest { found.covers([route] + trip.legs) }
@@ -120,11 +188,33 @@ spec fn covers_step(
   }
 }
 
+// The same, for every step from this node.
+spec fn covers_steps(found: Choices, part: Excerpt, at: Int, onward: [Choices]) -> Bool {
+  node = part.nodes.get(at) else return false
+  if node.rank == part.destination { return found.covers([]) }
+  every next in node.next {
+    next < onward.size
+      and covers_step(found, part.city, node.rank, part.nodes[next].rank, onward[next])
+  }
+}
+
+proof fn steps_miss_only_beaten(
+  found: Choices,
+  rivals: Rivals?,
+  part: Excerpt,
+  at: Size,
+  onward: [Choices],
+) {
+  require onward.size == at < part.nodes.size and covers_steps(found, part, at, onward)
+  require if rivals is some(them) { them.are_for(part) }
+  require every next in part.nodes[at].next { miss_only_beaten(onward[next], rivals, part, next) }
+  claim miss_only_beaten(found, rivals, part, at)
+}
+
 fn choices_from(part: Excerpt, at: Size, onward: [Choices]) -> Choices {
   proved require onward.size == at < part.nodes.size and all_lead_on(onward, part)
-  proved require every next in part.nodes[at].next { miss_nothing(onward[next], part, next) }
   claim all_run(result, part.city, part.nodes[at].rank, part.destination)
-  claim miss_nothing(result, part, at)
+  claim covers_steps(result, part, at, onward)
 
   node = part.nodes[at]
   var found = Choices.new()

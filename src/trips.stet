@@ -42,10 +42,13 @@ pub fn Trip.preceded_by(self, route: Route) -> Trip {
     origin: route.from,
     destination: @destination,
     legs,
-    cents: @cents.checked_add(route.cents) else sum_overflowed(),
-    minutes: @minutes.checked_add(route.minutes()) else sum_overflowed(),
+    cents: total(@cents, route.cents),
+    minutes: total(@minutes, route.minutes()),
   }
 }
+
+// Adds up one measure of two parts of a trip.
+pub fn total(one: Int, other: Int) -> Int { one.checked_add(other) else sum_overflowed() }
 
 pub fn sum_overflowed() -> never { panic("a trip has fewer than a billion legs") }
 
@@ -92,4 +95,24 @@ pub fn Choices.offer(edit self, take trip: Trip) {
   if @trips.any(listed => listed.is_as_good_as(trip)) { return }
   @trips.retain(listed => not trip.is_as_good_as(listed))
   @trips.push(trip)
+}
+
+pub fn Choices.offer_all(edit self, others: Choices) {
+  claim @covers_all(old self) and @covers_all(others)
+  claim every kept in @trips { others.trips.has(kept) or (old @trips).has(kept) }
+
+  for trip in others.trips { @offer(trip) }
+}
+
+pub fn Choices.retain(edit self, keep: fn(Trip) -> Bool) { @trips.retain(keep) }
+
+// Keeps no more than this many of the trips, evenly spread from the cheapest to the dearest.
+pub fn Choices.thin_to(edit self, size: u8) {
+  require size >= 2
+  claim every kept in @trips { (old @trips).has(kept) }
+
+  if @trips.size <= size { return }
+
+  in_order = replace(edit @trips, []).sorted_by(trip => trip.cents)
+  for at in 0..Int(size) { @offer(in_order[at * (in_order.size - 1) / (size - 1)]) }
 }

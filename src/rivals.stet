@@ -1,0 +1,177 @@
+// Whole trips that are known early, and rule out the ends of others before they're priced in full.
+import ./excerpt { Excerpt }
+import ./network { Network, RankId, Route }
+import ./trips { Choices, Trip, fare_of, time_of, total }
+
+// The least that a rider can have spent on the way to a node. No one way need achieve all three.
+data Approach { cents: Int, minutes: Int, leg_count: Int }
+
+const at_origin = Approach { cents: 0, minutes: 0, leg_count: 0 }
+
+pub type Rivals {
+  pub readonly known: Choices,
+  approaches: List<Approach?>,  // by node, and none if no routes lead there
+}
+
+// Whether a rival is as good as every trip that comes to this node and goes on by these legs.
+pub spec fn Rivals.cover(self, at: Int, legs: [Route]) -> Bool {
+  some(some(least)) = @approaches.get(at) else return true
+  any rival in @known.trips {
+    rival.cents <= least.cents + fare_of(legs)
+      and rival.minutes <= least.minutes + time_of(legs)
+      and rival.legs.size <= least.leg_count + legs.size
+  }
+}
+
+// Whether these are the approaches to this excerpt's nodes.
+pub spec fn Rivals.are_for(self, part: Excerpt) -> Bool {
+  @approaches.size == part.nodes.size
+    and @approaches[part.nodes.size - 1] == at_origin
+    and every at in 0..part.nodes.size { bounds_steps(@approaches, part, at) }
+}
+
+// Whether no route from this node gets to a next one for less than that one's approach.
+spec fn bounds_steps(approaches: [Approach?], part: Excerpt, at: Int) -> Bool {
+  some(some(here)) = approaches.get(at) else return true
+  node = part.nodes.get(at) else return true
+  every next in node.next {
+    approaches.get(next) is some(there)
+      and bounds_step(there, here, part.city, node.rank, part.nodes[next].rank)
+  }
+}
+
+spec fn bounds_step(
+  there: Approach?,
+  here: Approach,
+  city: Network,
+  from: RankId,
+  to: RankId,
+) -> Bool {
+  every route in city.routes {
+    if route.from == from and route.to == to { is_within(there, here, route) }
+  }
+}
+
+spec fn is_no_more(one: Approach?, other: Approach?) -> Bool {
+  limit = other else return true
+  one is some(least)
+    and least.cents <= limit.cents
+    and least.minutes <= limit.minutes
+    and least.leg_count <= limit.leg_count
+}
+
+spec fn is_within(there: Approach?, here: Approach, route: Route) -> Bool {
+  there is some(least)
+    and least.cents <= here.cents + route.cents
+    and least.minutes <= here.minutes + route.minutes()
+    and least.leg_count <= here.leg_count + 1
+}
+
+pub fn Rivals.new(part: Excerpt, take known: Choices) -> Rivals {
+  claim result.known == old known and result.are_for(part)
+
+  var approaches = List<Approach?>.filled(part.nodes.size, none)
+  approaches[part.nodes.size - 1] = at_origin
+  for at in reverse 0..part.nodes.size {
+    invariant approaches.size == part.nodes.size and approaches[part.nodes.size - 1] == at_origin
+    invariant every done in at..part.nodes.size { bounds_steps(approaches, part, done) }
+
+    approach_from(part, at, edit approaches)
+  }
+
+  Rivals { known, approaches }
+}
+
+// Lowers the approaches of the nodes that this one leads to.
+fn approach_from(part: Excerpt, at: Size, edit approaches: [Approach?]) {
+  proved require at < approaches.size == part.nodes.size
+  claim bounds_steps(approaches, part, at)
+  claim every each in 0..approaches.size { is_no_more(approaches[each], old approaches[each]) }
+  claim every each in at..approaches.size { approaches[each] == old approaches[each] }
+
+  here = approaches[at] else return
+  node = part.nodes[at]
+  for done, next in node.next {
+    invariant every each in 0..approaches.size {
+      is_no_more(approaches[each], old approaches[each])
+    }
+
+    invariant every each in at..approaches.size { approaches[each] == old approaches[each] }
+    invariant every each in node.next[..done] {
+      bounds_step(approaches[each], here, part.city, node.rank, part.nodes[each].rank)
+    }
+
+    approaches[next] = lowered(approaches[next], here, part.city, node.rank, part.nodes[next].rank)
+  }
+}
+
+fn lowered(there: Approach?, here: Approach, city: Network, from: RankId, to: RankId) -> Approach? {
+  proved require from < city.ranks.size
+  claim is_no_more(result, there) and bounds_step(result, here, city, from, to)
+
+  var least = there
+  hops = city.hops[from]
+  for done, hop in hops {
+    invariant is_no_more(least, there)
+    invariant every each in hops[..done] {
+      each.to != to or every at in each.start..each.end { is_within(least, here, city.routes[at]) }
+    }
+
+    if hop.to != to { continue }
+
+    spec before = least
+    for at in hop.start..hop.end {
+      invariant is_no_more(least, before)
+      invariant every each in hop.start..at { is_within(least, here, city.routes[each]) }
+
+      least = here.then(city.routes[at]).at_most(least)
+    }
+  }
+
+  least
+}
+
+fn Approach.then(self, route: Route) -> Approach {
+  Approach {
+    cents: total(@cents, route.cents),
+    minutes: total(@minutes, route.minutes()),
+    leg_count: total(@leg_count, 1),
+  }
+}
+
+fn Approach.at_most(self, limit: Approach?) -> Approach {
+  other = limit else return self
+  Approach {
+    cents: min(@cents, other.cents),
+    minutes: min(@minutes, other.minutes),
+    leg_count: min(@leg_count, other.leg_count),
+  }
+}
+
+// Drops those of a node's choices that can only end a beaten trip.
+pub fn Rivals.sift(self, at: Size, edit found: Choices) {
+  proved require at < @approaches.size
+  claim every kept in found.trips { (old found).trips.has(kept) }
+  claim every legs: List<Route> {
+    if (old found).covers(legs) { found.covers(legs) or @cover(at, legs) }
+  }
+
+  found.retain(rest => not @beat(at, rest))
+}
+
+// Whether a rival beats every trip that comes to this node and goes on by `rest`. A tie doesn't
+// count, so the rivals have no say in which of two equal trips is listed.
+fn Rivals.beat(self, at: Size, rest: Trip) -> Bool {
+  claim if result { @cover(at, rest.legs) }
+
+  least = @approaches[at] else return true
+  cents = total(least.cents, rest.cents)
+  minutes = total(least.minutes, rest.minutes)
+  leg_count = total(least.leg_count, rest.legs.size)
+  @known.trips.any(rival => {
+    rival.cents <= cents
+      and rival.minutes <= minutes
+      and rival.legs.size <= leg_count
+      and (rival.cents, rival.minutes, rival.legs.size) != (cents, minutes, leg_count)
+  })
+}
