@@ -1,9 +1,7 @@
 # Notes
 
 ## Open questions
-- **Does a typical time include the wait for a taxi to fill?** SPEC.md doesn't say. A route may give a typical wait beside its ride, and a trip's time counts both for every leg, the first included.
-- **Can a rider get off partway along a route?** A route is taken to run from one rank to one other for one fare. A stop on the way has to be supplied as a route of its own, with its own fare.
-- **How small is small enough for a cheap phone?** SPEC.md gives no size. The aim is a few hundred kilobytes for a city of 600 ranks and 3,000 routes. A grid of 625 ranks, with 4,778 routes that nearly all trade fare for time, takes 2.2 MB.
+None.
 
 ## Rules that must always hold
 1. I'm never shown a trip that another one on the list beats or matches on fare, time and changes.
@@ -19,6 +17,8 @@
 
 ## Other rules
 - Trips are listed cheapest first, and then quickest. There's no limit on changes.
+- A trip's time includes the wait to fill on every leg, the first too.
+- A route runs from one rank to one other. A stop partway is supplied as a route of its own.
 - There's no quota. A question that has an answer is never refused for what it costs.
 - Of trips that tie on all three measures, one is listed. The order of the CSV's rows doesn't decide which.
 - A trip is marked "cheapest", "quickest" or "fewest changes" only if there are others, and none equals it on that measure.
@@ -30,7 +30,8 @@
 - A fare may start with R. It has a decimal point and not a comma, and a fraction of a cent is refused. Times are whole minutes.
 - A route's fare in cents, its wait and its ride may each be from 0 to 4,294,967,295, which is what the packed file holds.
 - The first mistake in the CSV stops the packing, and its line is named. Bytes that aren't UTF-8 are looked for before anything else. A name that's blank or invisible, a rank's name that has only apostrophes, a control character in a name, a route that ends where it starts and a list with no routes are all mistakes.
+- The file sizes in README.md are small enough for a cheap phone.
 - `ask` and `ranks` read a packed file of either version, from a file or a pipe. `pack` writes version 2, which the older program refuses as "packed by another version".
 - A file that `pack` may not replace is reported ahead of any mistake in the routes. That includes a packed file whose signature or version is damaged, one that can't be read, and one that's reached by a link or as /dev/stdout. It's looked at again just before the save, but isn't locked against other programs.
 - `pack` prints its summary after saving, so the new file stays even if that can't be printed. Packing to standard output gives a damaged file, as the summary follows it.
-- A file whose contents make no sense under a correct checksum has been forged. In version 2 it's only refused if the nonsense is in a part that the command decodes.
+- A file whose contents make no sense under a correct checksum has been forged, and may be slow or use up memory. In version 2 it's only refused if the nonsense is in a part that the command decodes.
