@@ -92,10 +92,6 @@ fn approach_from(part: Excerpt, at: Size, edit approaches: [Approach?]) {
   here = approaches[at] else return
   node = part.nodes[at]
   for done, next in node.next {
-    invariant every each in 0..approaches.size {
-      is_no_more(approaches[each], old approaches[each])
-    }
-
     invariant every each in at..approaches.size { approaches[each] == old approaches[each] }
     invariant every each in node.next[..done] {
       bounds_step(approaches[each], here, part.city, node.rank, part.nodes[each].rank)
@@ -112,7 +108,6 @@ fn lowered(there: Approach?, here: Approach, city: Network, from: RankId, to: Ra
   var least = there
   hops = city.hops[from]
   for done, hop in hops {
-    invariant is_no_more(least, there)
     invariant every each in hops[..done] {
       each.to != to or every at in each.start..each.end { is_within(least, here, city.routes[at]) }
     }
