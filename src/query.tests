@@ -114,7 +114,16 @@ test "few choices are found quickly, however many mixes of rival routes they bea
   has_hub: Bool,
   seed: u64,
 ) {
-  compare_with_plain_search(rival_line(step_count, has_hub, seed), [0, 1])
+  city = rival_line(step_count, has_hub, seed)
+  file = file_of(city)
+  for from in u32(0)..2 {
+    for to, expected in model.unbeaten_measures(city.routes, city.ranks.size, from) {
+      // Filling a node is slow in a test, so only the longest question waits for a real crowd.
+      part = excerpt_of(file, from, u32(to))
+      found = if from == 0 and to == city.ranks.size - 1 { choices(part) } else { price(part, 16) }
+      expect found.trips.map(trip => model.measures_of(trip.legs)).sorted() == expected.sorted()
+    }
+  }
 }
 
 // Small cities never crowd a node, so this looks for rivals from the first one.
