@@ -32,6 +32,6 @@ None.
 - The first mistake in the CSV stops the packing, and its line is named. Bytes that aren't UTF-8 are looked for before anything else. A name that's blank or invisible, a rank's name that has only apostrophes, a control character in a name, a route that ends where it starts and a list with no routes are all mistakes.
 - The file sizes in README.md are small enough for a cheap phone.
 - `ask` and `ranks` read a packed file of either version, from a file or a pipe. `pack` writes version 2, which the older program refuses as "packed by another version".
-- A file that `pack` may not replace is reported ahead of any mistake in the routes. That includes a packed file whose signature or version is damaged, one that can't be read, and one that's reached by a link or as /dev/stdout. It's looked at again just before the save, but isn't locked against other programs.
+- A file that `pack` may not replace is reported ahead of any mistake in the routes. A packed file whose signature or version is damaged has to be removed by hand, and so does a file that can't be read. A link, such as /dev/stdout, is judged by what it leads to. The file is looked at again just before the save, but isn't locked against other programs.
 - `pack` prints its summary after saving, so the new file stays even if that can't be printed. Packing to standard output gives a damaged file, as the summary follows it.
 - A file whose contents make no sense under a correct checksum has been forged, and may be slow or use up memory. In version 2 it's only refused if the nonsense is in a part that the command decodes.

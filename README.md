@@ -88,12 +88,12 @@ Ordinary fares and times make few such mixes. In a grid of 625 ranks with up to 
 - No bytes can crash the code that reads a file of either format, prices its patterns or words the answer. The exceptions are a trip of a billion legs, and four billion nodes in a file of the older format. Opening the file and printing, in src/main.stet, are only tested.
 - That code always ends, which is proved with the file's bytes in memory, since a disk or a pipe can stall. There's no limit on its time or memory, and the proofs take it that memory doesn't run out. A small file can use up either, as "What can be slow" says.
 
-**`pack` only saves** once it has read the routes without a mistake, and checked that it isn't saving over them. Its latest look at the file that it replaces has to have passed, and just the first bytes of version 1 or 2 count as a packed file's. Reading those bytes, and telling a file from a device, are only tested. It only reports success once it has saved the file that was named.
+**`pack` only saves** once it has read the routes without a mistake, and checked that it isn't saving over them. Its latest check of the file that it replaces has to have passed too. That this check only passes an empty or a packed file, or something that isn't a file, is only tested. It only reports success once it has saved the file that was named.
 
 ## What's only tested
 - That the fast search and the merge give the plain ones' patterns, in as few edges, and that the file's graph gives those patterns back.
 - That no worthwhile trip is missed from end to end. Small towns are checked against trying every trip. test/model.py checks what the built program prints against a slow search of the CSV, in cities of up to 4,000 ranks.
-- That dropping beaten choices early changes no trip, ties included, and that it makes such lines quick.
+- That dropping beaten choices early changes no trip, ties included, and that it makes the line of rival routes quick.
 - That both formats give the same trips, ties included.
 - That a good CSV or packed file is accepted, and that `pack` ends without crashing.
 - Reading the CSV's rows, reporting each column that's ignored, the columns and marks of an answer, the names that are suggested, and what `ranks` lists.
