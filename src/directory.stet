@@ -49,6 +49,11 @@ pub fn Directory.of(bytes: [u8]) -> Directory fails Unreadable {
 
 pub fn Directory.rank_count(self) -> u32 { @roots.count }
 
+pub fn Directory.all_ranks(self) -> List<RankId> fails Unreadable {
+  if @name_starts.count != Int(@rank_count()) + 1 { fail :damaged }
+  List.filled_by(@rank_count(), rank => u32(rank))
+}
+
 pub spec fn Directory.has_name(self, rank: RankId, name: Name) -> Bool {
   rank + 1 < @name_starts.count
     and name.bytes

@@ -4,6 +4,9 @@ import ./network { Network, RankId, means }
 // `next` has the positions of the nodes that this one leads to, in order of their ranks.
 pub data Node { rank: RankId, next: List<Size> }
 
+// How much of the city a question needs: what lies among its patterns' ranks, or all of it.
+pub type Scope = patterns | whole_city
+
 // The origin's node is last. The city has at least the nodes' ranks, and the routes between them.
 pub type Excerpt {
   pub readonly city: Network,

@@ -130,7 +130,7 @@ fn Source.excerpt(take self, from: Str, to: Str) -> Excerpt {
   if not @is_current() { return walk_v1.excerpt_in(@into_bytes(), from, to) }
 
   var input = Stream.new()
-  packed.excerpt_of(edit input, (at, edit into) => @read_at(at, edit into), from, to)
+  packed.excerpt_of(edit input, (at, edit into) => @read_at(at, edit into), from, to, :patterns)
 }
 
 fn ask(path: Path, from: Str, to: Str) -> u8 {

@@ -3,7 +3,7 @@
 import cursor
 import ./contents
 import ./directory { Directory }
-import ./excerpt { Excerpt }
+import ./excerpt { Excerpt, Scope }
 import ./format { Unreadable }
 import ./network { Name, Network, RankId, UnknownRank }
 import ./numbers
@@ -32,13 +32,14 @@ pub fn ranks<E>(edit input: Stream, read: fn(Size, edit [u8]) -> Size fails E) -
   file.all_names()
 }
 
-// Returns the patterns between the ranks with these names. Only the ranks and routes that they use
+// Returns the patterns between the ranks with these names. Only the ranks and routes in the scope
 // are kept, in the same order.
 pub fn excerpt_of<E>(
   edit input: Stream,
   read: fn(Size, edit [u8]) -> Size fails E,
   from: Str,
   to: Str,
+  scope: Scope,
 ) -> Excerpt {
   proved require input.passed() == []
   claim if succeeds { input.is_checked() and result.joins(from, to) }
@@ -61,7 +62,7 @@ pub fn excerpt_of<E>(
 
   found = walk_blocks(file, origin, edit input, read)
   nodes = pruning.nodes_toward(destination, endings, found)
-  used = ranks_used(nodes, destination)
+  used = ranks_used(nodes, if scope is :whole_city { file.all_ranks() } else { [] }, destination)
   if used.size > file.rank_count() { fail Unreadable.damaged }
 
   routes = read_shelf(edit input, used, read)
@@ -92,11 +93,11 @@ pub fn ranks_in(file: [u8]) -> List<Name> {
   ranks(edit input, (at, edit into) => stream.read_from(file, at, edit into))
 }
 
-pub fn excerpt_in(file: [u8], from: Str, to: Str) -> Excerpt {
+pub fn excerpt_in(file: [u8], from: Str, to: Str, scope: Scope = :patterns) -> Excerpt {
   claim terminates
 
   var input = Stream.new()
-  excerpt_of(edit input, (at, edit into) => stream.read_from(file, at, edit into), from, to)
+  excerpt_of(edit input, (at, edit into) => stream.read_from(file, at, edit into), from, to, scope)
 }
 
 fn rank_named<E>(

@@ -1,6 +1,7 @@
 import random
 import ./model
 import ./network { Route }
+import ./packed
 import ./packed_v1
 import ./walk_v1
 import ./samples {
@@ -210,6 +211,15 @@ test "a town's trips are those that version 1 gives" (drawn: List<TownRoute>) {
 test "so are those of a region with hubs" (seed: u64) {
   compare_with_version_1(region(50, each(3, 100, 1 << 32), seed), [0, 7])
   compare_with_version_1(corridor(20, seed), [0, 7])
+}
+
+test "an excerpt can have the whole city, and still gives the same trips" (seed: u64, from: u8) {
+  city = each(region(30, 3, seed), corridor(30, seed))
+  file = file_of(city)
+  for to in u32(0)..30 {
+    part = packed.excerpt_in(file, "Rank {from % 30}", "Rank {to}", :whole_city)
+    expect part.city == city and listed_in(part) == answer(file, from % 30, to)
+  }
 }
 
 test "a forged file is refused, or gives trips by its own routes" (

@@ -16,11 +16,12 @@ spec fn is_rising(ranks: [RankId]) -> Bool {
 }
 
 // An excerpt knows each rank by its position in this list.
-pub fn ranks_used(nodes: [Node], destination: RankId) -> List<RankId> {
+pub fn ranks_used(nodes: [Node], others: [RankId], destination: RankId) -> List<RankId> {
   claim is_rising(result) and result.has(destination)
   claim every node in nodes { result.has(node.rank) }
 
   var used = nodes.map(node => node.rank)
+  used.extend(others)
   used.push(destination)
   used.sort()
   used.dedup()
