@@ -1,16 +1,13 @@
 // Whole trips that are known early, and rule out the ends of others before they're priced in full.
 import ./excerpt { Excerpt }
+import ./measures { Measures, is_no_more, is_within }
 import ./network { Network, RankId, Route }
 import ./trips { Choices, Trip, fare_of, time_of, total }
 
-// The least that a rider can have spent on the way to a node. No one way need achieve all three.
-data Approach { cents: Int, minutes: Int, leg_count: Int }
-
-const at_origin = Approach { cents: 0, minutes: 0, leg_count: 0 }
-
+// A node's *approach* is the least that a rider can have spent on the way to it, on each measure.
 pub type Rivals {
   pub readonly known: Choices,
-  approaches: List<Approach?>,  // by node, and none if no routes lead there
+  approaches: List<Measures?>,  // by node, and none if no routes lead there
 }
 
 // Whether a rival is as good as every trip that comes to this node and goes on by these legs.
@@ -26,12 +23,12 @@ pub spec fn Rivals.cover(self, at: Int, legs: [Route]) -> Bool {
 // Whether these are the approaches to this excerpt's nodes.
 pub spec fn Rivals.are_for(self, part: Excerpt) -> Bool {
   @approaches.size == part.nodes.size
-    and @approaches[part.nodes.size - 1] == at_origin
+    and @approaches[part.nodes.size - 1] == measures.nothing
     and every at in 0..part.nodes.size { bounds_steps(@approaches, part, at) }
 }
 
 // Whether no route from this node gets to a next one for less than that one's approach.
-spec fn bounds_steps(approaches: [Approach?], part: Excerpt, at: Int) -> Bool {
+spec fn bounds_steps(approaches: [Measures?], part: Excerpt, at: Int) -> Bool {
   some(some(here)) = approaches.get(at) else return true
   node = part.nodes.get(at) else return true
   every next in node.next {
@@ -41,8 +38,8 @@ spec fn bounds_steps(approaches: [Approach?], part: Excerpt, at: Int) -> Bool {
 }
 
 spec fn bounds_step(
-  there: Approach?,
-  here: Approach,
+  there: Measures?,
+  here: Measures,
   city: Network,
   from: RankId,
   to: RankId,
@@ -52,28 +49,14 @@ spec fn bounds_step(
   }
 }
 
-spec fn is_no_more(one: Approach?, other: Approach?) -> Bool {
-  limit = other else return true
-  one is some(least)
-    and least.cents <= limit.cents
-    and least.minutes <= limit.minutes
-    and least.leg_count <= limit.leg_count
-}
-
-spec fn is_within(there: Approach?, here: Approach, route: Route) -> Bool {
-  there is some(least)
-    and least.cents <= here.cents + route.cents
-    and least.minutes <= here.minutes + route.minutes()
-    and least.leg_count <= here.leg_count + 1
-}
-
 pub fn Rivals.new(part: Excerpt, take known: Choices) -> Rivals {
   claim result.known == old known and result.are_for(part)
 
-  var approaches = List<Approach?>.filled(part.nodes.size, none)
-  approaches[part.nodes.size - 1] = at_origin
+  var approaches = List<Measures?>.filled(part.nodes.size, none)
+  approaches[part.nodes.size - 1] = measures.nothing
   for at in reverse 0..part.nodes.size {
-    invariant approaches.size == part.nodes.size and approaches[part.nodes.size - 1] == at_origin
+    invariant approaches.size == part.nodes.size
+      and approaches[part.nodes.size - 1] == measures.nothing
     invariant every done in at..part.nodes.size { bounds_steps(approaches, part, done) }
 
     approach_from(part, at, edit approaches)
@@ -83,7 +66,7 @@ pub fn Rivals.new(part: Excerpt, take known: Choices) -> Rivals {
 }
 
 // Lowers the approaches of the nodes that this one leads to.
-fn approach_from(part: Excerpt, at: Size, edit approaches: [Approach?]) {
+fn approach_from(part: Excerpt, at: Size, edit approaches: [Measures?]) {
   proved require at < approaches.size == part.nodes.size
   claim bounds_steps(approaches, part, at)
   claim every each in 0..approaches.size { is_no_more(approaches[each], old approaches[each]) }
@@ -101,7 +84,7 @@ fn approach_from(part: Excerpt, at: Size, edit approaches: [Approach?]) {
   }
 }
 
-fn lowered(there: Approach?, here: Approach, city: Network, from: RankId, to: RankId) -> Approach? {
+fn lowered(there: Measures?, here: Measures, city: Network, from: RankId, to: RankId) -> Measures? {
   proved require from < city.ranks.size
   claim is_no_more(result, there) and bounds_step(result, here, city, from, to)
 
@@ -124,23 +107,6 @@ fn lowered(there: Approach?, here: Approach, city: Network, from: RankId, to: Ra
   }
 
   least
-}
-
-fn Approach.then(self, route: Route) -> Approach {
-  Approach {
-    cents: total(@cents, route.cents),
-    minutes: total(@minutes, route.minutes()),
-    leg_count: total(@leg_count, 1),
-  }
-}
-
-fn Approach.at_most(self, limit: Approach?) -> Approach {
-  other = limit else return self
-  Approach {
-    cents: min(@cents, other.cents),
-    minutes: min(@minutes, other.minutes),
-    leg_count: min(@leg_count, other.leg_count),
-  }
 }
 
 // Drops those of a node's choices that can only end a beaten trip.
