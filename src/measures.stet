@@ -14,6 +14,18 @@ pub fn Measures.then(self, route: Route) -> Measures {
   }
 }
 
+pub fn Measures.plus(self, other: Measures) -> Measures {
+  Measures {
+    cents: total(@cents, other.cents),
+    minutes: total(@minutes, other.minutes),
+    leg_count: total(@leg_count, other.leg_count),
+  }
+}
+
+pub fn Measures.is_as_good_as(self, other: Measures) -> Bool {
+  @cents <= other.cents and @minutes <= other.minutes and @leg_count <= other.leg_count
+}
+
 // The lesser of each measure. No one trip need achieve all three.
 pub fn Measures.at_most(self, limit: Measures?) -> Measures {
   other = limit else return self
