@@ -125,6 +125,11 @@ pub inline fn Network.hop_to(self, from: RankId, to: RankId) -> Size {
   @hops[from].partition_point(hop => hop.to < to)
 }
 
+pub fn Network.has_route(self, route: Route) -> Bool {
+  leaving = @hops.get(route.from) else return false
+  leaving.any(hop => hop.to == route.to and @routes[hop.start..hop.end].has(route))
+}
+
 // Whether this network is the part of the whole one that lies among some of its ranks. `ids` has
 // the id that each of this one's ranks has there.
 pub spec fn Network.is_part_of(self, whole: Network, ids: [RankId]) -> Bool {

@@ -1,0 +1,110 @@
+import random
+import ./closures { Closure, Filter }
+import ./model
+import ./network { Name, Route }
+import ./packed
+import ./samples { FewRoutes, file_of, region, town_of, v1_file_of }
+import ./walk_v1
+
+// What the ticket says is open. The samples' names are spelled just one way.
+fn is_open(route: Route, city: Network, given: [Closure]) -> Bool {
+  (from, to): (Text, Text) = (city.ranks[route.from], city.ranks[route.to])
+  not given.any(closure => match closure {
+    :rank(name) => name == from or name == to
+    :routes(filter) => (filter.name else "{route.name}") == route.name
+      and (filter.from else from) == from
+      and (filter.to else to) == to
+  })
+}
+
+// A few closures of any kind, each of which matches something.
+fn closures_in(city: Network, edit rng: random.Rng) -> List<Closure> {
+  var given = List<Closure>()
+  for _ in 0..rng.below(5) {
+    route = rng.choice(city.routes) else break
+    (name, from, to): (Text, Text, Text) =
+      (route.name, city.ranks[route.from], city.ranks[route.to])
+    kinds: List<Closure> = [
+      :rank(to),
+      :routes(Filter { from }),
+      :routes(Filter { from, to }),
+      :routes(Filter { name, from, to }),
+      :routes(Filter { name, to }),
+    ]
+    given.push(kinds[rng.below(kinds.size)])
+  }
+
+  given
+}
+
+fn advice_for(part: Excerpt, given: [Closure]) -> Advice {
+  var closed = Closures.new(part.city)
+  for closure in given { closed.add(closure) }
+  around(part, closed)
+}
+
+fn check_question(part: Excerpt, given: [Closure]) {
+  (city, origin, destination) = (part.city, part.origin(), part.destination)
+  found = advice_for(part, given)
+  expect found == advice_for(part, given.reversed() + given)
+  for end in [origin, destination] {
+    if given.has(:rank(city.ranks[end])) {
+      expect found == :closed(end)
+      return
+    }
+  }
+
+  open = city.routes.filter(route => is_open(route, city, given))
+  expect found.trips().all(trip => trip.legs.all(leg => open.has(leg)))
+  expect found.trips().map(trip => model.measures_of(trip.legs)).sorted()
+    == model.unbeaten_measures(open, city.ranks.size, origin)[destination].sorted()
+
+  usual = query.choices(part)
+  left = usual.trips.filter(trip => trip.legs.all(leg => open.has(leg)))
+  expect left.all(trip => found.trips().has(trip))
+  if left.size == usual.trips.size {
+    expect found == :as_usual(usual)
+  } else {
+    expect found is :changed(_, loss)
+      and loss == Loss { ruled_out: usual.trips.size - left.size, usual: usual.trips.size }
+  }
+}
+
+fn check_city(city: Network, seed: u64) {
+  var rng = random.new(seed)
+  (file, old_file) = (file_of(city), v1_file_of(city))
+  for to in city.ranks[1..] {
+    part = packed.excerpt_in(file, city.ranks[0], to, :whole_city)
+    given = closures_in(city, edit rng)
+    check_question(part, given)
+    expect advice_for(walk_v1.excerpt_in(old_file, city.ranks[0], to), given)
+      == advice_for(part, given)
+  }
+}
+
+test "a town's trips are the best that are open, and the usual ones stay" (
+  drawn: FewRoutes,
+  seed: u64,
+) {
+  check_city(town_of(drawn), seed)
+}
+
+test "so it is in a region, with many ties or few" (seed: u64) {
+  check_city(region(20, each(2, 100), seed), seed)
+}
+
+test "a usual choice stays, though a search would break its tie the other way" {
+  city = samples.network_of(6, [
+    samples.route(0, 1, 5),
+    samples.route(1, 4, 5),
+    samples.route(4, 5, 5),
+    samples.route(0, 2, 5),
+    samples.route(2, 3, 5),
+    samples.route(3, 5, 5),
+    samples.route(0, 5, 99),
+  ])
+  part = packed.excerpt_in(file_of(city), "Rank 0", "Rank 5", :whole_city)
+  usual = query.choices(part).trips.filter(trip => trip.legs.size == 3)
+  expect not detours.choices(city, 0, 5).trips.has(usual[0])
+  expect advice_for(part, [:routes(Filter { from: "Rank 0", to: "Rank 5" })]).trips() == usual
+}
