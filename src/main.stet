@@ -2,8 +2,10 @@
 import cli
 import io
 import system
+import ./advice
+import ./closures { Closures, Filter, Slip }
 import ./contents
-import ./excerpt { Excerpt }
+import ./excerpt { Excerpt, Scope }
 import ./format
 import ./merge
 import ./network { Name, UnknownRank }
@@ -21,11 +23,20 @@ type Command =
   // save the transfer patterns of a CSV of routes
   | pack(routes: cli.File, packed: cli.File)
   // list the trips between two ranks that are worth taking
-  | ask(packed: cli.File, from: Text, to: Text)
+  | ask(packed: cli.File, from: Text, to: Text, Closed)
   // list the names of the ranks
   | ranks(packed: cli.File)
 
+data Closed {
+  ranks: List<Text>,   // don't start, end or change at this rank
+  routes: List<Text>,  // don't take any route of this name
+}
+
 Command is cli.Cli
+
+Closed is cli.Cli {
+  ranks as "--closed-rank NAME", routes as "--closed-route NAME"
+}
 
 // Why a command couldn't be carried out, in words for the person who ran it.
 type Refusal { message: Text }
@@ -124,13 +135,14 @@ fn Source.ranks(take self) -> List<Name> {
   packed.ranks(edit input, (at, edit into) => @read_at(at, edit into))
 }
 
-fn Source.excerpt(take self, from: Str, to: Str) -> Excerpt {
+fn Source.excerpt(take self, from: Str, to: Str, scope: Scope) -> Excerpt {
   claim if succeeds { result.joins(from, to) }
 
+  // An excerpt of a version 1 file always has the whole city.
   if not @is_current() { return walk_v1.excerpt_in(@into_bytes(), from, to) }
 
   var input = Stream.new()
-  packed.excerpt_of(edit input, (at, edit into) => @read_at(at, edit into), from, to, :patterns)
+  packed.excerpt_of(edit input, (at, edit into) => @read_at(at, edit into), from, to, scope)
 }
 
 fn ask(path: Path, from: Str, to: Str) -> u8 {
@@ -150,15 +162,35 @@ fn ask(path: Path, from: Str, to: Str) -> u8 {
     }
   }
 
-  part = Source.open(path).excerpt(from, to)
-  if part.origin() == part.destination {
-    fail Refusal { message: "you're already at {part.city.ranks[part.destination]}" }
-  }
-
+  part = Source.open(path).excerpt(from, to, :patterns)
+  check_ends_differ(part)
   choices = query.choices(part)
   Console.print(report.answer(part, choices))
   if choices.trips.is_empty() { exit_no_trip } else { 0 }
 }
+
+fn check_ends_differ(part: Excerpt) {
+  if part.origin() == part.destination {
+    fail Refusal { message: "you're already at {part.city.ranks[part.destination]}" }
+  }
+}
+
+fn ask_around(path: Path, from: Str, to: Str, given: Closed) -> u8 {
+  claim never uses files except [files.read]
+
+  part = Source.open(path).excerpt(from, to, :whole_city)
+  check_ends_differ(part)
+
+  var closed = Closures.new(part.city)
+  for name in given.ranks { closed.add(:rank(name)) }
+  for name in given.routes { closed.add(:routes(Filter { name })) }
+
+  found = advice.around(part, closed)
+  Console.print(report.advice(part, found))
+  if found.trips().is_empty() { exit_no_trip } else { 0 }
+}
+
+fn Closed.is_empty(self) -> Bool { @ranks.is_empty() and @routes.is_empty() }
 
 fn list_ranks(path: Path) {
   for name in Source.open(path).ranks() { Console.print(name) }
@@ -176,7 +208,8 @@ fn run(command: Command) -> u8 {
 
   match command {
     :pack(routes, output) => pack(routes.path(), output.path())
-    :ask(file, from, to) => return ask(file.path(), from, to)
+    :ask(file, from, to, closed) if closed.is_empty() => return ask(file.path(), from, to)
+    :ask(file, from, to, closed) => return ask_around(file.path(), from, to, closed)
     :ranks(file) => list_ranks(file.path())
   }
 
@@ -189,6 +222,7 @@ fn main() -> u8 {
     message: Text = match failure {
       Refusal(refusal) => refusal.message
       UnknownRank(unknown) => report.unknown_rank(unknown.ranks, unknown.name)
+      Slip(slip) => report.slip(slip)
       route_list.BadLine(line) => "{line}"
       format.Unreadable(reason) => "can't use that file: {reason.message}"
       io.Error(e) => "{e}"

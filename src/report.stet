@@ -1,5 +1,7 @@
 // Puts results into the words that the command prints.
 import unicode
+import ./advice { Advice }
+import ./closures { Slip }
 import ./excerpt { Excerpt }
 import ./graph { Graph }
 import ./network { Name, Network, Rand, RankId, Route }
@@ -33,15 +35,39 @@ pub fn unknown_rank(ranks: [Name], name: Str) -> Text {
   claim never panics
   claim terminates
 
+  unknown("rank", ranks, name)
+}
+
+pub fn slip(found: Slip) -> Text {
+  match found {
+    :unknown_rank(rank) => unknown_rank(rank.ranks, rank.name)
+    :unknown_route(name, routes) => unknown("route", routes, name)
+    :matches_no_route => "no route matches this row"
+  }
+}
+
+fn unknown(kind: Str, names: [Name], name: Str) -> Text {
   key = network.match_key(name)
-  similar = ranks.filter(rank => network.match_key(rank).contains(key))
-  message = "there's no rank called '{name}'"
+  similar = names.filter(known => network.match_key(known).contains(key))
+  message = "there's no {kind} called '{name}'"
   if key.is_empty() or similar.is_empty() { return message }
 
   "{message}. Did you mean {similar.first_items(max_suggestions).join(" or ")}?"
 }
 
-pub fn answer(part: Excerpt, choices: Choices) -> Text {
+pub fn advice(part: Excerpt, found: Advice) -> Text {
+  match found {
+    :closed(rank) => "{part.city.ranks[rank]} is closed."
+    :as_usual(choices) => answer(part, choices)
+    :changed(choices, loss) => {
+      (ruled_out, usual) = (loss.ruled_out.with_commas(), loss.usual.with_commas())
+      answer(part, choices, "\nUsual choices ruled out: {ruled_out} of {usual}.")
+    }
+  }
+}
+
+// A remark goes at the end of the first line.
+pub fn answer(part: Excerpt, choices: Choices, remark: Str = "") -> Text {
   proved require query.all_run(choices, part.city, part.origin(), part.destination)
   claim never panics
   claim terminates
@@ -50,18 +76,18 @@ pub fn answer(part: Excerpt, choices: Choices) -> Text {
   spec from = part.city.ranks[part.origin()]
   spec to = part.city.ranks[part.destination]
   spec count = choices.trips.size
-  claim if count == 0 { result == "No taxis lead from {from} to {to}." }
+  claim if count == 0 { result == "No taxis lead from {from} to {to}.{remark}" }
   claim if count > 0 {
     result
-      == "{from} to {to}: {count.with_noun("choice", "choices")}"
+      == "{from} to {to}: {count.with_noun("choice", "choices")}{remark}"
         + in_order(choices).map(trip => paragraph(part.city, trip, choices.trips)).join("")
   }
 
   journey = between(part.city, part.origin(), part.destination)
-  if choices.trips.is_empty() { return "No taxis lead from {journey}." }
+  if choices.trips.is_empty() { return "No taxis lead from {journey}.{remark}" }
 
   paragraphs = in_order(choices).map(trip => paragraph(part.city, trip, choices.trips))
-  "{journey}: {choices.trips.size.with_noun("choice", "choices")}" + paragraphs.join("")
+  "{journey}: {choices.trips.size.with_noun("choice", "choices")}{remark}" + paragraphs.join("")
 }
 
 // The cheapest trip comes first, and the quicker of two that cost the same.
