@@ -9,6 +9,7 @@ import ./excerpt { Excerpt, Scope }
 import ./format
 import ./merge
 import ./network { Name, UnknownRank }
+import ./notice
 import ./packed
 import ./packed_v1
 import ./packer
@@ -28,14 +29,16 @@ type Command =
   | ranks(packed: cli.File)
 
 data Closed {
-  ranks: List<Text>,   // don't start, end or change at this rank
-  routes: List<Text>,  // don't take any route of this name
+  ranks: List<Text>,        // don't start, end or change at this rank
+  routes: List<Text>,       // don't take any route of this name
+  notices: List<cli.File>,  // close what this CSV notice lists
 }
 
 Command is cli.Cli
 
 Closed is cli.Cli {
   ranks as "--closed-rank NAME", routes as "--closed-route NAME"
+  notices as "--closures FILE"
 }
 
 // Why a command couldn't be carried out, in words for the person who ran it.
@@ -184,13 +187,22 @@ fn ask_around(path: Path, from: Str, to: Str, given: Closed) -> u8 {
   var closed = Closures.new(part.city)
   for name in given.ranks { closed.add(:rank(name)) }
   for name in given.routes { closed.add(:routes(Filter { name })) }
+  for file in given.notices { read_notice(file.path(), edit closed) }
 
   found = advice.around(part, closed)
   Console.print(report.advice(part, found))
   if found.trips().is_empty() { exit_no_trip } else { 0 }
 }
 
-fn Closed.is_empty(self) -> Bool { @ranks.is_empty() and @routes.is_empty() }
+fn read_notice(path: Path, edit closed: Closures) {
+  notice.read(io.read(path), edit closed) catch notice.BadLine(bad) {
+    fail Refusal { message: "\"{path.display()}\": {report.bad_notice(bad)}" }
+  }
+}
+
+fn Closed.is_empty(self) -> Bool {
+  @ranks.is_empty() and @routes.is_empty() and @notices.is_empty()
+}
 
 fn list_ranks(path: Path) {
   for name in Source.open(path).ranks() { Console.print(name) }

@@ -5,6 +5,7 @@ import ./closures { Slip }
 import ./excerpt { Excerpt }
 import ./graph { Graph }
 import ./network { Name, Network, Rand, RankId, Route }
+import ./notice
 import ./query
 import ./route_list { IgnoredColumn, RouteList }
 import ./trips { Choices, Trip, fare_of, time_of }
@@ -44,6 +45,21 @@ pub fn slip(found: Slip) -> Text {
     :unknown_route(name, routes) => unknown("route", routes, name)
     :matches_no_route => "no route matches this row"
   }
+}
+
+pub fn bad_notice(bad: notice.BadLine) -> Text {
+  columns = "rank, route, from or to"
+  message: Text = match bad.mistake {
+    :as_in_routes(mistake) => mistake.message()
+    :no_header => "there's no header, which should name any of {columns}"
+    :unknown_column(number, some(heading)) => "column {number}, '{heading}', isn't {columns}"
+    :unknown_column(number, none) => "column {number} isn't {columns}"
+    :bad_name(column) => "'{column.name}' has a control character"
+    :more_than_a_rank => "a row that closes a rank can't fill any other cell"
+    :slip(found) => slip(found)
+  }
+
+  "line {bad.line}: {message}"
 }
 
 fn unknown(kind: Str, names: [Name], name: Str) -> Text {

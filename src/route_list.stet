@@ -26,27 +26,26 @@ pub type Mistake =
 pub data BadLine { line: Size, mistake: Mistake }
 
 BadLine is Shown {
-  fn text(self) -> Text {
-    message: Text = match @mistake {
-      :not_utf8 => "this isn't UTF-8 text, which the file has to be saved as"
-      :not_csv(kind) => "{kind.message()}"
-      :missing_column(column) => "the header has no '{column.name}' column"
-      :bad_name(column) => "'{column.name}' is blank, or has a control character"
-      :bad_fare => "'fare' must be in rand, such as 18.50, from 0 to {Rand.units(u32.max_value())}"
-      :bad_minutes(column) => "'{column.name}' must be a whole number from 0 to {u32.max_value()}"
-      :goes_nowhere => "the route ends at the rank where it starts"
-      :no_routes => "there are no routes below the header"
-    }
+  fn text(self) -> Text { "line {@line}: {@mistake.message()}" }
+}
 
-    "line {@line}: {message}"
+pub fn Mistake.message(self) -> Text {
+  match self {
+    :not_utf8 => "this isn't UTF-8 text, which the file has to be saved as"
+    :not_csv(kind) => "{kind.message()}"
+    :missing_column(column) => "the header has no '{column.name}' column"
+    :bad_name(column) => "'{column.name}' is blank, or has a control character"
+    :bad_fare => "'fare' must be in rand, such as 18.50, from 0 to {Rand.units(u32.max_value())}"
+    :bad_minutes(column) => "'{column.name}' must be a whole number from 0 to {u32.max_value()}"
+    :goes_nowhere => "the route ends at the rank where it starts"
+    :no_routes => "there are no routes below the header"
   }
 }
 
 // Ranks and routes are sorted, so the order of the rows doesn't decide which of two equal trips a
 // rider is shown.
 pub fn parse(file: [u8]) -> RouteList fails BadLine {
-  // A reader that knows columns by name would refuse two unknown ones with the same heading.
-  var rows = csv.reader(text_of(file), ',')
+  var rows = rows_of(file)
   headings = if next_row(edit rows) { copy rows.row } else { [] }
   columns = columns_of(headings) catch mistake { fail BadLine { line: rows.line, mistake } }
 
@@ -55,14 +54,15 @@ pub fn parse(file: [u8]) -> RouteList fails BadLine {
   RouteList { city: sorted_network(ranks, routes), ignored: ignored_among(headings, columns) }
 }
 
-fn text_of(file: [u8]) -> Str fails BadLine {
-  if file.utf8() is some(text) { return text }
+pub fn rows_of(file: [u8]) -> csv.Reader fails BadLine {
+  // A reader that knows columns by name would refuse two unknown ones with the same heading.
+  if file.utf8() is some(text) { return csv.reader(text, ',') }
 
   at = file.find_invalid_utf8() else panic("bytes that aren't UTF-8 go wrong somewhere")
   fail BadLine { line: 1 + file[..at].count(byte => byte == '\n'), mistake: :not_utf8 }
 }
 
-fn next_row(edit rows: csv.Reader) -> Bool fails BadLine {
+pub fn next_row(edit rows: csv.Reader) -> Bool fails BadLine {
   rows.next() catch e {
     kind = if e.kind is :too_many_cells { csv.ErrorKind.wrong_cell_count } else { e.kind }
     fail BadLine { line: e.line, mistake: :not_csv(kind) }
@@ -136,7 +136,7 @@ fn cell(row: Cells, column: Column) -> Str {
   unicode.trim(row.texts[row.columns.find(column) else return ""])
 }
 
-fn name_in(text: Str) -> Name? {
+pub fn name_in(text: Str) -> Name? {
   name = try Name.of(unicode.trim(text))
   if network.is_invisible(name) { none } else { name }
 }

@@ -1,0 +1,80 @@
+import ./samples { Disguise, disguised }
+
+// Each route's fare in cents tells it from the others.
+const routes = """
+  route,from,to,fare,minutes
+  T1,Langa,"Site C, North",0.01,1
+  T1,"Site C, North",Langa,0.02,1
+  T2,Langa,Nyanga,0.03,1
+  T3,Nyanga,Langa,0.04,1
+  """
+
+// The fares of the routes that are left open.
+fn open_after(file: [u8]) -> List<u32> {
+  city = route_list.parse(routes).city
+  var closed = Closures.new(city)
+  read(file, edit closed)
+  closed.open_network().routes.map(open => open.cents).sorted()
+}
+
+test open_after {
+  "rank"                    => [1, 2, 3, 4]
+  "rank,route,from,to\n"    => [1, 2, 3, 4]
+  "rank\nNyanga"            => [1, 2]
+  "route\nT1\nT1"           => [3, 4]
+  "from\nLanga"             => [2, 4]
+  "to,route\nLanga,T1\n,T2" => [1, 4]
+  "rank,route,from,to\nNyanga,,,\n,,\"Site C, North\",Langa\n,T2,,\n" => [1]
+  "\u{feff} To ,FROM\r\n\r\n\tlanga , nyanga\r\n" => [1, 2, 3]
+}
+
+test "a cell with nothing to see is blank, and a row of them is skipped" (
+  disguises: List<Disguise>,
+) {
+  blank = disguised("", disguises)
+  row = List.filled(each(1, 3, 5), blank).join(",")
+  expect open_after("rank,route,to\n{row}\nNyanga,{blank},\n{blank},T1,Langa\n{row}") == [1]
+}
+
+test "a column is found by any heading that reads the same" (disguises: List<Disguise>) {
+  expect open_after("{disguised("rank", disguises)}\nNyanga") == [1, 2]
+}
+
+fn mistake_in(file: [u8]) -> BadLine? {
+  _ = open_after(file) catch BadLine(bad) { return bad }
+  none
+}
+
+test "a header needs known columns, each once" {
+  (header, mistake) = each(
+    ("", Mistake.no_header),
+    ("\u{feff}\n", Mistake.no_header),
+    ("Nyanga", Mistake.unknown_column(1, "Nyanga")),
+    ("route,from,to, fare", Mistake.unknown_column(4, "fare")),
+    ("rank,", Mistake.unknown_column(2, none)),
+    ("rank,route,Rank", Mistake.as_in_routes(:not_csv(:duplicate_column))),
+  )
+  expect mistake_in(header) == BadLine { line: 1, mistake }
+}
+
+test "the first mistake is reported with its line" {
+  (row, mistake) = each(
+    ("Nyanga,T2,,", Mistake.more_than_a_rank),
+    ("Nyanga,,Langa,", Mistake.more_than_a_rank),
+    ("Nyanga,,,Langa", Mistake.more_than_a_rank),
+    ("Nyanga\u{1b},,,", Mistake.bad_name(:rank)),
+    (",,\"Site C,\nNorth\",", Mistake.bad_name(:from)),
+    ("Nyanga", Mistake.as_in_routes(:not_csv(:wrong_cell_count))),
+    ("Nyanga,,,,", Mistake.as_in_routes(:not_csv(:wrong_cell_count))),
+    ("Nya\"nga,,,", Mistake.as_in_routes(:not_csv(:bare_quote))),
+    (",T9,,", Mistake.slip(:unknown_route("T9", ["T1", "T2", "T3"]))),
+    (",T2,Nyanga,Langa", Mistake.slip(:matches_no_route)),
+  )
+  expect mistake_in("rank,route,from,to\n,T1,,\n\n,,,\n{row}\nand,another")
+    == BadLine { line: 5, mistake }
+}
+
+test "a byte that isn't UTF-8 is reported with its line" {
+  expect mistake_in(concat(["rank\nNyanga\nCaf", [0xe9]]))
+    == BadLine { line: 3, mistake: :as_in_routes(:not_utf8) }
+}
