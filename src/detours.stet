@@ -6,6 +6,7 @@
 import ./bounds
 import ./measures { Measures }
 import ./network { Network, RankId }
+import ./staircase { Cost, Staircase }
 import ./trips { Choices, Trip }
 
 // A way from the origin to a rank. Only the origin's own has no last step.
@@ -17,10 +18,14 @@ data Step { before: Size, route: Size }
 // A way that's yet to be looked at, and the best that a whole trip by it could be.
 data Prospect { way: Way, at_best: Measures }
 
+// What the ways that were kept at a rank have spent. They come in order of their legs, so only the
+// fare and time of a later one need comparing.
+type Front { costs: Staircase, most_legs: Int }
+
 type Search {
   destination: RankId,
-  bounds: List<Measures?>,       // by rank
-  fronts: List<List<Measures>>,  // by rank, what the ways that were kept have spent
+  bounds: List<Measures?>,  // by rank
+  fronts: List<Front>,      // by rank
   kept: List<Way>,
   waiting: Heap<Prospect>,
 }
@@ -31,7 +36,7 @@ pub fn choices(city: Network, origin: RankId, destination: RankId) -> Choices {
   var search = Search {
     destination,
     bounds: bounds.toward(city, destination),
-    fronts: List.filled(city.ranks.size, List<Measures>()),
+    fronts: List.filled(city.ranks.size, Front { costs: Staircase.new(), most_legs: 0 }),
     kept: [],
     waiting: Heap(),
   }
@@ -53,18 +58,23 @@ fn goes_first(one: Prospect, other: Prospect) -> Bool { one.priority() < other.p
 
 inline fn Prospect.priority(self) -> (Int, Int, Int, Int, Int) {
   route = @way.last?.route else 0
-  (@at_best.cents, @at_best.minutes, @at_best.leg_count, @way.spent.leg_count, route)
+  (@at_best.leg_count, @at_best.cents, @at_best.minutes, @way.spent.leg_count, route)
 }
 
 // Whether being at this rank, having spent this much, can lead to nothing better than what's kept.
 fn Search.is_needless(self, rank: RankId, spent: Measures) -> Bool {
   left = @bounds[rank] else return true
-  is_matched(spent.plus(left), @fronts[@destination]) or is_matched(spent, @fronts[rank])
+  @fronts[@destination].matches(spent.plus(left)) or @fronts[rank].matches(spent)
 }
 
-// The latest on a front is the quickest as a rule, so it's the likeliest to match.
-fn is_matched(spent: Measures, front: [Measures]) -> Bool {
-  front.find_last_where(kept => kept.is_as_good_as(spent)) is not none
+fn Front.matches(self, spent: Measures) -> Bool {
+  @most_legs <= spent.leg_count
+    and @costs.covers(Cost { cents: spent.cents, minutes: spent.minutes })
+}
+
+fn Front.add(edit self, spent: Measures) {
+  _ = @costs.add(Cost { cents: spent.cents, minutes: spent.minutes })
+  @most_legs = max(@most_legs, spent.leg_count)
 }
 
 fn Search.offer(edit self, way: Way) {
@@ -77,7 +87,7 @@ fn Search.offer(edit self, way: Way) {
 fn Search.keep(edit self, way: Way, city: Network) {
   before = @kept.size
   @kept.push(way)
-  @fronts[way.rank].push(way.spent)
+  @fronts[way.rank].add(way.spent)
   for hop in city.hops[way.rank] {
     for route in hop.start..hop.end {
       spent = way.spent.then(city.routes[route])

@@ -37,7 +37,8 @@ data Closed {
 Command is cli.Cli
 
 Closed is cli.Cli {
-  ranks as "--closed-rank NAME", routes as "--closed-route NAME"
+  ranks as "--closed-rank NAME"
+  routes as "--closed-route NAME"
   notices as "--closures FILE"
 }
 

@@ -22,10 +22,6 @@ pub fn Measures.plus(self, other: Measures) -> Measures {
   }
 }
 
-pub fn Measures.is_as_good_as(self, other: Measures) -> Bool {
-  @cents <= other.cents and @minutes <= other.minutes and @leg_count <= other.leg_count
-}
-
 // The lesser of each measure. No one trip need achieve all three.
 pub fn Measures.at_most(self, limit: Measures?) -> Measures {
   other = limit else return self

@@ -51,6 +51,13 @@ pub fn Staircase.add(edit self, cost: Cost) -> Bool {
   true
 }
 
+pub fn Staircase.covers(self, cost: Cost) -> Bool {
+  claim result == covers(@costs, cost)
+
+  at = @first_dearer_than(cost)
+  at > 0 and @costs[at - 1].minutes <= cost.minutes
+}
+
 pub fn Staircase.has(self, cost: Cost) -> Bool {
   claim result == @costs.has(cost)
 
