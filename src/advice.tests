@@ -108,3 +108,18 @@ test "a usual choice stays, though a search would break its tie the other way" {
   expect not detours.choices(city, 0, 5).trips.has(usual[0])
   expect advice_for(part, [:routes(Filter { from: "Rank 0", to: "Rank 5" })]).trips() == usual
 }
+
+test "a forged file is refused, or gives trips by its own open routes" (
+  edits: List<(u16, u8)>,
+  to: u8,
+) {
+  var bytes = file_of(region(20, 10, 1))
+  for (at, byte) in edits.first_items(2) { bytes[bytes.size - 1 - at % bytes.size] = byte }
+  bytes = samples.resealed(bytes)
+
+  part = packed.excerpt_in(bytes, "Rank 1", "Rank {to % 20}", :whole_city) catch _ { return }
+  given: List<Closure> = [:rank(part.city.ranks[10])]
+  for trip in advice_for(part, given).trips() {
+    expect trip.legs.all(leg => part.city.routes.has(leg) and is_open(leg, part.city, given))
+  }
+}

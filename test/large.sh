@@ -57,6 +57,7 @@ for at in 20000 200000 1000000 1990000; do
   "$PROGRAM" ask bad.taxis "Rank 2999" "Rank 1111" > out 2>&1 || code=$?
   [ $code = 2 ]
   grep -q "it's damaged" out
+  "$PROGRAM" ask bad.taxis "Rank 2999" "Rank 1111" --closed-rank "Rank 2999" 2>&1 | diff out -
 done
 
 # A line of ranks has the longest trips, and the most to share.
@@ -96,6 +97,13 @@ for last in 29 18; do
     printf '\nR0.01, 0 min, direct (quickest, fewest changes)\n'
     echo "  P0 to P$last  Skip  R0.01  0 min"
   } | diff - out
+
+  # Closures send a question to all the routes, but it only tries the mixes that it needs.
+  timeout 1 "$PROGRAM" ask rivals.taxis P0 P3 --closed-route Skip > out
+  grep -qx 'P0 to P3: 8 choices' out
+  printf 'from,to\nP0,P%d\n' $last > notice.csv
+  timeout 1 "$PROGRAM" ask rivals.taxis P0 P$last --closures notice.csv > out
+  grep -qx 'Usual choices ruled out: 1 of 2.' out
 done
 
 diff - summary <<END

@@ -9,6 +9,8 @@ import heapq
 import os
 import random
 import re
+import resource
+import statistics
 import subprocess
 import sys
 from collections import defaultdict
@@ -79,8 +81,12 @@ def measures_of(paragraph, origin, destination, supplied):
     return (cents, time, len(lines)), marks.split(", ") if marks else []
 
 
-def check_answer(origin, destination, expected, supplied):
-    asked = subprocess.run([PROGRAM, "ask", "city.taxis", origin, destination], capture_output=True, text=True)
+def ask(*arguments):
+    return subprocess.run([PROGRAM, "ask", "city.taxis", *arguments], capture_output=True, text=True)
+
+
+def check_answer(origin, destination, expected, supplied, options=()):
+    asked = ask(origin, destination, *options)
     assert (asked.returncode, asked.stderr) == (0 if expected else 1, ""), asked
 
     trips = [measures_of(each, origin, destination, supplied) for each in asked.stdout.strip().split("\n\n")[1:]]
@@ -89,9 +95,64 @@ def check_answer(origin, destination, expected, supplied):
         others = [each for each in expected if each != measures]
         best = [mark for k, mark in enumerate(MARKS) if others and all(measures[k] < o[k] for o in others)]
         assert marks == best, asked.stdout
+    return asked.stdout
 
 
-def check_city(routes, origin_count):
+def legs_of_each_trip(answer):
+    """For each trip, the (from, to, route) of its legs."""
+    paragraphs = answer.strip().split("\n\n")[1:]
+    return [[LEG.fullmatch(line).groups()[:3] for line in each.split("\n")[1:]] for each in paragraphs]
+
+
+def processor_seconds():
+    usage = resource.getrusage(resource.RUSAGE_CHILDREN)
+    return usage.ru_utime + usage.ru_stime
+
+
+def check_closures(origin, destination, routes, count):
+    """Closes this many things, one of them perhaps on a usual trip. Returns the question's seconds."""
+    usual = ask(origin, destination).stdout
+    usual_trips = legs_of_each_trip(usual)
+    legs = [route[:3] for route in rng.sample(routes, count)]
+    if usual_trips and rng.random() < 0.8:
+        legs[0] = rng.choice(rng.choice(usual_trips))
+
+    ranks, names, one_way = set(), set(), set()
+    for start, end, name in legs:
+        kind = rng.randrange(3)
+        if kind == 0 and end not in (origin, destination):
+            ranks.add(end)
+        elif kind == 1:
+            names.add(name)
+        else:
+            one_way.add((start, end, name))
+
+    with open("notice.csv", "w") as out:
+        out.write("from,to,route,rank\n")
+        out.writelines(f"{start},{end},{name},\n" for start, end, name in one_way)
+        out.writelines(f",,,{rank}\n" for rank in ranks)
+    options = ["--closures", "notice.csv", *(f"--closed-route={name}" for name in names)]
+
+    def is_open(leg):
+        return not (leg[0] in ranks or leg[1] in ranks or leg[2] in names or leg[:3] in one_way)
+
+    still_open = [route for route in routes if is_open(route)]
+    expected = unbeaten_from(origin, still_open)[destination]
+    before = processor_seconds()
+    answer = check_answer(origin, destination, expected, set(still_open), options)
+    seconds = processor_seconds() - before
+
+    left = [trip for trip in usual_trips if all(map(is_open, trip))]
+    assert all(trip in legs_of_each_trip(answer) for trip in left), (usual, answer)
+    if left == usual_trips:
+        assert answer == usual, (usual, answer)
+    else:
+        second_line = f"Usual choices ruled out: {len(usual_trips) - len(left):,} of {len(usual_trips):,}."
+        assert answer.split("\n")[1] == second_line, (usual, answer)
+    return seconds
+
+
+def pack(routes):
     rng.shuffle(routes)
     with open("city.csv", "w") as out:
         out.write("from,to,route,fare,minutes,wait\n")
@@ -99,12 +160,22 @@ def check_city(routes, origin_count):
             out.write(f"{start},{end},{name},{cents // 100}.{cents % 100:02},{ride},{wait}\n")
     subprocess.run([PROGRAM, "pack", "city.csv", "city.taxis"], check=True, stdout=subprocess.DEVNULL)
 
+
+def check_city(routes, origin_count):
+    pack(routes)
     supplied = set(routes)
     ranks = sorted({rank for route in routes for rank in route[:2]})
     for origin in rng.sample(ranks, origin_count):
         best = unbeaten_from(origin, routes)
         for destination in rng.sample([rank for rank in ranks if rank != origin], 40):
             check_answer(origin, destination, best[destination], supplied)
+
+
+def check_closures_in(routes, count):
+    """Returns the seconds that a typical question took, with this many closures."""
+    pack(routes)
+    ranks = sorted({route[0] for route in routes})
+    return statistics.median(check_closures(*rng.sample(ranks, 2), routes, count) for _ in range(15))
 
 
 rng = random.Random(1)
@@ -119,3 +190,11 @@ check_city(grid(9, lambda: trade_off(200)), 5)
 # Only short trips fit in the fast search's words, and then none do.
 check_city(grid(12, lambda: (rng.randrange(4096), rng.randrange(4096))), 5)
 check_city(grid(12, lambda: (rng.randrange(1 << 32), rng.randrange(1 << 32))), 5)
+
+# With closures: a hundred in an ordinary city, and then ties, trade-offs and the largest amounts.
+seconds = check_closures_in(region(4000), 100)
+assert seconds < 0.1, f"a question with closures took {seconds:.3f} s"
+
+check_closures_in(grid(25, lambda: (rng.randrange(2), rng.randrange(2))), 10)
+check_closures_in(grid(7, lambda: trade_off(200)), 10)
+check_closures_in(grid(12, lambda: (rng.randrange(1 << 32), rng.randrange(1 << 32))), 10)

@@ -31,6 +31,18 @@ for file in "$old" cape-town.taxis; do
   cat "$file" | "$PROGRAM" ask /dev/stdin Khayelitsha Wynberg | diff out -
 done
 
+# So it is with closures, whose notice may be a pipe too. Nothing is written.
+printf 'rank\nNyanga\n' > today.csv
+"$PROGRAM" ask --closures today.csv cape-town.taxis Delft Wynberg > out
+grep -qx 'Usual choices ruled out: 1 of 1.' out
+grep -qx 'R54.00, 99 min, 3 changes (quickest)' out
+for file in "$old" cape-town.taxis; do
+  cat "$file" | "$PROGRAM" ask /dev/stdin Delft Wynberg --closures today.csv | diff out -
+  cat today.csv | "$PROGRAM" ask "$file" Delft Wynberg --closures /dev/stdin --closures today.csv |
+    diff out -
+done
+[ "$(echo $(ls))" = "cape-town.taxis out today.csv" ]
+
 # Something else is refused from its first bytes, so what's writing it is cut off.
 code=0
 { head -c 20000000 /dev/zero && : > all-was-read; } 2> /dev/null |
