@@ -1,10 +1,10 @@
 // Answers a rider's question when some ranks and routes are closed.
-import ./closures { Closures }
+import ./closures { Closures, names_rank }
 import ./detours
 import ./excerpt { Excerpt }
-import ./network { Network, RankId }
+import ./network { Network, RankId, Route }
 import ./query
-import ./trips { Choices, Trip }
+import ./trips { Choices, Trip, leads }
 
 pub type Advice =
   | closed(RankId)  // the origin or the destination
@@ -14,25 +14,107 @@ pub type Advice =
 // How many of the usual choices can't be taken.
 pub data Loss { ruled_out: Size, usual: Size }
 
-// The excerpt has to have the whole city, which is the one that the closures are for.
+// Whether it's about this excerpt's two ends, and only uses its routes.
+pub spec fn Advice.is_for(self, part: Excerpt) -> Bool {
+  match self {
+    :closed(rank) => rank == part.origin() or rank == part.destination
+    :as_usual(found) | :changed(found, _) => {
+      query.all_run(found, part.city, part.origin(), part.destination)
+    }
+  }
+}
+
+spec fn is_open(legs: [Route], closed: Closures) -> Bool {
+  every leg in legs { closed.allows(leg) }
+}
+
+// Only the excerpt's routes are tried, so it should have the whole city.
 pub fn around(part: Excerpt, closed: Closures) -> Advice {
+  proved require closed.city == part.city
+  claim result.is_for(part)
+  claim never panics except [trips.sum_overflowed]
+
+  // I'm never sent through a closed rank, or on a closed route.
+  claim every trip in result.trips() { is_open(trip.legs, closed) }
+
+  // I'm told that a rank is closed just if one of my ends is, and it's the origin if both are.
+  spec cannot_start = names_rank(closed.given, part.city.ranks[part.origin()])
+  spec cannot_end = names_rank(closed.given, part.city.ranks[part.destination])
+  claim (result is :closed(_)) == (cannot_start or cannot_end)
+  claim if result is :closed(rank) {
+    rank == if cannot_start { part.origin() } else { part.destination }
+  }
+
+  // Otherwise, the answer is the usual one just if all of that is still open.
+  claim match result {
+    :closed(_) => true
+    :as_usual(found) => found == query.choices(part)
+    :changed(_, loss) => loss.usual == query.choices(part).trips.size
+      and 0 < loss.ruled_out
+      and loss.usual - loss.ruled_out
+        == query.choices(part).trips.count(trip => is_open(trip.legs, closed))
+  }
+
+  // If it isn't, then whatever way I could go on what's open, a listed trip is at least as good.
+  claim if result is :changed(found, _) {
+    every legs: List<Route> {
+      if leads(legs, part.origin(), part.destination) and is_open(legs, closed) {
+        found.covers(legs)
+      }
+    }
+  }
+
   (origin, destination) = (part.origin(), part.destination)
   if closed.has_rank(origin) { return :closed(origin) }
   if closed.has_rank(destination) { return :closed(destination) }
 
   usual = query.choices(part)
   open = closed.open_network()
-  var found = copy usual
-  found.retain(trip => runs_in(open, trip))
+  var found = still_open(usual, open, proof_only(closed))
   loss = Loss { ruled_out: usual.trips.size - found.trips.size, usual: usual.trips.size }
-  if loss.ruled_out == 0 { return :as_usual(usual) }
+  if loss.ruled_out == 0 {
+    prove every trip in usual.trips { is_open(trip.legs, closed) }
+    return :as_usual(usual)
+  }
 
   // The usual choices are listed already, so they win their ties.
   found.offer_all(detours.choices(open, origin, destination))
+  prove every trip in found.trips { is_open(trip.legs, closed) }
   :changed(found, loss)
 }
 
-fn runs_in(city: Network, trip: Trip) -> Bool { trip.legs.all(leg => city.has_route(leg)) }
+// Closing something that none of my usual choices uses never changes my trips.
+pub proof fn other_closures_change_nothing(part: Excerpt, closed: Closures) {
+  require closed.city == part.city and part.origin() != part.destination
+  claim if query.choices(part) returns usual and around(part, closed) returns found {
+    if every trip in usual.trips { is_open(trip.legs, closed) } { found.trips() == usual.trips }
+  }
+
+  if query.choices(part) returns usual
+      and usual.trips.first() is some(trip)
+      and is_open(trip.legs, closed) {
+    prove closed.allows(trip.legs[0]) and closed.allows(trip.legs[trip.legs.size - 1])
+  }
+}
+
+fn still_open(usual: Choices, open: Network, closed: ProofOnly<Closures>) -> Choices {
+  proved require every route: Route { open.routes.has(route) == closed.allows(route) }
+  claim every trip in result.trips { usual.trips.has(trip) and is_open(trip.legs, closed) }
+  claim result.trips.size == usual.trips.count(trip => is_open(trip.legs, closed))
+
+  var found = copy usual
+  found.retain(trip => runs_in(open, trip))
+  prove every trip in usual.trips { runs_in(open, trip) == is_open(trip.legs, closed) }
+  prove found.trips.size == usual.trips.count(trip => runs_in(open, trip))
+  proof count_same(usual.trips, trip => runs_in(open, trip), trip => is_open(trip.legs, closed))
+  found
+}
+
+fn runs_in(city: Network, trip: Trip) -> Bool {
+  claim result == every leg in trip.legs { city.routes.has(leg) }
+
+  trip.legs.all(leg => city.has_route(leg))
+}
 
 pub fn Advice.trips(self) -> [Trip] {
   match self {

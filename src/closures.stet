@@ -1,5 +1,5 @@
 // Which of a city's ranks and routes a rider has been told are closed.
-import ./network { Name, Network, RankId, Route, UnknownRank, match_key }
+import ./network { Name, Network, RankId, Route, UnknownRank, match_key, means }
 
 // Names are as the rider wrote them.
 pub type Closure = rank(Text) | routes(Filter)
@@ -18,24 +18,82 @@ pub type Closures {
   route_keys: List<Text>,
   closed_ranks: List<Bool>,
   closed_routes: List<Bool>,  // not counting those that only join a closed rank
+  pub readonly given: ProofOnly<List<Closure>>,
+}
+  claim are_keys_of(@city, @rank_keys, @route_keys)
+  claim @closed_ranks.size == @city.ranks.size and @closed_routes.size == @city.routes.size
+  claim every at, name in @city.ranks { @closed_ranks[at] == names_rank(@given, name) }
+  claim every at, route in @city.routes { @closed_routes[at] == names_route(@given, @city, route) }
+
+spec fn are_keys_of(city: Network, rank_keys: [Text], route_keys: [Text]) -> Bool {
+  rank_keys.size == city.ranks.size
+    and route_keys.size == city.routes.size
+    and (every at, name in city.ranks { rank_keys[at] == match_key(name) })
+    and every at, route in city.routes { route_keys[at] == match_key(route.name) }
+}
+
+pub spec fn names_rank(given: [Closure], name: Name) -> Bool {
+  any closure in given { closure is :rank(typed) and means(typed, name) }
+}
+
+spec fn names_route(given: [Closure], city: Network, route: Route) -> Bool {
+  any closure in given { closure is :routes(filter) and filter.picks(city, route) }
+}
+
+spec fn Filter.picks(self, city: Network, route: Route) -> Bool {
+  fits(@name, route.name)
+    and city.ranks.get(route.from) is some(from)
+    and fits(@from, from)
+    and city.ranks.get(route.to) is some(to)
+    and fits(@to, to)
+}
+
+spec fn fits(cell: Text?, name: Name) -> Bool {
+  if cell is some(typed) { means(typed, name) } else { true }
+}
+
+// Whether it names any of the city's ranks or routes.
+spec fn Closure.is_in(self, city: Network) -> Bool {
+  match self {
+    :rank(typed) => any name in city.ranks { means(typed, name) }
+    :routes(filter) => any route in city.routes { filter.picks(city, route) }
+  }
+}
+
+// Whether it's one of the city's routes, and no closure names it or either of its ranks.
+pub spec fn Closures.allows(self, route: Route) -> Bool {
+  @city.routes.has(route)
+    and not names_route(@given, @city, route)
+    and @city.ranks.get(route.from) is some(from)
+    and not names_rank(@given, from)
+    and @city.ranks.get(route.to) is some(to)
+    and not names_rank(@given, to)
 }
 
 pub fn Closures.new(city: Network) -> Closures {
+  claim result.city == city and result.given == []
+
   Closures {
     city,
     rank_keys: city.ranks.map(name => match_key(name)),
     route_keys: city.routes.map(route => match_key(route.name)),
     closed_ranks: List.filled(city.ranks.size, false),
     closed_routes: List.filled(city.routes.size, false),
+    given: proof_only([]),
   }
 }
 
 // A closure is matched against the whole city, so it may repeat an earlier one.
 pub fn Closures.add(edit self, closure: Closure) fails Slip {
+  claim succeeds == closure.is_in(@city) and @city == old @city
+  claim @given == if succeeds { old @given + [closure] } else { old @given }
+
   match closure {
     :rank(name) => @closed_ranks = either(@closed_ranks, @ranks_named(name))
     :routes(filter) => @closed_routes = either(@closed_routes, @routes_matching(filter))
   }
+
+  @given = proof_only(@given + [closure])
 }
 
 fn either(one: [Bool], other: [Bool]) -> List<Bool> {
@@ -51,6 +109,12 @@ fn matches(keys: [Text], name: Text?) -> List<Bool> {
 }
 
 fn Closures.ranks_named(self, name: Text?) -> List<Bool> fails Slip {
+  claim succeeds == (name is none or any each in @city.ranks { fits(name, each) })
+  claim if succeeds {
+    result.size == @city.ranks.size
+      and every at, each in @city.ranks { result[at] == fits(name, each) }
+  }
+
   found = matches(@rank_keys, name)
   if name is some(typed) and not found.has(true) {
     fail :unknown_rank(UnknownRank { name: typed, ranks: @city.ranks })
@@ -60,6 +124,12 @@ fn Closures.ranks_named(self, name: Text?) -> List<Bool> fails Slip {
 }
 
 fn Closures.routes_matching(self, filter: Filter) -> List<Bool> fails Slip {
+  claim succeeds == any route in @city.routes { filter.picks(@city, route) }
+  claim if succeeds {
+    result.size == @city.routes.size
+      and every at, route in @city.routes { result[at] == filter.picks(@city, route) }
+  }
+
   named = matches(@route_keys, filter.name)
   if filter.name is some(typed) and not named.has(true) {
     fail :unknown_route(typed, @route_names())
@@ -83,14 +153,21 @@ fn Closures.route_names(self) -> List<Name> {
 
 pub fn Closures.has_rank(self, rank: RankId) -> Bool {
   require rank < @city.ranks.size
+  claim result == names_rank(@given, @city.ranks[rank])
 
   @closed_ranks[rank]
 }
 
 // The same ranks, with the routes that a rider can still take, in the same order.
 pub fn Closures.open_network(self) -> Network {
+  claim result.ranks == @city.ranks
+  claim every route: Route { result.routes.has(route) == @allows(route) }
+
   var open = List<Route>()
   for at, route in @city.routes {
+    invariant every each in open { @allows(each) }
+    invariant every each in @city.routes[..at] { open.has(each) or not @allows(each) }
+
     if not (@closed_routes[at] or @has_rank(route.from) or @has_rank(route.to)) { open.push(route) }
   }
 

@@ -50,6 +50,14 @@ pub fn Directory.of(bytes: [u8]) -> Directory fails Unreadable {
 pub fn Directory.rank_count(self) -> u32 { @roots.count }
 
 pub fn Directory.all_ranks(self) -> List<RankId> fails Unreadable {
+  claim every bytes: List<u8> {
+    if succeeds and @is_from(bytes) { result.size == numbers.count_in(bytes) - 1 }
+  }
+
+  claim if succeeds {
+    every at, rank in result { rank == at }
+  }
+
   if @name_starts.count != Int(@rank_count()) + 1 { fail :damaged }
   List.filled_by(@rank_count(), rank => u32(rank))
 }

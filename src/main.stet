@@ -8,7 +8,7 @@ import ./contents
 import ./excerpt { Excerpt, Scope }
 import ./format
 import ./merge
-import ./network { Name, UnknownRank }
+import ./network { Name, Network, UnknownRank }
 import ./notice
 import ./packed
 import ./packed_v1
@@ -182,17 +182,70 @@ fn check_ends_differ(part: Excerpt) {
 fn ask_around(path: Path, from: Str, to: Str, given: Closed) -> u8 {
   claim never uses files except [files.read]
 
+  // All that's printed is the advice for the rider's two ranks, around all that the options name.
+  claim before Console.print(text) {
+    any advice.around(part, closed) returned found {
+      part.joins(from, to)
+        and part.origin() != part.destination
+        and given.are_in(closed)
+        and text == report.advice(part, found)
+    }
+  }
+
+  claim if succeeds { Console.print.calls.size == 1 }
+  claim if succeeds {
+    any advice.around returned found {
+      result == if found.trips().size == 0 { 1 } else { 0 }
+    }
+  }
+
   part = Source.open(path).excerpt(from, to, :whole_city)
   check_ends_differ(part)
-
-  var closed = Closures.new(part.city)
-  for name in given.ranks { closed.add(:rank(name)) }
-  for name in given.routes { closed.add(:routes(Filter { name })) }
-  for file in given.notices { read_notice(file.path(), edit closed) }
-
+  closed = closures_in(part.city, given)
   found = advice.around(part, closed)
   Console.print(report.advice(part, found))
   if found.trips().is_empty() { exit_no_trip } else { 0 }
+}
+
+fn closures_in(city: Network, given: Closed) -> Closures {
+  claim if succeeds { result.city == city and given.are_in(result) }
+
+  // No notice is passed over, and a mistake in one stops the question.
+  claim if succeeds { read_notice.calls.size == given.notices.size }
+  claim if succeeds { read_notice never failed }
+
+  var closed = Closures.new(city)
+  for done, name in given.ranks {
+    invariant closed.city == city
+      and every each in given.ranks[..done] { closed.given.has(:rank(each)) }
+
+    closed.add(:rank(name))
+  }
+
+  spec ranks = closed.given
+  for done, name in given.routes {
+    invariant closed.city == city and ranks.is_prefix_of(closed.given)
+    invariant every each in given.routes[..done] {
+      closed.given.has(:routes(Filter { name: each }))
+    }
+
+    closed.add(:routes(Filter { name }))
+  }
+
+  spec options = closed.given
+  for done, file in given.notices {
+    invariant closed.city == city and options.is_prefix_of(closed.given)
+    invariant read_notice.calls.size == done
+
+    read_notice(file.path(), edit closed)
+  }
+
+  closed
+}
+
+spec fn Closed.are_in(self, closed: Closures) -> Bool {
+  (every name in @ranks { closed.given.has(:rank(name)) })
+    and every name in @routes { closed.given.has(:routes(Filter { name })) }
 }
 
 fn read_notice(path: Path, edit closed: Closures) {

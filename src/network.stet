@@ -49,6 +49,9 @@ fn is_printable(name: Str) -> Bool {
 
 // Names with the same key mean the same rank or column. They read the same, but for apostrophes.
 pub fn match_key(name: Str) -> Text {
+  claim never panics
+  claim terminates
+
   var bare = ""
   for char in name.chars {
     match char {
@@ -126,6 +129,8 @@ pub inline fn Network.hop_to(self, from: RankId, to: RankId) -> Size {
 }
 
 pub fn Network.has_route(self, route: Route) -> Bool {
+  claim result == @routes.has(route)
+
   leaving = @hops.get(route.from) else return false
   leaving.any(hop => hop.to == route.to and @routes[hop.start..hop.end].has(route))
 }

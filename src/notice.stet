@@ -20,12 +20,16 @@ pub data BadLine { line: Size, mistake: Mistake }
 pub fn read(file: [u8], edit closed: Closures) fails BadLine {
   from file
 
+  claim closed.city == (old closed).city and (old closed).given.is_prefix_of(closed.given)
+
   read_rows(route_list.rows_of(file), edit closed) catch route_list.BadLine(bad) {
     fail BadLine { line: bad.line, mistake: :as_in_routes(bad.mistake) }
   }
 }
 
 fn read_rows(take rows: csv.Reader, edit closed: Closures) {
+  claim closed.city == (old closed).city and (old closed).given.is_prefix_of(closed.given)
+
   // An empty file is likelier to be a failed download than news that nothing is closed.
   if not route_list.next_row(edit rows) { fail BadLine { line: 1, mistake: :no_header } }
 

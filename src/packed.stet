@@ -46,10 +46,13 @@ pub fn excerpt_of<E>(
   claim if fails UnknownRank(_) { input.is_checked() }
 
   // Its ranks and routes are the file's own, and it has every route between two of those ranks.
+  // For the whole city, those are all the ranks.
   claim every whole: List<u8> {
     every supplied: Network {
       if succeeds and input.passed() == whole and contents.holds(whole, supplied) {
-        any ids: List<RankId> { result.city.is_part_of(supplied, ids) }
+        any ids: List<RankId> {
+          result.city.is_part_of(supplied, ids) and (scope is :patterns or has_all(ids, supplied))
+        }
       }
     }
   }
@@ -72,7 +75,7 @@ pub fn excerpt_of<E>(
   prove every whole: List<u8> {
     every supplied: Network {
       if input.passed() == whole and contents.holds(whole, supplied) {
-        city.is_part_of(supplied, used)
+        city.is_part_of(supplied, used) and (scope is :patterns or has_all(used, supplied))
       }
     }
   } by {
@@ -82,6 +85,10 @@ pub fn excerpt_of<E>(
   part = Excerpt.new(city, renumbered(nodes, used), position_in(used, destination))
   prove file.name(destination) == part.city.ranks[part.destination]
   part
+}
+
+spec fn has_all(ids: [RankId], city: Network) -> Bool {
+  every rank in u32(0)..u32(city.ranks.size) { ids.has(rank) }
 }
 
 // The same, for a file that's in memory. A read from a disk can stall, so it's of these two that

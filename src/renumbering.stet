@@ -19,6 +19,7 @@ spec fn is_rising(ranks: [RankId]) -> Bool {
 pub fn ranks_used(nodes: [Node], others: [RankId], destination: RankId) -> List<RankId> {
   claim is_rising(result) and result.has(destination)
   claim every node in nodes { result.has(node.rank) }
+  claim every rank in others { result.has(rank) }
 
   var used = nodes.map(node => node.rank)
   used.extend(others)

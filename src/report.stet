@@ -1,6 +1,6 @@
 // Puts results into the words that the command prints.
 import unicode
-import ./advice { Advice }
+import ./advice { Advice, Loss }
 import ./closures { Slip }
 import ./excerpt { Excerpt }
 import ./graph { Graph }
@@ -72,14 +72,24 @@ fn unknown(kind: Str, names: [Name], name: Str) -> Text {
 }
 
 pub fn advice(part: Excerpt, found: Advice) -> Text {
+  proved require found.is_for(part)
+  claim never panics
+  claim terminates
+  claim match found {
+    :closed(rank) => result == "{part.city.ranks[rank]} is closed."
+    :as_usual(choices) => result == answer(part, choices)
+    :changed(choices, loss) => result == answer(part, choices, second_line(loss))
+  }
+
   match found {
     :closed(rank) => "{part.city.ranks[rank]} is closed."
     :as_usual(choices) => answer(part, choices)
-    :changed(choices, loss) => {
-      (ruled_out, usual) = (loss.ruled_out.with_commas(), loss.usual.with_commas())
-      answer(part, choices, "\nUsual choices ruled out: {ruled_out} of {usual}.")
-    }
+    :changed(choices, loss) => answer(part, choices, second_line(loss))
   }
+}
+
+fn second_line(loss: Loss) -> Text {
+  "\nUsual choices ruled out: {loss.ruled_out.with_commas()} of {loss.usual.with_commas()}."
 }
 
 // A remark goes at the end of the first line.
