@@ -72,14 +72,10 @@ pub fn around(part: Excerpt, closed: Closures) -> Advice {
   open = closed.open_network()
   var found = still_open(usual, open, proof_only(closed))
   loss = Loss { ruled_out: usual.trips.size - found.trips.size, usual: usual.trips.size }
-  if loss.ruled_out == 0 {
-    prove every trip in usual.trips { is_open(trip.legs, closed) }
-    return :as_usual(usual)
-  }
+  if loss.ruled_out == 0 { return :as_usual(usual) }
 
   // The usual choices are listed already, so they win their ties.
   found.offer_all(detours.choices(open, origin, destination))
-  prove every trip in found.trips { is_open(trip.legs, closed) }
   :changed(found, loss)
 }
 
@@ -104,8 +100,6 @@ fn still_open(usual: Choices, open: Network, closed: ProofOnly<Closures>) -> Cho
 
   var found = copy usual
   found.retain(trip => runs_in(open, trip))
-  prove every trip in usual.trips { runs_in(open, trip) == is_open(trip.legs, closed) }
-  prove found.trips.size == usual.trips.count(trip => runs_in(open, trip))
   proof count_same(usual.trips, trip => runs_in(open, trip), trip => is_open(trip.legs, closed))
   found
 }

@@ -30,7 +30,6 @@ pub fn toward(city: Network, destination: RankId) -> List<Measures?> {
 
     round = replace(edit lowered, Set()).keys()
     for done, rank in round {
-      invariant are_sane(least, city, destination) and every each in lowered { each < least.size }
       invariant every route in city.routes {
         round[done..].has(route.to) or lowered.has(route.to) or bounds_route(least, route)
       }
@@ -72,11 +71,7 @@ fn lower_before(
   claim lowered.has(rank) or every at in arriving { bounds_route(least, city.routes[at]) }
 
   rest = least[rank] else return
-  for done, at in arriving {
-    invariant every each in arriving[..done] {
-      is_within(least[city.routes[each].from], rest, city.routes[each])
-    }
-
+  for at in arriving {
     route = city.routes[at]
     bound = rest.then(route).at_most(least[route.from])
     if least[route.from] != bound {

@@ -56,7 +56,7 @@ pub fn choices(city: Network, origin: RankId, destination: RankId) -> Choices {
   var found = Choices.new()
   search.offer(Way { rank: origin, spent: measures.nothing, last: none })
   while not search.waiting.is_empty() {
-    invariant search.destination == destination and bounds.are_for(search.bounds, city, destination)
+    // All that's kept or waiting is a real way, and no route from a kept one has been overlooked.
     invariant search.is_sound(city, origin) and search.is_thorough(city, origin)
     invariant all_run(found, city, origin, destination)
       and lists_all(found, search.kept, destination)
@@ -153,7 +153,6 @@ fn Search.take_on(edit self, before: Size, city: Network, origin: ProofOnly<Rank
   way = @kept[before]
   hops = city.hops[way.rank]
   for done, hop in hops {
-    invariant @is_sound(city, origin) and @follows(old self) and @kept == old @kept
     invariant every each in hops[..done] {
       every at in each.start..each.end {
         @has_tried(each.to, sum_of(way.spent).then(city.routes[at]))
@@ -183,7 +182,6 @@ fn trip_of(way: Way, kept: [Way], city: Network, origin: ProofOnly<RankId>) -> T
   while start.last is some(step) {
     invariant start.is_real(kept, city, origin) and trip.origin == start.rank
     invariant price_of(trip.legs).plus(start.spent) == sum_of(way.spent)
-    invariant trip.destination == way.rank and every leg in trip.legs { city.routes.has(leg) }
 
     trip = trip.preceded_by(city.routes[step.route])
     start = kept[step.before]

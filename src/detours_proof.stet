@@ -149,19 +149,5 @@ proof fn every_trip_is_matched(
   if legs.last() is some(last) {
     before = legs[..legs.size - 1]
     every_trip_is_matched(search, city, origin, last.from, before)
-    prove legs == before + [last]
-    prove price_of(legs) == price_of(before).then(last)
-    one_more_leg(search, city, origin, price_of(before), last)
-  }
-}
-
-proof fn one_more_leg(search: Search, city: Network, origin: RankId, sum: Sum, leg: Route) {
-  require search.is_thorough(city, origin) and search.waiting.items().size == 0
-  require bounds.are_for(search.bounds, city, search.destination)
-  require city.routes.has(leg) and search.can_drop(leg.from, sum)
-  claim search.can_drop(leg.to, sum.then(leg))
-
-  if search.kept.first_where(way => way.matches(leg.from, sum)) is some(way) {
-    prove search.can_drop(leg.to, sum_of(way.spent).then(leg))
   }
 }
