@@ -272,6 +272,12 @@ fn run(command: Command) -> u8 {
   claim before io.File.read_all(_, _) { format.check_signature returned _ }
   claim before io.Reader.read_all(_, _) { format.check_signature returned _ }
 
+  // A question with any closure is never answered as if it had none.
+  claim if command is :ask(_, _, _, closed)
+      and closed.ranks.size + closed.routes.size + closed.notices.size > 0 {
+    ask never called
+  }
+
   match command {
     :pack(routes, output) => pack(routes.path(), output.path())
     :ask(file, from, to, closed) if closed.is_empty() => return ask(file.path(), from, to)
