@@ -24,7 +24,42 @@
 
 `pack` only replaces a file that's empty, or begins with the signature and version of a packed file of version 1 or 2. It refuses any other, and leaves it untouched.
 
-The exit code is 0 on success, 1 if no trip joins the two ranks, and 2 for a bad argument or file. It's 101 if the output can't be written, 141 if its pipe is closed, and 102 if memory runs out.
+The exit code is 0 on success, 1 if no trip joins the two ranks or one of them is closed, and 2 for a bad argument or file. It's 101 if the output can't be written, 141 if its pipe is closed, and 102 if memory runs out.
+
+## When ranks and routes are closed
+Tell `ask` what's closed, and it lists the trips that are worth taking on the rest. The packed file that you have will do.
+
+    $ tmp/taxis ask tmp/cape-town.taxis Delft Wynberg --closed-rank Nyanga
+    Delft to Wynberg: 2 choices
+    Usual choices ruled out: 1 of 1.
+
+    R41.00, 104 min, 1 change (cheapest, fewest changes)
+      Delft to Cape Town    T29  R24.00  40 min + 15 to fill
+      Cape Town to Wynberg  T21  R17.00  45 min + 4 to fill
+
+    R54.00, 99 min, 3 changes (quickest)
+      Delft to Cape Town    T29  R24.00  40 min + 15 to fill
+      Cape Town to Mowbray  T18  R11.00  15 min + 3 to fill
+      Mowbray to Claremont  T19  R10.00  12 min + 3 to fill
+      Claremont to Wynberg  T20   R9.00  8 min + 3 to fill
+
+These options may be repeated, and mixed in any order:
+- `--closed-rank NAME`: no trip starts, ends or changes there.
+- `--closed-route NAME` closes every route of that name, both ways. `t1` closes T1, but not T1 Express.
+- `--closures FILE` reads a notice, which riders can pass around.
+
+A notice is a CSV, read by the same rules as a list of routes. It has any of these four columns, and no others:
+
+    rank,route,from,to
+    Nyanga,,,
+    ,T6,Mitchells Plain,Cape Town
+    ,,Langa,Athlone
+
+A row with a rank closes it, and mustn't fill any other cell. Any other row closes each route that matches all of its filled cells. So T6 still runs the other way, and nothing goes straight from Langa to Athlone. A row of blank cells is skipped, and headings alone close nothing.
+
+Each usual choice that's still open stays on the list, leg for leg. If they all are, or there was none, the answer is as usual. Otherwise its second line says how many were ruled out, even if no trip is left. If your origin or destination is closed, the whole answer is `Nyanga is closed.`
+
+An unknown name, a row that matches no route, any other mistake and a notice that can't be read all give exit 2 and no answer. A mistake in a notice names its file and line.
 
 ## Supplying routes
 Routes are a CSV file in UTF-8. **Each row goes one way,** so a route that runs both ways takes two.
@@ -45,6 +80,8 @@ Case and apostrophes don't matter in a rank's name, so `Mitchell's Plain` and `m
 4. src/packed.stet reads the file once, through a small buffer. On the way it checks every byte, and walks the graph from the origin. src/renumbering.stet keeps the routes that the question needs.
 5. src/query.stet prices the patterns that reach the destination, working backward from it. If the choices pile up, it finds a few good trips first, and src/rivals.stet drops what those are sure to beat.
 
+With closures, a question keeps all of the file's routes, and src/closures.stet picks out the open ones. If a usual choice is ruled out, src/advice.stet has src/detours.stet search those, steered by src/bounds.stet.
+
 Files from before this format still open, by src/packed_v1.stet. Pack them again to get the quicker queries.
 
 These are on four cores of a server. The first two are the made-up cities of test/large.sh, and the last is bench/region.py's, which bench/load.py times. The file grows roughly with the square of the number of ranks. About 0.6 ms of a query is the program starting.
@@ -55,12 +92,16 @@ These are on four cores of a server. The first two are the made-up cities of tes
 | 3,000 | 12,498 | 22,613,741 | 2.0 MB | 0.3 s, in 29 MB | 1.0 ms, in 3 MB |
 | 4,000 | 21,638 | 60,130,552 | 5.9 MB | 1.2 s, in 65 MB | 1.4 ms, in 3 MB |
 
+With a hundred closures, a question in the last city takes about 22 ms, or 30 ms from a file of the older format.
+
 ## What can be slow
 A pattern has only ranks, so a question tries the rival routes along it again. It's never refused for what that costs. Take a line of ranks where step i has one route of 2^i cents and no minutes, and one that's the reverse, so that no mix of them beats another. If ranks that are farther apart also have a route of 1 cent, there are two choices, and they take about 0.01 s with 19 ranks or 30. These valid lists can still be slow:
 - **Those whose answers have very many choices.** The time grows with the square of their number. Without the 1-cent routes, 16 ranks have 32,768 choices, which take about 8 s.
 - **Those where very many mixes are beaten, but that can't be seen early.** The end of a trip is only dropped if one of the few good trips would beat it even after the cheapest, the quickest and the most direct beginning, all at once. That fails if the few miss the trip that beats it, or if the beginning has extreme trade-offs too. Put a step of either R10,000 or a million minutes before the line of 19, and its four choices take about three minutes. Each further rank makes that about four times as long.
 
 Ordinary fares and times make few such mixes. In a grid of 625 ranks with up to three rivals for each step, the 513 choices from corner to corner take about 0.3 s.
+
+**With closures,** a question first works out its usual answer, so it can be slow in the same ways. So can its search, if closing a shortcut leaves very many mixes unbeaten. In a plain grid of 4,000 ranks, it typically takes 35 ms, but the 345 choices from corner to corner take about 0.35 s. At 4,000 ranks, each closure takes up to 0.2 ms to match.
 
 **A file that's forged on purpose can be slow, or use up memory.** One of 11 KB can take 1.8 GB before its checksum is known, and one of 300 KB can take 11 s.
 
@@ -83,6 +124,14 @@ Ordinary fares and times make few such mixes. In a grid of 625 ranks with up to 
 - In the fast search, a word holds a fare and a time exactly, and adding a ride adds both exactly. A round gives up just when one of its trips doesn't fit. A rank's front takes and drops just the costs that it should. Which rides it tries, and the tree that it makes, are only tested.
 - However a rider could go along the patterns that a query is handed, a listed trip is at least as good.
 
+**With closures,** all that's under "What a rider reads" holds too, and so do these:
+- No trip uses a rank or a route that a closure names. Every `--closed-rank` and `--closed-route` counts, and no answer is given if one matches nothing. Every notice is read, and none may fail. Turning a notice's rows into closures is only tested.
+- The answer says that a rank is closed just if the origin or the destination is, and names the origin if both are.
+- Otherwise, it's the graph's usual answer if every trip in that is open. So closing something that none of those uses never changes the trips. That the graph gives the same answer when all the routes are kept is only tested.
+- If a usual choice is ruled out, the two numbers for the second line are right. Then, however a rider could go on the open routes that were read, a listed trip is at least as good. If none is ruled out, that rests on the usual answer missing no trip, as above.
+- When all the routes are asked for, a file of the current format gives all that were packed. That `ask` asks for them is only tested.
+- No file is written. The search can't crash, short of a trip of a billion legs. That it ends is only tested, and so is that reading and matching closures can't crash.
+
 **Damage:**
 - No trips or ranks come from a file until it has been read to its end, and its checksum is right. In the current format, no file passes with one byte changed. If that byte is its version, it goes to the other format's reader, and its refusal there is only tested. Greater damage is left to CRC-32's odds, and a checksum doesn't stop someone from forging a file.
 - No bytes can crash the code that reads a file of either format, prices its patterns or words the answer. The exceptions are a trip of a billion legs, and four billion nodes in a file of the older format. Opening the file and printing, in src/main.stet, are only tested.
@@ -94,8 +143,9 @@ Ordinary fares and times make few such mixes. In a grid of 625 ranks with up to 
 - That the fast search and the merge give the plain ones' patterns, in as few edges, and that the file's graph gives those patterns back.
 - That no worthwhile trip is missed from end to end. Small towns are checked against trying every trip. test/model.py checks what the built program prints against a slow search of the CSV, in cities of up to 4,000 ranks.
 - That dropping beaten choices early changes no trip, ties included, and that it makes the line of rival routes quick.
+- That a usual choice that's open wins its ties, that the order of the closures decides no other, and that a hundred closures take under a tenth of a second. test/model.py checks the built program's answers with closures too.
 - That both formats give the same trips, ties included.
 - That a good CSV or packed file is accepted, and that `pack` ends without crashing.
-- Reading the CSV's rows, reporting each column that's ignored, the columns and marks of an answer, the names that are suggested, and what `ranks` lists.
+- Reading the CSV's rows, reporting each column that's ignored, the columns and marks of an answer, the names that are suggested, the wording of mistakes and of an answer's second line, and what `ranks` lists.
 - That a file which isn't a packed one is refused from its first bytes. It's proved that a signature is checked before a file is held whole, but not whose.
 - That a crash or a failing disk leaves the old packed file or the new one.
