@@ -17,13 +17,14 @@ None.
 11. I'm never sent through a closed rank, or on a closed route.
 12. Closing something that none of my usual choices uses never changes my trips.
 13. A slip in a closure never gets me an answer that leaves it out.
+14. Only my first taxi ever loses its wait, and only if I named its route.
 
 ## Other rules
 - Trips are listed cheapest first, and then quickest. There's no limit on changes.
-- A trip's time includes the wait to fill on every leg, the first too.
+- A trip's time includes the wait to fill on every leg, the first too unless `--leaving-now` names its route. The choices are those that are worth taking by these times, even if they aren't on a normal day.
 - A route runs from one rank to one other. A stop partway is supplied as a route of its own.
 - There's no quota. A question that has an answer is never refused for what it costs.
-- Of trips that tie on all three measures, one is listed. The order of the CSV's rows doesn't decide which, and nor does the order of the closures.
+- Of trips that tie on all three measures, one is listed. The order of the CSV's rows doesn't decide which, and nor does the order of the closures or of `--leaving-now`. Naming a taxi that no listed trip begins with changes nothing.
 - A trip is marked "cheapest", "quickest" or "fewest changes" only if there are others, and none equals it on that measure.
 - A rank's name is matched whatever its case, its invisible characters, its apostrophes (U+0027, U+2018, U+2019 and U+02BC, and the one in ŉ), or the kind and number of spaces around and between its words. Other punctuation tells ranks apart. A name is printed as the CSV first spells it. Part of a name is refused, with up to five suggestions.
 - A file from an older program may have several ranks whose names match in that way. Each is found by its own spelling, and packing again joins them. Any other spelling finds the first that has the same apostrophes, or else the first.
@@ -38,9 +39,11 @@ None.
 - A file that `pack` may not replace is reported ahead of any mistake in the routes. A packed file whose signature or version is damaged has to be removed by hand, and so does a file that can't be read. A link, such as /dev/stdout, is judged by what it leads to. The file is looked at again just before the save, but isn't locked against other programs.
 - `pack` prints its summary after saving, so the new file stays even if that can't be printed. Packing to standard output gives a damaged file, as the summary follows it.
 - A file whose contents make no sense under a correct checksum has been forged, and may be slow or use up memory. In version 2 it's only refused if the nonsense is in a part that the command decodes.
-- A question with closures may search all the routes in the packed file, and not only its graph. It writes nothing, and takes under a tenth of a second in an ordinary city of 4,000 ranks with a hundred closures.
+- A question with closures or `--leaving-now` may search all the routes in the packed file, and not only its graph. It writes nothing, and takes under a tenth of a second in an ordinary city of 4,000 ranks with a hundred closures.
 - In a closure, a name means every rank or route that it matches, even an older file's twins. Routes' names are matched and suggested as ranks' are.
 - Closing something twice is fine, so a notice's row may match only routes that are already closed.
+- `--leaving-now` only means routes from the origin itself, and not from its twin in an older file. A route that leaves from somewhere else is refused under the name that it was supplied with.
+- A route that's both closed and leaving now stays closed, and isn't refused. The usual choices that it rules out are those without its wait.
 - In a notice, a cell with nothing to see is blank, and a row of blank cells is skipped however many it has. A blank heading is a mistake, and so is a notice with no headings, such as an empty file.
-- Only the first refusal is reported. The packed file comes first, then the origin and the destination, `--closed-rank`, `--closed-route`, and each notice from its top.
+- Only the first refusal is reported. The packed file comes first, then the origin and the destination, `--closed-rank`, `--closed-route`, each notice from its top, and each `--leaving-now` in the order given.
 - "Nyanga is closed." comes after every refusal, and is the whole answer even if there's usually no trip. It names the origin if both ends are closed.
