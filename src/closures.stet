@@ -132,7 +132,7 @@ fn Closures.routes_matching(self, filter: Filter) -> List<Bool> fails Slip {
 
   named = matches(@route_keys, filter.name)
   if filter.name is some(typed) and not named.has(true) {
-    fail :unknown_route(typed, @route_names())
+    fail :unknown_route(typed, @city.route_names())
   }
 
   (starts, ends) = (@ranks_named(filter.from), @ranks_named(filter.to))
@@ -142,13 +142,6 @@ fn Closures.routes_matching(self, filter: Filter) -> List<Bool> fails Slip {
 
   if not found.has(true) { fail :matches_no_route }
   found
-}
-
-// One spelling of each, in order of their keys, as ranks are.
-fn Closures.route_names(self) -> List<Name> {
-  var positions = List.filled_by(@route_keys.size, at => at).sorted_by(at => @route_keys[at][..])
-  positions.dedup_by(at => @route_keys[at][..])
-  positions.map(at => @city.routes[at].name)
 }
 
 pub fn Closures.has_rank(self, rank: RankId) -> Bool {

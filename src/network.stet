@@ -135,6 +135,14 @@ pub fn Network.has_route(self, route: Route) -> Bool {
   leaving.any(hop => hop.to == route.to and @routes[hop.start..hop.end].has(route))
 }
 
+// One spelling of each, in order of their keys, as ranks are.
+pub fn Network.route_names(self) -> List<Name> {
+  keys = @routes.map(route => match_key(route.name))
+  var positions = List.filled_by(keys.size, at => at).sorted_by(at => keys[at][..])
+  positions.dedup_by(at => keys[at][..])
+  positions.map(at => @routes[at].name)
+}
+
 // Whether this network is the part of the whole one that lies among some of its ranks. `ids` has
 // the id that each of this one's ranks has there.
 pub spec fn Network.is_part_of(self, whole: Network, ids: [RankId]) -> Bool {
