@@ -24,7 +24,7 @@ None.
 - A trip's time includes the wait to fill on every leg, the first too unless `--leaving-now` names its route. The choices are those that are worth taking by these times, even if they aren't on a normal day.
 - A route runs from one rank to one other. A stop partway is supplied as a route of its own.
 - There's no quota. A question that has an answer is never refused for what it costs.
-- Of trips that tie on all three measures, one is listed. The order of the CSV's rows doesn't decide which, and nor does the order of the closures or of `--leaving-now`. Naming a taxi that no listed trip begins with changes nothing.
+- Of trips that tie on all three measures, one is listed. The order of the CSV's rows doesn't decide which, and nor does the order of the closures or of `--leaving-now`. With nothing closed, naming a taxi that no listed trip begins with changes nothing.
 - A trip is marked "cheapest", "quickest" or "fewest changes" only if there are others, and none equals it on that measure.
 - A rank's name is matched whatever its case, its invisible characters, its apostrophes (U+0027, U+2018, U+2019 and U+02BC, and the one in ŉ), or the kind and number of spaces around and between its words. Other punctuation tells ranks apart. A name is printed as the CSV first spells it. Part of a name is refused, with up to five suggestions.
 - A file from an older program may have several ranks whose names match in that way. Each is found by its own spelling, and packing again joins them. Any other spelling finds the first that has the same apostrophes, or else the first.

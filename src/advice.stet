@@ -1,4 +1,4 @@
-// Answers a rider's question when some ranks and routes are closed.
+// Answers a rider's question when some ranks and routes are closed, or a taxi is about to leave.
 import ./closures { Closures, names_rank }
 import ./detours
 import ./excerpt { Excerpt }
@@ -10,6 +10,9 @@ pub type Advice =
   | closed(RankId)  // the origin or the destination
   | as_usual(Choices)
   | changed(Choices, Loss)
+
+// Whether the excerpt's routes have the waits that its graph was packed for.
+pub type Waits = as_packed | shortened
 
 // How many of the usual choices can't be taken.
 pub data Loss { ruled_out: Size, usual: Size }
@@ -28,8 +31,33 @@ spec fn is_open(legs: [Route], closed: Closures) -> Bool {
   every leg in legs { closed.allows(leg) }
 }
 
+// The choices if nothing is closed.
+fn usual_choices(part: Excerpt, waits: Waits) -> Choices {
+  claim query.all_run(result, part.city, part.origin(), part.destination)
+  claim if waits is :as_packed { result == query.choices(part) }
+
+  // Whatever way I could go with the shorter waits, a listed trip is at least as good.
+  claim if waits is :shortened {
+    every legs: List<Route> {
+      if leads(legs, part.origin(), part.destination)
+          and every leg in legs { part.city.routes.has(leg) } {
+        result.covers(legs)
+      }
+    }
+  }
+
+  // A shorter wait can make a trip worthwhile that the graph lacks. The graph's trips come first,
+  // so that naming a taxi doesn't change how other trips' ties are broken.
+  var found = query.choices(part)
+  if waits is :shortened {
+    found.offer_all(detours.choices(part.city, part.origin(), part.destination))
+  }
+
+  found
+}
+
 // Only the excerpt's routes are tried, so it should have the whole city.
-pub fn around(part: Excerpt, closed: Closures) -> Advice {
+pub fn around(part: Excerpt, closed: Closures, waits: Waits) -> Advice {
   proved require closed.city == part.city
   claim result.is_for(part)
   claim never panics except [trips.sum_overflowed]
@@ -48,11 +76,11 @@ pub fn around(part: Excerpt, closed: Closures) -> Advice {
   // Otherwise, the answer is the usual one just if all of that is still open.
   claim match result {
     :closed(_) => true
-    :as_usual(found) => found == query.choices(part)
-    :changed(_, loss) => loss.usual == query.choices(part).trips.size
+    :as_usual(found) => found == usual_choices(part, waits)
+    :changed(_, loss) => loss.usual == usual_choices(part, waits).trips.size
       and 0 < loss.ruled_out
       and loss.usual - loss.ruled_out
-        == query.choices(part).trips.count(trip => is_open(trip.legs, closed))
+        == usual_choices(part, waits).trips.count(trip => is_open(trip.legs, closed))
   }
 
   // If it isn't, then whatever way I could go on what's open, a listed trip is at least as good.
@@ -68,7 +96,7 @@ pub fn around(part: Excerpt, closed: Closures) -> Advice {
   if closed.has_rank(origin) { return :closed(origin) }
   if closed.has_rank(destination) { return :closed(destination) }
 
-  usual = query.choices(part)
+  usual = usual_choices(part, waits)
   open = closed.open_network()
   var found = still_open(usual, open, proof_only(closed))
   loss = Loss { ruled_out: usual.trips.size - found.trips.size, usual: usual.trips.size }
@@ -80,13 +108,13 @@ pub fn around(part: Excerpt, closed: Closures) -> Advice {
 }
 
 // Closing something that none of my usual choices uses never changes my trips.
-pub proof fn other_closures_change_nothing(part: Excerpt, closed: Closures) {
+pub proof fn other_closures_change_nothing(part: Excerpt, closed: Closures, waits: Waits) {
   require closed.city == part.city and part.origin() != part.destination
-  claim if query.choices(part) returns usual and around(part, closed) returns found {
+  claim if usual_choices(part, waits) returns usual and around(part, closed, waits) returns found {
     if every trip in usual.trips { is_open(trip.legs, closed) } { found.trips() == usual.trips }
   }
 
-  if query.choices(part) returns usual
+  if usual_choices(part, waits) returns usual
       and usual.trips.first() is some(trip)
       and is_open(trip.legs, closed) {
     prove closed.allows(trip.legs[0]) and closed.allows(trip.legs[trip.legs.size - 1])

@@ -1,5 +1,6 @@
 import random
 import ./closures { Closure, Filter }
+import ./departures
 import ./model
 import ./network { Name, Route }
 import ./packed
@@ -37,10 +38,11 @@ fn closures_in(city: Network, edit rng: random.Rng) -> List<Closure> {
   given
 }
 
-fn advice_for(part: Excerpt, given: [Closure]) -> Advice {
+fn advice_for(as_packed: Excerpt, given: [Closure], leaving: [Text] = []) -> Advice {
+  part = departures.without_waits(as_packed, leaving)
   var closed = Closures.new(part.city)
   for closure in given { closed.add(closure) }
-  around(part, closed)
+  around(part, closed, if leaving.is_empty() { :as_packed } else { :shortened })
 }
 
 fn check_question(part: Excerpt, given: [Closure]) {
@@ -107,6 +109,7 @@ test "a usual choice stays, though a search would break its tie the other way" {
   usual = query.choices(part).trips.filter(trip => trip.legs.size == 3)
   expect not detours.choices(city, 0, 5).trips.has(usual[0])
   expect advice_for(part, [:routes(Filter { from: "Rank 0", to: "Rank 5" })]).trips() == usual
+  expect advice_for(part, [], ["T"]).trips().has(usual[0])
 }
 
 test "a forged file is refused, or gives trips by its own open routes" (
@@ -122,4 +125,77 @@ test "a forged file is refused, or gives trips by its own open routes" (
   for trip in advice_for(part, given).trips() {
     expect trip.legs.all(leg => part.city.routes.has(leg) and is_open(leg, part.city, given))
   }
+}
+
+// Its routes share three names, so a later leg often has the name of a taxi that's leaving.
+fn with_shared_names(town: Network) -> Network {
+  routes = List.filled_by(town.routes.size, at => Route { ..town.routes[at], name: "T{at % 3}" })
+  Network.new(town.ranks, routes)
+}
+
+fn legs_of(found: Advice) -> Set<List<Route>> { Set.of(found.trips().map(trip => trip.legs)) }
+
+fn check_leaving(part: Excerpt, given: [Closure], leaving: [Text]) {
+  found = advice_for(part, given, leaving)
+  expect found == advice_for(part, given, leaving.reversed() + leaving)
+
+  open = part.city.routes.filter(route => is_open(route, part.city, given))
+  unbeaten = model.unbeaten_trips(open, part.origin(), part.destination, leaving)
+  expect legs_of(found).all(legs => unbeaten.has(legs))
+  expect found.trips().map(trip => model.measures_of(trip.legs)).sorted()
+    == Set.of(unbeaten.map(legs => model.measures_of(legs))).keys().sorted()
+  if found is :closed(_) { return }
+
+  usual = legs_of(advice_for(part, [], leaving))
+  left = usual.filter(legs => legs.all(leg => is_open(leg, part.city, given)))
+  expect left.all(legs => legs_of(found).has(legs))
+  if left.size == usual.size {
+    expect found == advice_for(part, [], leaving)
+  } else {
+    expect found is :changed(_, loss)
+      and loss == Loss { ruled_out: usual.size - left.size, usual: usual.size }
+  }
+}
+
+test "with taxis leaving, a town's trips are the best by the times that are shown" (
+  drawn: FewRoutes,
+  seed: u64,
+) {
+  city = with_shared_names(town_of(drawn))
+  leaving: List<Text> = each(["T0"], ["T1", "T2"])
+  var rng = random.new(seed)
+  (file, old_file) = (file_of(city), v1_file_of(city))
+  for to in city.ranks[1..] {
+    part = packed.excerpt_in(file, city.ranks[0], to, :whole_city)
+    old_part = walk_v1.excerpt_in(old_file, city.ranks[0], to)
+    for given in [[], closures_in(city, edit rng)] {
+      check_leaving(part, given, leaving)
+      expect advice_for(old_part, given, leaving) == advice_for(part, given, leaving)
+    }
+  }
+}
+
+test "naming a taxi that no listed trip begins with changes nothing, even where trips tie" (
+  drawn: FewRoutes,
+) {
+  town = town_of(drawn)
+  part = packed.excerpt_in(file_of(town), "Rank 0", "Rank 5", :whole_city)
+  for route in town.routes {
+    listed = legs_of(advice_for(part, [], [route.name]))
+    if listed.any(legs => legs[0].name == route.name) { continue }
+
+    expect listed == legs_of(advice_for(part, []))
+  }
+}
+
+test "a taxi that's leaving brings out a trip that the graph doesn't have" {
+  city = samples.network_of(3, [
+    Route { ..samples.route(0, 1, 4, 4), name: "Slow to fill", wait_minutes: 25 },
+    samples.route(1, 2, 6, 4),
+    samples.route(0, 2, 10, 10),
+  ])
+  part = packed.excerpt_in(file_of(city), "Rank 0", "Rank 2", :whole_city)
+  expect part.nodes.all(node => node.rank != 1)
+  expect advice_for(part, [], ["Slow to fill"]).trips().map(trip => trip.minutes).sorted()
+    == [8, 10]
 }

@@ -184,7 +184,7 @@ fn ask_around(path: Path, from: Str, to: Str, given: Closed) -> u8 {
 
   // All that's printed is the advice for the rider's two ranks, around all that the options name.
   claim before Console.print(text) {
-    any advice.around(part, closed) returned found {
+    any advice.around(part, closed, _) returned found {
       part.joins(from, to)
         and part.origin() != part.destination
         and given.are_in(closed)
@@ -202,7 +202,7 @@ fn ask_around(path: Path, from: Str, to: Str, given: Closed) -> u8 {
   part = Source.open(path).excerpt(from, to, :whole_city)
   check_ends_differ(part)
   closed = closures_in(part.city, given)
-  found = advice.around(part, closed)
+  found = advice.around(part, closed, :as_packed)
   Console.print(report.advice(part, found))
   if found.trips().is_empty() { exit_no_trip } else { 0 }
 }

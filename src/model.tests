@@ -25,9 +25,19 @@ fn all_trips(routes: [Route], from: RankId, to: RankId, visited: [RankId]) -> Li
 
 fn beats(a: Measures, b: Measures) -> Bool { a != b and a.0 <= b.0 and a.1 <= b.1 and a.2 <= b.2 }
 
-// The trips that no other beats, including all of those that tie.
-pub fn unbeaten_trips(routes: [Route], from: RankId, to: RankId) -> List<List<Route>> {
-  trips = all_trips(routes, from, to, [])
+// The trips that no other beats, including all of those that tie. The first taxi has no wait if its
+// route's name is in `leaving`.
+pub fn unbeaten_trips(
+  routes: [Route],
+  from: RankId,
+  to: RankId,
+  leaving: [Text] = [],
+) -> List<List<Route>> {
+  var trips = all_trips(routes, from, to, [])
+  for edit trip in trips {
+    if trip.size > 0 and leaving.has(trip[0].name) { trip[0].wait_minutes = 0 }
+  }
+
   rivals = Set.of(trips.map(trip => measures_of(trip)))
   trips.filter(trip => not rivals.any(rival => beats(rival, measures_of(trip))))
 }
