@@ -5,6 +5,7 @@ import system
 import ./advice
 import ./closures { Closures, Filter, Slip }
 import ./contents
+import ./departures { LeavesElsewhere }
 import ./excerpt { Excerpt, Scope }
 import ./format
 import ./merge
@@ -24,22 +25,24 @@ type Command =
   // save the transfer patterns of a CSV of routes
   | pack(routes: cli.File, packed: cli.File)
   // list the trips between two ranks that are worth taking
-  | ask(packed: cli.File, from: Text, to: Text, Closed)
+  | ask(packed: cli.File, from: Text, to: Text, Conditions)
   // list the names of the ranks
   | ranks(packed: cli.File)
 
-data Closed {
+data Conditions {
   ranks: List<Text>,        // don't start, end or change at this rank
   routes: List<Text>,       // don't take any route of this name
   notices: List<cli.File>,  // close what this CSV notice lists
+  leaving: List<Text>,      // don't count the wait if the first taxi is on this route
 }
 
 Command is cli.Cli
 
-Closed is cli.Cli {
+Conditions is cli.Cli {
   ranks as "--closed-rank NAME"
   routes as "--closed-route NAME"
   notices as "--closures FILE"
+  leaving as "--leaving-now ROUTE"
 }
 
 // Why a command couldn't be carried out, in words for the person who ran it.
@@ -179,15 +182,19 @@ fn check_ends_differ(part: Excerpt) {
   }
 }
 
-fn ask_around(path: Path, from: Str, to: Str, given: Closed) -> u8 {
+fn ask_around(path: Path, from: Str, to: Str, given: Conditions) -> u8 {
   claim never uses files except [files.read]
 
   // All that's printed is the advice for the rider's two ranks, around all that the options name.
+  // Its routes are the file's, but for the waits of the taxis that are leaving.
   claim before Console.print(text) {
-    any advice.around(part, closed, _) returned found {
+    any advice.around(part, closed, waits) returned found {
       part.joins(from, to)
         and part.origin() != part.destination
         and given.are_in(closed)
+        and departures.all_leave(part, given.leaving)
+        and (waits is :shortened) == (given.leaving.size > 0)
+        and (any Source.excerpt returned whole { departures.is_now(part, whole, given.leaving) })
         and text == report.advice(part, found)
     }
   }
@@ -199,15 +206,17 @@ fn ask_around(path: Path, from: Str, to: Str, given: Closed) -> u8 {
     }
   }
 
-  part = Source.open(path).excerpt(from, to, :whole_city)
+  part = departures.without_waits(Source.open(path).excerpt(from, to, :whole_city), given.leaving)
   check_ends_differ(part)
   closed = closures_in(part.city, given)
-  found = advice.around(part, closed, :as_packed)
+  departures.check(part, given.leaving)
+  found =
+    advice.around(part, closed, if given.leaving.is_empty() { :as_packed } else { :shortened })
   Console.print(report.advice(part, found))
   if found.trips().is_empty() { exit_no_trip } else { 0 }
 }
 
-fn closures_in(city: Network, given: Closed) -> Closures {
+fn closures_in(city: Network, given: Conditions) -> Closures {
   claim if succeeds { result.city == city and given.are_in(result) }
 
   // No notice is passed over, and a mistake in one stops the question.
@@ -243,7 +252,7 @@ fn closures_in(city: Network, given: Closed) -> Closures {
   closed
 }
 
-spec fn Closed.are_in(self, closed: Closures) -> Bool {
+spec fn Conditions.are_in(self, closed: Closures) -> Bool {
   (every name in @ranks { closed.given.has(:rank(name)) })
     and every name in @routes { closed.given.has(:routes(Filter { name })) }
 }
@@ -254,8 +263,8 @@ fn read_notice(path: Path, edit closed: Closures) {
   }
 }
 
-fn Closed.is_empty(self) -> Bool {
-  @ranks.is_empty() and @routes.is_empty() and @notices.is_empty()
+fn Conditions.is_empty(self) -> Bool {
+  @ranks.is_empty() and @routes.is_empty() and @notices.is_empty() and @leaving.is_empty()
 }
 
 fn list_ranks(path: Path) {
@@ -272,16 +281,16 @@ fn run(command: Command) -> u8 {
   claim before io.File.read_all(_, _) { format.check_signature returned _ }
   claim before io.Reader.read_all(_, _) { format.check_signature returned _ }
 
-  // A question with any closure is never answered as if it had none.
-  claim if command is :ask(_, _, _, closed)
-      and closed.ranks.size + closed.routes.size + closed.notices.size > 0 {
+  // A question with any closure, or any taxi that's leaving, is never answered as if it had none.
+  claim if command is :ask(_, _, _, given)
+      and given.ranks.size + given.routes.size + given.notices.size + given.leaving.size > 0 {
     ask never called
   }
 
   match command {
     :pack(routes, output) => pack(routes.path(), output.path())
-    :ask(file, from, to, closed) if closed.is_empty() => return ask(file.path(), from, to)
-    :ask(file, from, to, closed) => return ask_around(file.path(), from, to, closed)
+    :ask(file, from, to, given) if given.is_empty() => return ask(file.path(), from, to)
+    :ask(file, from, to, given) => return ask_around(file.path(), from, to, given)
     :ranks(file) => list_ranks(file.path())
   }
 
@@ -295,6 +304,7 @@ fn main() -> u8 {
       Refusal(refusal) => refusal.message
       UnknownRank(unknown) => report.unknown_rank(unknown.ranks, unknown.name)
       Slip(slip) => report.slip(slip)
+      LeavesElsewhere(named) => report.leaves_elsewhere(named)
       route_list.BadLine(line) => "{line}"
       format.Unreadable(reason) => "can't use that file: {reason.message}"
       io.Error(e) => "{e}"

@@ -2,6 +2,7 @@
 import unicode
 import ./advice { Advice, Loss }
 import ./closures { Slip }
+import ./departures { LeavesElsewhere }
 import ./excerpt { Excerpt }
 import ./graph { Graph }
 import ./network { Name, Network, Rand, RankId, Route }
@@ -45,6 +46,10 @@ pub fn slip(found: Slip) -> Text {
     :unknown_route(name, routes) => unknown("route", routes, name)
     :matches_no_route => "no route matches this row"
   }
+}
+
+pub fn leaves_elsewhere(named: LeavesElsewhere) -> Text {
+  "route {named.route} doesn't leave from {named.origin}"
 }
 
 pub fn bad_notice(bad: notice.BadLine) -> Text {
