@@ -98,6 +98,9 @@ for last in 29 18; do
     echo "  P0 to P$last  Skip  R0.01  0 min"
   } | diff - out
 
+  # A taxi that's leaving sends a question to all the routes, and these have no waits to lose.
+  timeout 1 "$PROGRAM" ask rivals.taxis P0 P$last --leaving-now Free | diff out -
+
   # Closures send a question to all the routes, but it only tries the mixes that it needs.
   timeout 1 "$PROGRAM" ask rivals.taxis P0 P3 --closed-route Skip > out
   grep -qx 'P0 to P3: 8 choices' out

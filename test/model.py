@@ -48,11 +48,14 @@ def trade_off(total):
     return cents, total - cents + rng.randrange(3)
 
 
-def unbeaten_from(origin, routes):
-    """For each rank, the (cents, minutes, taxis) of the trips that no other beats, in order."""
+def unbeaten_from(origin, routes, full=()):
+    """For each rank, the (cents, minutes, taxis) of the trips that no other beats, in order.
+
+    The first taxi has no wait if its route's name is in `full`.
+    """
     leaving = defaultdict(list)
-    for start, end, _, cents, ride, wait in routes:
-        leaving[start].append((end, cents, ride + wait))
+    for start, end, name, cents, ride, wait in routes:
+        leaving[start].append((end, name, cents, ride, wait))
 
     best, waiting = defaultdict(list), [(0, 0, 0, origin)]
     while waiting:
@@ -60,20 +63,24 @@ def unbeaten_from(origin, routes):
         if any(m <= minutes and t <= taxis for _, m, t in best[rank]):
             continue
         best[rank].append((cents, minutes, taxis))
-        for end, fare, time in leaving[rank]:
+        for end, name, fare, ride, wait in leaving[rank]:
+            time = ride if taxis == 0 and name in full else ride + wait
             heapq.heappush(waiting, (cents + fare, minutes + time, taxis + 1, end))
     return best
 
 
-def measures_of(paragraph, origin, destination, supplied):
+def measures_of(paragraph, origin, destination, supplied, full):
     """Checks one printed trip against the routes, and returns its measures and its marks."""
     headline, *lines = paragraph.split("\n")
     fare, minutes, changes, marks = HEADLINE.fullmatch(headline).groups()
     at, cents, time = origin, 0, 0
-    for line in lines:
+    for before, line in enumerate(lines):
         start, end, name, price, ride, wait = LEG.fullmatch(line).groups()
         leg = (start, end, name, cents_in(price), int(ride), int(wait or 0))
-        assert start == at and leg in supplied, line
+        if before == 0 and name in full:
+            assert start == at and wait is None and any(leg[:5] == route[:5] for route in supplied), line
+        else:
+            assert start == at and leg in supplied, line
         at, cents, time = end, cents + leg[3], time + leg[4] + leg[5]
 
     count = 0 if changes == "direct" else int(changes.split()[0].replace(",", ""))
@@ -85,11 +92,16 @@ def ask(*arguments):
     return subprocess.run([PROGRAM, "ask", "city.taxis", *arguments], capture_output=True, text=True)
 
 
-def check_answer(origin, destination, expected, supplied, options=()):
-    asked = ask(origin, destination, *options)
+def leaving_now(names):
+    return [f"--leaving-now={name}" for name in names]
+
+
+def check_answer(origin, destination, expected, supplied, options=(), full=()):
+    asked = ask(origin, destination, *options, *leaving_now(full))
     assert (asked.returncode, asked.stderr) == (0 if expected else 1, ""), asked
 
-    trips = [measures_of(each, origin, destination, supplied) for each in asked.stdout.strip().split("\n\n")[1:]]
+    paragraphs = asked.stdout.strip().split("\n\n")[1:]
+    trips = [measures_of(each, origin, destination, supplied, full) for each in paragraphs]
     assert [measures for measures, _ in trips] == expected, (asked.stdout, expected)
     for measures, marks in trips:
         others = [each for each in expected if each != measures]
@@ -109,9 +121,9 @@ def processor_seconds():
     return usage.ru_utime + usage.ru_stime
 
 
-def check_closures(origin, destination, routes, count):
+def check_closures(origin, destination, routes, count, full=()):
     """Closes this many things, one of them perhaps on a usual trip. Returns the question's seconds."""
-    usual = ask(origin, destination).stdout
+    usual = ask(origin, destination, *leaving_now(full)).stdout
     usual_trips = legs_of_each_trip(usual)
     legs = [route[:3] for route in rng.sample(routes, count)]
     if usual_trips and rng.random() < 0.8:
@@ -137,9 +149,9 @@ def check_closures(origin, destination, routes, count):
         return not (leg[0] in ranks or leg[1] in ranks or leg[2] in names or leg[:3] in one_way)
 
     still_open = [route for route in routes if is_open(route)]
-    expected = unbeaten_from(origin, still_open)[destination]
+    expected = unbeaten_from(origin, still_open, full)[destination]
     before = processor_seconds()
-    answer = check_answer(origin, destination, expected, set(still_open), options)
+    answer = check_answer(origin, destination, expected, set(still_open), options, full)
     seconds = processor_seconds() - before
 
     left = [trip for trip in usual_trips if all(map(is_open, trip))]
@@ -178,6 +190,25 @@ def check_closures_in(routes, count):
     return statistics.median(check_closures(*rng.sample(ranks, 2), routes, count) for _ in range(15))
 
 
+def check_leaving_in(routes, count):
+    """Names a few taxis, alone and with this many closures. Returns a typical question's seconds."""
+    pack(routes)
+    ranks = sorted({route[0] for route in routes})
+    seconds = []
+    for _ in range(15):
+        origin, destination = rng.sample(ranks, 2)
+        full = rng.choices([route[2] for route in routes if route[0] == origin], k=rng.randint(1, 3))
+        expected = unbeaten_from(origin, routes, full)[destination]
+        check_answer(origin, destination, expected, set(routes), full=full)
+        seconds.append(check_closures(origin, destination, routes, count, full))
+    return statistics.median(seconds)
+
+
+def with_waits(routes, limit):
+    """Gives the routes waits below the limit, and only 20 names, so that later legs share them."""
+    return [(a, b, f"T{rng.randrange(20)}", cents, ride, rng.randrange(limit)) for a, b, _, cents, ride, _ in routes]
+
+
 rng = random.Random(1)
 check_city(region(4000), 8)
 
@@ -198,3 +229,10 @@ assert seconds < 0.1, f"a question with closures took {seconds:.3f} s"
 check_closures_in(grid(25, lambda: (rng.randrange(2), rng.randrange(2))), 10)
 check_closures_in(grid(7, lambda: trade_off(200)), 10)
 check_closures_in(grid(12, lambda: (rng.randrange(1 << 32), rng.randrange(1 << 32))), 10)
+
+# With taxis that are leaving: in an ordinary city, and then ties and the largest amounts.
+seconds = check_leaving_in(region(4000), 100)
+assert seconds < 0.1, f"a question with --leaving-now took {seconds:.3f} s"
+
+check_leaving_in(with_waits(grid(15, lambda: (rng.randrange(2), rng.randrange(2))), 4), 3)
+check_leaving_in(with_waits(grid(12, lambda: (rng.randrange(1 << 32), rng.randrange(1 << 32))), 1 << 32), 3)

@@ -41,6 +41,13 @@ for file in "$old" cape-town.taxis; do
   cat today.csv | "$PROGRAM" ask "$file" Delft Wynberg --closures /dev/stdin --closures today.csv |
     diff out -
 done
+
+# And so it is with a taxi that's leaving.
+"$PROGRAM" ask cape-town.taxis Khayelitsha Wynberg --leaving-now T4 > out
+grep -qx 'R26.00, 50 min, direct (quickest, fewest changes)' out
+for file in "$old" cape-town.taxis; do
+  cat "$file" | "$PROGRAM" ask /dev/stdin Khayelitsha Wynberg --leaving-now T4 | diff out -
+done
 [ "$(echo $(ls))" = "cape-town.taxis out today.csv" ]
 
 # Something else is refused from its first bytes, so what's writing it is cut off.
