@@ -1,10 +1,11 @@
 // Answers a rider's question when some ranks and routes are closed, or a taxi is about to leave.
 import ./closures { Closures, names_rank }
+import ./departures
 import ./detours
 import ./excerpt { Excerpt }
 import ./network { Network, RankId, Route }
 import ./query
-import ./trips { Choices, Trip, leads }
+import ./trips { Choices, Trip, fare_of, leads, time_of }
 
 pub type Advice =
   | closed(RankId)  // the origin or the destination
@@ -29,6 +30,12 @@ pub spec fn Advice.is_for(self, part: Excerpt) -> Bool {
 
 spec fn is_open(legs: [Route], closed: Closures) -> Bool {
   every leg in legs { closed.allows(leg) }
+}
+
+spec fn covers_open(found: Choices, part: Excerpt, closed: Closures) -> Bool {
+  every legs: List<Route> {
+    if leads(legs, part.origin(), part.destination) and is_open(legs, closed) { found.covers(legs) }
+  }
 }
 
 // The choices if nothing is closed.
@@ -83,14 +90,10 @@ pub fn around(part: Excerpt, closed: Closures, waits: Waits) -> Advice {
         == usual_choices(part, waits).trips.count(trip => is_open(trip.legs, closed))
   }
 
-  // If it isn't, then whatever way I could go on what's open, a listed trip is at least as good.
-  claim if result is :changed(found, _) {
-    every legs: List<Route> {
-      if leads(legs, part.origin(), part.destination) and is_open(legs, closed) {
-        found.covers(legs)
-      }
-    }
-  }
+  // If it isn't, or a wait is shortened, then whatever way I could go on what's open, a listed trip
+  // is at least as good.
+  claim if result is :changed(found, _) { covers_open(found, part, closed) }
+  claim if result is :as_usual(found) and waits is :shortened { covers_open(found, part, closed) }
 
   (origin, destination) = (part.origin(), part.destination)
   if closed.has_rank(origin) { return :closed(origin) }
@@ -119,6 +122,53 @@ pub proof fn other_closures_change_nothing(part: Excerpt, closed: Closures, wait
       and is_open(trip.legs, closed) {
     prove closed.allows(trip.legs[0]) and closed.allows(trip.legs[trip.legs.size - 1])
   }
+}
+
+// Only my first taxi ever loses its wait, and it does just if I named its route.
+pub proof fn only_the_first_wait_is_lost(
+  packed: Excerpt,
+  leaving: [Text],
+  part: Excerpt,
+  closed: Closures,
+  trip: Trip,
+  at: Size,
+) {
+  require departures.is_now(part, packed, leaving) and closed.city == part.city
+  require at < trip.legs.size
+  claim if around(part, closed, :shortened) returns found and found.trips().has(trip) {
+    any route in packed.city.routes {
+      if at == 0 and any name in leaving { network.means(name, route.name) } {
+        trip.legs[at] == Route { ..route, wait_minutes: 0 }
+      } else {
+        trip.legs[at] == route
+      }
+    }
+  }
+
+  if around(part, closed, :shortened) returns found and found.trips().has(trip) {
+    match found {
+      :closed(_) => {}
+      :as_usual(choices) | :changed(choices, _) => {
+        if at > 0 { never_comes_back(choices, part, closed, trip, at) }
+      }
+    }
+
+    prove (trip.legs[at].from == packed.origin()) == (at == 0)
+    prove part.city.routes.has(trip.legs[at])
+  }
+}
+
+// If a listed trip came back to the origin, one that's as good as the rest of it would beat it.
+proof fn never_comes_back(found: Choices, part: Excerpt, closed: Closures, trip: Trip, at: Size) {
+  require covers_open(found, part, closed) and found.trips.has(trip) and 0 < at < trip.legs.size
+  require trip.destination == part.destination and is_open(trip.legs, closed)
+  claim trip.legs[at].from != part.origin()
+
+  rest = trip.legs[at..]
+  prove trip.legs == trip.legs[..at] + rest
+  prove fare_of(rest) <= trip.cents and time_of(rest) <= trip.minutes
+  prove not found.covers(rest)
+  prove leads(rest, trip.legs[at].from, part.destination) and is_open(rest, closed)
 }
 
 fn still_open(usual: Choices, open: Network, closed: ProofOnly<Closures>) -> Choices {

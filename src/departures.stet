@@ -53,6 +53,7 @@ pub spec fn all_leave(part: Excerpt, names: [Text]) -> Bool {
 
 pub fn check(part: Excerpt, names: [Text]) {
   claim succeeds == all_leave(part, names)
+  claim never panics
 
   for name in names {
     key = match_key(name)
