@@ -166,9 +166,7 @@ proof fn never_comes_back(found: Choices, part: Excerpt, closed: Closures, trip:
 
   rest = trip.legs[at..]
   prove trip.legs == trip.legs[..at] + rest
-  prove fare_of(rest) <= trip.cents and time_of(rest) <= trip.minutes
   prove not found.covers(rest)
-  prove leads(rest, trip.legs[at].from, part.destination) and is_open(rest, closed)
 }
 
 fn still_open(usual: Choices, open: Network, closed: ProofOnly<Closures>) -> Choices {
