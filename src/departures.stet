@@ -55,11 +55,13 @@ pub fn check(part: Excerpt, names: [Text]) {
   claim succeeds == all_leave(part, names)
   claim never panics
 
+  if names.is_empty() { return }
+
+  from_origin = part.city.routes.filter(route => route.from == part.origin())
+  keys = from_origin.map(route => match_key(route.name))
   for name in names {
     key = match_key(name)
-    if part.city.routes.any(route => route.from == part.origin() and match_key(route.name) == key) {
-      continue
-    }
+    if keys.has(key) { continue }
 
     known = part.city.route_names()
     route =
