@@ -26,6 +26,25 @@
 
 The exit code is 0 on success, 1 if no trip joins the two ranks or one of them is closed, and 2 for a bad argument or file. It's 101 if the output can't be written, 141 if its pipe is closed, and 102 if memory runs out.
 
+## When a taxi is about to leave
+If you can see that a taxi is full but for your seat, name its route with `--leaving-now ROUTE`. A trip that begins with it has no wait on its first leg.
+
+    $ tmp/taxis ask tmp/cape-town.taxis Khayelitsha Wynberg --leaving-now T4
+    Khayelitsha to Wynberg: 2 choices
+
+    R25.50, 65 min, 1 change (cheapest)
+      Khayelitsha to Nyanga  T5   R12.50  15 min + 5 to fill
+      Nyanga to Wynberg      T10  R13.00  30 min + 15 to fill
+
+    R26.00, 50 min, direct (quickest, fewest changes)
+      Khayelitsha to Wynberg  T4  R26.00  50 min
+
+The choices, their order and their marks go by the times that are shown. So a trip may appear that usually isn't worth taking, or drop out, as the one by Mitchells Plain does here. Every later leg keeps its wait, even on a route of the same name, and fares don't change.
+
+The option may be repeated. A name is matched as for `--closed-route`, and means every route of that name that leaves from your origin. An unknown name, or a route that doesn't leave from there, gives exit 2 and no answer.
+
+It may be mixed with closures. The usual choices are then those listed with the same `--leaving-now` and no closures.
+
 ## When ranks and routes are closed
 Tell `ask` what's closed, and it lists the trips that are worth taking on the rest. The packed file that you have will do.
 
@@ -82,6 +101,8 @@ Case and apostrophes don't matter in a rank's name, so `Mitchell's Plain` and `m
 
 With closures, a question keeps all of the file's routes, and src/closures.stet picks out the open ones. If a usual choice is ruled out, src/advice.stet has src/detours.stet search those, steered by src/bounds.stet.
 
+With `--leaving-now`, a question keeps all the routes too, and src/departures.stet takes the wait off the named ones from the origin. The graph was packed for the usual waits, so src/advice.stet adds what the same search finds.
+
 Files from before this format still open, by src/packed_v1.stet. Pack them again to get the quicker queries.
 
 These are on four cores of a server. The first two are the made-up cities of test/large.sh, and the last is bench/region.py's, which bench/load.py times. The file grows roughly with the square of the number of ranks. About 0.6 ms of a query is the program starting.
@@ -92,7 +113,7 @@ These are on four cores of a server. The first two are the made-up cities of tes
 | 3,000 | 12,498 | 22,613,741 | 2.0 MB | 0.3 s, in 29 MB | 1.0 ms, in 3 MB |
 | 4,000 | 21,638 | 60,130,552 | 5.9 MB | 1.2 s, in 65 MB | 1.4 ms, in 3 MB |
 
-With a hundred closures, a question in the last city takes about 22 ms, or 30 ms from a file of the older format.
+With a hundred closures, a question in the last city takes about 22 ms, or 30 ms from a file of the older format. With `--leaving-now` it takes about 10 ms, and adding that to closures costs about 2 ms.
 
 ## What can be slow
 A pattern has only ranks, so a question tries the rival routes along it again. It's never refused for what that costs. Take a line of ranks where step i has one route of 2^i cents and no minutes, and one that's the reverse, so that no mix of them beats another. If ranks that are farther apart also have a route of 1 cent, there are two choices, and they take about 0.01 s with 19 ranks or 30. These valid lists can still be slow:
@@ -102,6 +123,8 @@ A pattern has only ranks, so a question tries the rival routes along it again. I
 Ordinary fares and times make few such mixes. In a grid of 625 ranks with up to three rivals for each step, the 513 choices from corner to corner take about 0.3 s.
 
 **With closures,** a question first works out its usual answer, so it can be slow in the same ways. So can its search, if closing a shortcut leaves very many mixes unbeaten. In a plain grid of 4,000 ranks, it typically takes 35 ms, but the 345 choices from corner to corner take about 0.35 s. At 4,000 ranks, each closure takes up to 0.2 ms to match.
+
+**With `--leaving-now`,** a question always runs that search, and runs it again if a closure rules out a usual choice. In the grid it typically takes 20 ms, but corner to corner takes about a fifth longer than with closures, or nearly twice as long with both. A trip of 3,999 legs takes about 0.15 s.
 
 **A file that's forged on purpose can be slow, or use up memory.** One of 11 KB can take 1.8 GB before its checksum is known, and one of 300 KB can take 11 s.
 
@@ -127,10 +150,16 @@ Ordinary fares and times make few such mixes. In a grid of 625 ranks with up to 
 **With closures,** all that's under "What a rider reads" holds too, and so do these:
 - No trip uses a rank or a route that a closure names. Every `--closed-rank` and `--closed-route` counts, and no answer is given if one matches nothing. Every notice is read, and none may fail. Turning a notice's rows into closures is only tested.
 - The answer says that a rank is closed just if the origin or the destination is, and names the origin if both are.
-- Otherwise, it's the graph's usual answer if every trip in that is open. So closing something that none of those uses never changes the trips. That the graph gives the same answer when all the routes are kept is only tested.
+- Otherwise, without `--leaving-now`, it's the graph's usual answer if every trip in that is open. So closing something that none of those uses never changes the trips. That the graph gives the same answer when all the routes are kept is only tested.
 - If a usual choice is ruled out, the two numbers for the second line are right. Then, however a rider could go on the open routes that were read, a listed trip is at least as good. If none is ruled out, that rests on the usual answer missing no trip, as above.
 - When all the routes are asked for, a file of the current format gives all that were packed. That `ask` asks for them is only tested.
 - No file is written. The search can't crash, short of a trip of a billion legs. That it ends is only tested, and so is that reading and matching closures can't crash.
+
+**With `--leaving-now`,** all of that holds too, by the times that are shown:
+- Each leg is a route that was read, with its own fare and times, except that the first has no wait just if its route was named.
+- However a rider could go on the open routes that were read, a listed trip is at least as good. This doesn't rest on the graph.
+- With closures, the usual choices are those for the same taxis leaving. The answer is just those if they're all open.
+- No answer is given unless every name is that of a route from the origin, and the check of the names passes if they all are. Which refusal is given is only tested.
 
 **Damage:**
 - No trips or ranks come from a file until it has been read to its end, and its checksum is right. In the current format, no file passes with one byte changed. If that byte is its version, it goes to the other format's reader, and its refusal there is only tested. Greater damage is left to CRC-32's odds, and a checksum doesn't stop someone from forging a file.
@@ -144,6 +173,7 @@ Ordinary fares and times make few such mixes. In a grid of 625 ranks with up to 
 - That no worthwhile trip is missed from end to end. Small towns are checked against trying every trip. test/model.py checks what the built program prints against a slow search of the CSV, in cities of up to 4,000 ranks.
 - That dropping beaten choices early changes no trip, ties included, and that it makes the line of rival routes quick.
 - That a usual choice that's open wins its ties, that the order of the closures decides no other, and that a hundred closures take under a tenth of a second. test/model.py checks the built program's answers with closures too.
+- That `--leaving-now` takes under a tenth of a second, and that naming a taxi that's of no use changes no tie. Its answers are checked against trying every trip in small towns, and by test/model.py.
 - That both formats give the same trips, ties included.
 - That a good CSV or packed file is accepted, and that `pack` ends without crashing.
 - Reading the CSV's rows, reporting each column that's ignored, the columns and marks of an answer, the names that are suggested, the wording of mistakes and of an answer's second line, and what `ranks` lists.
