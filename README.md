@@ -147,19 +147,25 @@ Ordinary fares and times make few such mixes. In a grid of 625 ranks with up to 
 - In the fast search, a word holds a fare and a time exactly, and adding a ride adds both exactly. A round gives up just when one of its trips doesn't fit. A rank's front takes and drops just the costs that it should. Which rides it tries, and the tree that it makes, are only tested.
 - However a rider could go along the patterns that a query is handed, a listed trip is at least as good.
 
-**With closures,** all that's under "What a rider reads" holds too, and so do these:
-- No trip uses a rank or a route that a closure names. Every `--closed-rank` and `--closed-route` counts, and no answer is given if one matches nothing. Every notice is read, and none may fail. Turning a notice's rows into closures is only tested.
-- The answer says that a rank is closed just if the origin or the destination is, and names the origin if both are.
-- Otherwise, without `--leaving-now`, it's the graph's usual answer if every trip in that is open. So closing something that none of those uses never changes the trips. That the graph gives the same answer when all the routes are kept is only tested.
-- If a usual choice is ruled out, the two numbers for the second line are right. Then, however a rider could go on the open routes that were read, a listed trip is at least as good. If none is ruled out, that rests on the usual answer missing no trip, as above.
-- When all the routes are asked for, a file of the current format gives all that were packed. That `ask` asks for them is only tested.
-- No file is written. The search can't crash, short of a trip of a billion legs. That it ends is only tested, and so is that reading and matching closures can't crash.
+**With closures or `--leaving-now`,** all that's under "What a rider reads" holds too, by the times that are shown. No file is written, and the search can't crash, short of a trip of a billion legs. That it ends is only tested.
 
-**With `--leaving-now`,** all of that holds too, by the times that are shown:
-- Each leg is a route that was read, with its own fare and times, except that the first has no wait just if its route was named.
-- However a rider could go on the open routes that were read, a listed trip is at least as good. This doesn't rest on the graph.
-- With closures, the usual choices are those for the same taxis leaving. The answer is just those if they're all open.
-- No answer is given unless every name is that of a route from the origin, and the check of the names passes if they all are. Which refusal is given is only tested.
+Here, a route is *open* if it was read from the file and no closure applies to it. A file of the current format gives all of its routes when it's asked to. These steps are only tested:
+- That `ask` asks for all the routes, and that the usual answer is the same when it does.
+- That every row of every notice becomes a closure, and that a mistake in one stops the question.
+- That nothing is closed unless the rider named it.
+- That reading and matching closures can't crash.
+
+For closures:
+- No trip uses a rank or a route that a closure names. Every `--closed-rank` and `--closed-route` counts, and no answer is given if one matches nothing.
+- The answer says that a rank is closed just if the origin or the destination is, and names the origin if both are.
+- If every usual choice is open, the answer is the usual one. So closing something that none of them uses never changes the trips.
+- If a usual choice is ruled out, the two numbers for the second line are right, and no better trip on the open routes is missed. If none is ruled out, missing no trip rests on the usual answer, as above.
+
+For `--leaving-now`:
+- Only the first leg ever loses its wait, and it does just if its route was named. No other fare or time changes.
+- No better trip on the open routes is missed, whether or not anything is closed.
+- With closures, the usual choices are those for the same taxis leaving.
+- No answer is given unless every name is that of a route from the origin, and no such name is refused. Which refusal a bad name gets is only tested.
 
 **Damage:**
 - No trips or ranks come from a file until it has been read to its end, and its checksum is right. In the current format, no file passes with one byte changed. If that byte is its version, it goes to the other format's reader, and its refusal there is only tested. Greater damage is left to CRC-32's odds, and a checksum doesn't stop someone from forging a file.
