@@ -25,6 +25,6 @@ None of these breaks a rule as it's written, but each could hurt a rider.
 
 2. **A notice that's cut short can close the wrong thing.** Take `route` and `T10` on two lines, cut after `T1`. It's accepted, and the example's Khayelitsha to Wynberg still sends the rider on T10. An answer never says what was closed. Should it?
 3. **`--leaving-now` can't say which way the taxi is going.** If T1 leaves Langa for both Athlone and Nyanga, both lose their wait, as the ticket asks. A rider who sees the Athlone taxi fill is told that Nyanga takes 10 minutes by T1. It takes 35, and the T2 that takes 15 is dropped from the list. This would be usual at a stop in the middle of a route.
-4. **A question can be slow,** as README.md says. Its line of 19 ranks with an extreme first step took 64 s for four choices. Closing the 1-cent routes in its line of 30 made P0 to P16 take 15 s. With ordinary fares, the slowest city was a grid of 3,969 ranks with up to three rivals for each step: corner to corner took 0.4 s, or 0.8 s with `--leaving-now`. Does a grid count as an ordinary city, which gets a tenth of a second?
+4. **A question can be slow,** as README.md says. Its line of 19 ranks with an extreme first step took 64 s for four choices. Closing the 1-cent routes in its line of 30 made P0 to P16 take 15 s. With ordinary fares, a grid of 3,969 ranks with up to three rivals for each step took 0.4 s from corner to corner, or 0.8 s with `--leaving-now`. A line of 1,000 ranks with a rival at one step in seven took 1.1 s from end to end, or 2.4 s. Does a grid count as an ordinary city, which gets a tenth of a second?
 5. **A forged file can use up a cheap phone's memory,** as README.md says. One of 11 KB took 1.5 GB before it was refused. That matters if riders pass packed files around.
 6. **Packing to standard output exits with 0 but gives a damaged file,** as NOTES.md says. Nobody finds out until a rider's question is refused.
