@@ -701,3 +701,62 @@ test "a taxi that can't be leaving is the last refusal, but comes before a close
   )
   with_city(() => { expect ask_south("Khayelitsha {rest}") == refused(message) })
 }
+
+const punctuated_routes = """
+  route,from,to,fare,minutes
+  T1,Langa,Bo-Kaap,5,5
+  T2,Bo\u{2013}Kaap,Mitchell's Plain,5,5
+  T3,Langa,Mitchell\u{b4}s Plain,50,50
+  T6,Mitchell`s Plain,Cape Town,25,45
+  T6,Mitchells Plain,Athlone,14,25
+  T6,Athlone,Cape Town,13,20
+  T7,Mitchells Plain,Cape Town,30,70
+  T8,Bo Kaap,Cape Town,6,4
+  """
+
+// Runs a test's commands on a machine where those routes have been packed into r.taxis.
+fn with_punctuated_city(scene: fn()) {
+  with_city(() => {
+    write_file("r.csv", punctuated_routes)
+    expect run_command("pack r.csv r.taxis").stdout.lines() == [
+      "Found 14 transfer patterns among 6 ranks and 8 routes.",
+      "Packed a graph of 7 edges into 314 bytes.",
+    ]
+
+    scene()
+  })
+}
+
+test "a rider can change at a rank that has a hyphen in one row and a dash in another"
+    with scenarios {
+  with_punctuated_city(() => {
+    expected = """
+      Langa to Mitchell's Plain: 2 choices
+
+      R10.00, 10 min, 1 change (cheapest, quickest)
+        Langa to Bo-Kaap             T1  R5.00  5 min
+        Bo-Kaap to Mitchell's Plain  T2  R5.00  5 min
+
+      R50.00, 50 min, direct (fewest changes)
+        Langa to Mitchell's Plain  T3  R50.00  50 min
+
+      """
+    expect run_command("ask r.taxis Langa 'mitchell\u{b4}s plain'")
+      == CommandResult { stdout: expected }
+  })
+}
+
+test "a rank is closed by its name with any dash" with scenarios {
+  with_punctuated_city(() => {
+    expected = """
+      Langa to Mitchell's Plain: 1 choice
+      Usual choices ruled out: 1 of 2.
+
+      R50.00, 50 min, direct
+        Langa to Mitchell's Plain  T3  R50.00  50 min
+
+      """
+    expect run_command("ask r.taxis Langa 'Mitchells Plain' --closed-rank bo\u{2011}kaap")
+      == CommandResult { stdout: expected }
+  })
+}
