@@ -2,7 +2,7 @@
 import server/scenarios {
   CommandResult, check_all_or_nothing, run_command, read_file, read_file_bytes, write_file,
 }
-import ./samples { v1_file_of }
+import ./samples { Punctuation, punctuated, v1_file_of }
 
 const routes = """
   route,from,to,fare,minutes,wait
@@ -758,5 +758,35 @@ test "a rank is closed by its name with any dash" with scenarios {
       """
     expect run_command("ask r.taxis Langa 'Mitchells Plain' --closed-rank bo\u{2011}kaap")
       == CommandResult { stdout: expected }
+  })
+}
+
+test "however a rank's dashes and apostrophes are written, it's used, found and closed" (
+  arriving: Punctuation,
+  leaving: Punctuation,
+  typed: Punctuation,
+) with scenarios {
+  (one, other) = (punctuated("Bo-Kaap", arriving), punctuated("Bo-Kaap", leaving))
+  name = punctuated("Bo-Kaap", typed)
+  with_city(() => {
+    write_file(
+      "r.csv",
+      "route,from,to,fare,minutes\nT1,A,{one},5,5\nT2,{other},B,5,5\nT3,A,B,50,50",
+    )
+    write_file("notice.csv", "rank\n{name}")
+    expect run_command("pack r.csv r.taxis").exit_code == 0
+    expect run_command("ask r.taxis A B").stdout.contains("\nR10.00, 10 min, 1 change")
+
+    quoted = "'{name.replace("'", `'"'"'`)}'"
+    expect run_command("ask r.taxis {quoted} B").stdout.starts_with("{one} to B: 1 choice\n")
+    for closure in ["--closed-rank {quoted}", "--closures notice.csv"] {
+      expect run_command("ask r.taxis A B {closure}").stdout.lines() == [
+        "A to B: 1 choice",
+        "Usual choices ruled out: 1 of 2.",
+        "",
+        "R50.00, 50 min, direct",
+        "  A to B  T3  R50.00  50 min",
+      ]
+    }
   })
 }

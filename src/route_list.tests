@@ -1,4 +1,4 @@
-import ./samples { Apostrophe, Disguise, disguised, with_apostrophes }
+import ./samples { Disguise, Punctuation, disguised, punctuated }
 
 const header = "route,from,to,fare,minutes,wait\n"
 
@@ -68,15 +68,23 @@ test "a name with nothing to see is blank" (disguises: List<Disguise>) {
 }
 
 // The ranks' numbers decide ties between trips, so they have to be the same too.
-test "apostrophes in the ranks' names make no difference to the routes" (
-  rows: List<(u8, List<Apostrophe>, List<Apostrophe>)>,
+test "how the ranks' dashes and apostrophes are written makes no difference to the routes" (
+  rows: List<(u8, Punctuation, Punctuation)>,
 ) {
-  names: List<Text> = ["Sam Bay", "Sama Bay", "Sams Bay", "Samt Bay", "E\u{301}lan"]
+  names: List<Text> = [
+    "Sam Bay",
+    "Sam-Bay",
+    "Sam-Bay-2",
+    "Sama Bay",
+    "Sams Bay",
+    "Samt Bay",
+    "E\u{301}lan",
+  ]
   var plain = "{header}T,A,B,1,5,0\n", marked = copy plain
   for (pick, one, other) in rows {
-    (from, to) = (names[pick % 5], names[(pick % 5 + 1 + pick / 5 % 4) % 5])
+    (from, to) = (names[pick % 7], names[(pick % 7 + 1 + pick / 7 % 6) % 7])
     plain.add("T,{from},{to},1,5,0\n")
-    marked.add("T,{with_apostrophes(from, one)},{with_apostrophes(to, other)},1,5,0\n")
+    marked.add("T,{punctuated(from, one)},{punctuated(to, other)},1,5,0\n")
   }
 
   expect parse(marked).city.routes == parse(plain).city.routes

@@ -145,15 +145,24 @@ pub fn disguised(text: Str, disguises: [Disguise]) -> Text {
   shown
 }
 
-// An apostrophe of any of the four kinds, anywhere in a name.
+pub const apostrophes = "\u{27}\u{60}\u{b4}\u{2018}\u{2019}\u{2bc}".char_list()
+pub const dashes = "-\u{2010}\u{2011}\u{2012}\u{2013}\u{2014}\u{2015}\u{2212}".char_list()
+
+// An apostrophe of any kind, anywhere in a name.
 pub data Apostrophe { place: u8, pick: u8 }
 
 pub fn with_apostrophes(text: Str, marks: [Apostrophe]) -> Text {
-  kinds = "\u{27}\u{2018}\u{2019}\u{2bc}".char_list()
   var chars = text.char_list()
   for mark in marks {
-    chars.insert(mark.place % (chars.size + 1), kinds[mark.pick % kinds.size])
+    chars.insert(mark.place % (chars.size + 1), apostrophes[mark.pick % apostrophes.size])
   }
 
   chars.map(char => "{char}").join("")
+}
+
+// Another way to write a name's dashes and apostrophes.
+pub data Punctuation { dash: u8, marks: List<Apostrophe> }
+
+pub fn punctuated(name: Str, style: Punctuation) -> Text {
+  with_apostrophes(name.replace("-", "{dashes[style.dash % dashes.size]}"), style.marks)
 }
