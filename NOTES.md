@@ -12,7 +12,7 @@ None.
 6. A damaged file is refused. It doesn't crash the program, or send me the wrong way.
 7. A failed attempt to pack never costs me my routes, or the packed file that I had.
 8. Packing never costs me a file that isn't a packed one.
-9. However I write a rank's apostrophes, I get the same trips from a newly packed file.
+9. However I write a rank's dashes and apostrophes, I get the same trips from a newly packed file, and closing it closes it.
 10. No column is ignored without my being told.
 11. I'm never sent through a closed rank, or on a closed route.
 12. Closing something that none of my usual choices uses never changes my trips.
@@ -26,8 +26,8 @@ None.
 - There's no quota. A question that has an answer is never refused for what it costs.
 - Of trips that tie on all three measures, one is listed. The order of the CSV's rows doesn't decide which, and nor does the order of the closures or of `--leaving-now`. With nothing closed, naming a taxi that no listed trip begins with changes nothing.
 - A trip is marked "cheapest", "quickest" or "fewest changes" only if there are others, and none equals it on that measure.
-- A rank's name is matched whatever its case, its invisible characters, its apostrophes (U+0027, U+2018, U+2019 and U+02BC, and the one in ŉ), or the kind and number of spaces around and between its words. Other punctuation tells ranks apart. A name is printed as the CSV first spells it. Part of a name is refused, with up to five suggestions.
-- A file from an older program may have several ranks whose names match in that way. Each is found by its own spelling, and packing again joins them. Any other spelling finds the first that has the same apostrophes, or else the first.
+- A rank's name is matched whatever its case, its invisible characters, its apostrophes (U+0027, U+0060, U+00B4, U+2018, U+2019 and U+02BC, and the one in ŉ), its kind of dash (the hyphen, U+2010 to U+2015 and U+2212), or the kind and number of spaces around and between its words. U+1FEF and U+1FFD are apostrophes too, since Unicode counts them as U+0060 and U+00B4. A name is printed as the CSV first spells it. Part of a name is refused, with up to five suggestions.
+- A file from an older program may have several ranks whose names match in that way. Each is found by its own spelling, and packing again joins them. Any other spelling finds the first that has the same dashes and apostrophes, or else the first that has the same dashes, U+0060 and U+00B4, or else the first.
 - Asking for a trip from a rank to itself is refused.
 - Columns may come in any order, and their headings are matched as ranks' names are. Two of a known column are a mistake, but unknown ones may share a heading. Several rows may share a route's name, or join the same two ranks.
 - An ignored column's heading is printed as it's written, without the spaces or tabs around it. If it's blank or invisible, or has a control character, the line is just `Ignored column 6.`

@@ -90,7 +90,9 @@ Routes are a CSV file in UTF-8. **Each row goes one way,** so a route that runs 
 
     Ignored column 6, 'waits'.
 
-Case and apostrophes don't matter in a rank's name, so `Mitchell's Plain` and `mitchells plain` are one rank.
+Case, apostrophes and the kind of dash don't matter in a name. So `Mitchell's Plain`, `Mitchell´s Plain` and `mitchells plain` are one rank, and so are `Bo-Kaap` and `Bo–Kaap`. **Other punctuation tells ranks apart, and a dash isn't a space,** so `Bo Kaap` is another rank.
+
+A file from an older program may have two such spellings as separate ranks. Each is found by its own spelling, a closure closes both, and packing again joins them.
 
 ## How it works
 1. src/search.stet finds the transfer patterns from each rank, as a tree that shares their beginnings. If fares and times are too large for it, src/plain_search.stet finds the same ones more slowly.

@@ -2,7 +2,7 @@
 import server/scenarios {
   CommandResult, check_all_or_nothing, run_command, read_file, read_file_bytes, write_file,
 }
-import ./samples { Punctuation, punctuated, v1_file_of }
+import ./samples { Punctuation, punctuated, route, v1_file_of }
 
 const routes = """
   route,from,to,fare,minutes,wait
@@ -761,6 +761,9 @@ test "a rank is closed by its name with any dash" with scenarios {
   })
 }
 
+// As one word of a command line.
+fn in_quotes(name: Str) -> Text { "'{name.replace("'", `'"'"'`)}'" }
+
 test "however a rank's dashes and apostrophes are written, it's used, found and closed" (
   arriving: Punctuation,
   leaving: Punctuation,
@@ -777,7 +780,7 @@ test "however a rank's dashes and apostrophes are written, it's used, found and 
     expect run_command("pack r.csv r.taxis").exit_code == 0
     expect run_command("ask r.taxis A B").stdout.contains("\nR10.00, 10 min, 1 change")
 
-    quoted = "'{name.replace("'", `'"'"'`)}'"
+    quoted = in_quotes(name)
     expect run_command("ask r.taxis {quoted} B").stdout.starts_with("{one} to B: 1 choice\n")
     for closure in ["--closed-rank {quoted}", "--closures notice.csv"] {
       expect run_command("ask r.taxis A B {closure}").stdout.lines() == [
@@ -787,6 +790,34 @@ test "however a rank's dashes and apostrophes are written, it's used, found and 
         "R50.00, 50 min, direct",
         "  A to B  T3  R50.00  50 min",
       ]
+    }
+  })
+}
+
+test "a file that's already packed keeps its twins, and a closure closes them all" with scenarios {
+  // They're in the order of their older keys, and each one's fare in rand is its position.
+  twins: List<Name> = ["Sam`s-Bay", "Sam's-Bay", "Sam's\u{2013}Bay", "Sam\u{b4}s-Bay"]
+  var legs: List<network.Route> = [route(0, 5, 9900)]
+  for at in u32(1)..=4 { legs += [route(0, at), route(at, 5, 100 * at)] }
+  city = Network.new(["A"] + twins + ["Z"], legs.sorted_by(leg => (leg.from, leg.to)))
+  file = each(samples.file_of(city), v1_file_of(city))
+  with_city(() => {
+    write_file("old.taxis", file)
+    expect run_command("ranks old.taxis").stdout.lines().size == 6
+    for (typed, at) in [
+      ("sam`s-bay", 0),
+      ("sam's-bay", 1),
+      ("sam's\u{2013}bay", 2),
+      ("sam\u{b4}s-bay", 3),
+      ("sams-bay", 1),
+      ("sam\u{2019}s\u{2013}bay", 2),
+      ("sams\u{2014}bay", 0),
+    ] {
+      quoted = in_quotes(typed)
+      expect run_command("ask old.taxis {quoted} Z").stdout
+        .starts_with("{twins[at]} to Z: 1 choice\n\nR{at + 1}.00")
+      expect run_command("ask old.taxis A Z --closed-rank {quoted}").stdout
+        .starts_with("A to Z: 1 choice\nUsual choices ruled out: 1 of 2.\n\nR99.00")
     }
   })
 }

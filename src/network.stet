@@ -47,17 +47,34 @@ fn is_printable(name: Str) -> Bool {
   not name.is_empty() and not name.chars.any(char => char.is_unsafe_to_print())
 }
 
-// Names with the same key mean the same rank or column. They read the same, but for apostrophes.
+// Names with the same key mean the same rank or column. They read the same, but for apostrophes and
+// the kind of dash.
 pub fn match_key(name: Str) -> Text {
   claim never panics
   claim terminates
 
+  key_by(name, plain_mark)
+}
+
+// The key that older programs had, which told dashes apart and took no accent for an apostrophe.
+fn older_key(name: Str) -> Text { key_by(name, char => char) }
+
+fn plain_mark(char: Char) -> Char {
+  match char {
+    '\u{2010}'..='\u{2015}' | '\u{2212}' => '-'
+    // These are the grave and acute accents, each of which has two codes.
+    '\u{60}' | '\u{1fef}' | '\u{b4}' | '\u{1ffd}' => '\u{27}'
+    else => char
+  }
+}
+
+fn key_by(name: Str, read_as: fn(Char) -> Char) -> Text {
   var bare = ""
   for char in name.chars {
-    match char {
+    match read_as(char) {
       '\u{27}' | '\u{2018}' | '\u{2019}' | '\u{2bc}' => {}
       '\u{149}' => bare.push('n')  // This is Afrikaans 'n, as one character.
-      else => bare.push_char(char)
+      other => bare.push_char(other)
     }
   }
 
@@ -76,9 +93,9 @@ fn reading_of(name: Str) -> Text {
 
 pub fn is_invisible(name: Str) -> Bool { reading_of(name).is_empty() }
 
-// Older programs told ranks apart by their apostrophes, spaces and invisible characters, so in
-// their files several can have one key. Then a rider gets the one that's spelled as it was typed,
-// or else one that reads the same.
+// Older programs told ranks apart by their dashes, apostrophes, spaces and invisible characters, so
+// in their files several can have one key. Then a rider gets the one that's spelled as it was
+// typed, or else one that reads the same, or else one with the same older key.
 pub fn is_spelled_as(name: Name, typed: Str) -> Bool {
   unicode.name_key(name) == unicode.name_key(typed)
 }
@@ -117,6 +134,7 @@ pub fn find_rank(ranks: [Name], name: Str) -> RankId? {
   twins = List.filled_by(ranks.size, id => u32(id)).filter(id => match_key(ranks[id]) == key)
   if twins.first_where(id => is_spelled_as(ranks[id], name)) is some(id) { return id }
   if twins.first_where(id => reading_of(ranks[id]) == reading_of(name)) is some(id) { return id }
+  if twins.first_where(id => older_key(ranks[id]) == older_key(name)) is some(id) { return id }
   twins.first()
 }
 

@@ -96,8 +96,13 @@ test "Afrikaans 'n is the same as one character or two" {
 }
 
 test "other punctuation tells ranks apart" {
-  mark = each("-", ".", "`", "\u{b4}", "\u{2bb}", "\u{201b}", "\u{201d}", "\u{2032}")
+  mark = each("-", ".", "\u{2bb}", "\u{201b}", "\u{201d}", "\u{2032}")
   expect parse("{header}T,Sam{mark}s Bay,Sam's Bay,1,5,0").city.ranks.size == 2
+}
+
+test "a dash isn't a space, and can't be left out" {
+  other = each("Bo Kaap", "BoKaap", "Bo--Kaap", "Bo - Kaap")
+  expect parse("{header}T,Bo\u{2013}Kaap,{other},1,5,0").city.ranks.size == 2
 }
 
 test "apostrophes alone can name a route, but not a rank" {
