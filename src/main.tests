@@ -821,3 +821,31 @@ test "a file that's already packed keeps its twins, and a closure closes them al
     }
   })
 }
+
+test "pack says which lines were read as one row" with scenarios {
+  with_city(() => {
+    write_file(
+      "notes.csv",
+      """
+        route,from,to,fare,minutes,notes
+        T1,Langa,Athlone,10,10,weekdays
+        T2,Athlone,Mowbray,10,12,"
+        T3,Mowbray,Claremont,10,12,"
+        T4,Claremont,Wynberg,9,8,"busy, early"
+        T5,Langa,Wynberg,45,70,"Not on Sundays.
+
+        Ask the marshal."
+
+        """,
+    )
+    expected = """
+      Found 5 transfer patterns among 5 ranks and 4 routes.
+      Packed a graph of 4 edges into 204 bytes.
+      Ignored column 6, 'notes'.
+      Lines 3 to 4 were read as one row. Check their quote marks.
+      Lines 6 to 8 were read as one row. Check their quote marks.
+
+      """
+    expect run_command("pack notes.csv notes.taxis") == CommandResult { stdout: expected }
+  })
+}
