@@ -849,3 +849,66 @@ test "pack says which lines were read as one row" with scenarios {
     expect run_command("pack notes.csv notes.taxis") == CommandResult { stdout: expected }
   })
 }
+
+// What a line of a list can be. Any but a blank one ends in a note.
+type Line = blank | plain_note | quoted_note | ditto_mark
+
+test "every line is a row of its own, or else pack says which row it's part of" (
+  first: Line,
+  rest: List<Line>,
+  ends_in_crlf: Bool,
+) with scenarios {
+  // Each line below the headings has a route to a rank that's named for it.
+  var lines = List<Text>(), ranks = Set<Text>(), warnings = List<Text>(), opened_at: Int? = none
+  for kind in [first, :plain_note] + rest + [:ditto_mark, :plain_note] {
+    number = lines.size + 1
+    if kind is :blank {
+      lines.push("")
+      continue
+    }
+
+    is_first = lines.all(line => line.is_empty())
+    note = match kind {
+      :ditto_mark => `"`
+      :quoted_note => if opened_at is none { `"busy, ""early"""` } else { `""early""` }
+      else => "weekdays"
+    }
+
+    lines.push(
+      if is_first { "route,from,to,fare,minutes,{note}" } else { "T,A,L{number},1,1,{note}" }
+    )
+    if opened_at is none and not is_first { ranks.add("L{number}") }
+    if kind is :ditto_mark {
+      if opened_at is some(start) {
+        warnings.push("Lines {start} to {number} were read as one row. Check their quote marks.")
+        opened_at = none
+      } else {
+        opened_at = number
+      }
+    }
+  }
+
+  if opened_at is some(start) {
+    lines.push(`the end"`)
+    warnings.push("Lines {start} to {lines.size} were read as one row. Check their quote marks.")
+  }
+
+  with_city(() => {
+    write_file("r.csv", lines.join(if ends_in_crlf { "\r\n" } else { "\n" }))
+    packing = run_command("pack r.csv r.taxis")
+    expect packing.exit_code == 0 and packing.stdout.lines()[3..].join("\n") == warnings.join("\n")
+    expect run_command("ranks r.taxis").stdout == "A\n{ranks.keys().sorted().join("\n")}\n"
+  })
+}
+
+test "a row is reported whichever cells take up its lines, which are numbered as in mistakes"
+    with scenarios {
+  with_city(() => {
+    write_file(
+      "r.csv",
+      "route,from,to,fare,minutes{"\n".repeat(1000)}\"T\n\",A,\"\nB\",\"1\n\",5\n",
+    )
+    expect run_command("pack r.csv r.taxis").stdout.lines()[2..]
+      == ["Lines 1001 to 1004 were read as one row. Check their quote marks."]
+  })
+}
