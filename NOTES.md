@@ -18,6 +18,7 @@ None.
 12. Closing something that none of my usual choices uses never changes my trips.
 13. A slip in a closure never gets me an answer that leaves it out.
 14. Only my first taxi ever loses its wait, and only if I named its route.
+15. No line of my list becomes part of another row without my being told.
 
 ## Other rules
 - Trips are listed cheapest first, and then quickest. There's no limit on changes.

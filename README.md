@@ -90,6 +90,10 @@ Routes are a CSV file in UTF-8. **Each row goes one way,** so a route that runs 
 
     Ignored column 6, 'waits'.
 
+A cell in quote marks may run over several lines, as a spreadsheet's notes do. But so does a `"` that's typed as a ditto mark: it takes in everything up to the next one, and the routes on those lines are lost. So for each row that takes up several lines, even the headings, `pack` then prints a line, from top to bottom. The exit code is still 0.
+
+    Lines 3 to 4 were read as one row. Check their quote marks.
+
 Case, apostrophes and the kind of dash don't matter in a name. So `Mitchell's Plain`, `Mitchell´s Plain` and `mitchells plain` are one rank, and so are `Bo-Kaap` and `Bo–Kaap`. **Other punctuation tells ranks apart, and a dash isn't a space,** so `Bo Kaap` is another rank.
 
 A file from an older program may have two such spellings as separate ranks. Each is found by its own spelling, a closure closes both, and packing again joins them.
@@ -184,6 +188,6 @@ For `--leaving-now`:
 - That `--leaving-now` takes under a tenth of a second, and that naming a taxi that's of no use changes no tie. Its answers are checked against trying every trip in small towns, and by test/model.py.
 - That both formats give the same trips, ties included.
 - That a good CSV or packed file is accepted, and that `pack` ends without crashing.
-- Reading the CSV's rows, reporting each column that's ignored, the columns and marks of an answer, the names that are suggested, the wording of mistakes and of an answer's second line, and what `ranks` lists.
+- Reading the CSV's rows, reporting each column that's ignored and each row that takes up several lines, the columns and marks of an answer, the names that are suggested, the wording of mistakes and of an answer's second line, and what `ranks` lists.
 - That a file which isn't a packed one is refused from its first bytes. It's proved that a signature is checked before a file is held whole, but not whose.
 - That a crash or a failing disk leaves the old packed file or the new one.

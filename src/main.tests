@@ -372,6 +372,11 @@ test "every column is either packed or reported" (extras: List<(u8, u8)>) with s
       if not ending.is_empty() { expected.add("Ignored column {at + 1}{ending}\n") }
     }
 
+    last_line = 1 + headings.count(heading => heading.0.has('\n'))
+    if last_line > 1 {
+      expected.add("Lines 1 to {last_line} were read as one row. Check their quote marks.\n")
+    }
+
     write_file("wide.csv", "{headings.map(heading => heading.0).join(",")}\n{cells.join(",")}")
     expect run_command("pack wide.csv wide.taxis") == CommandResult { stdout: expected }
     expect read_file_bytes("wide.taxis") == read_file_bytes("plain.taxis")

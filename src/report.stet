@@ -8,7 +8,7 @@ import ./graph { Graph }
 import ./network { Name, Network, Rand, RankId, Route }
 import ./notice
 import ./query
-import ./route_list { IgnoredColumn, RouteList }
+import ./route_list { IgnoredColumn, LongRow, RouteList }
 import ./trips { Choices, Trip, fare_of, time_of }
 
 const max_suggestions = 5
@@ -23,7 +23,9 @@ pub fn packing(supplied: RouteList, merged: Graph, file_size: Size) -> Text {
     Found {patterns} among {ranks} and {routes}.
     Packed a graph of {edges} into {file_size.with_commas()} bytes.
     """
-  summary + supplied.ignored.map(column => "\n{ignoring(column)}").join("")
+  summary
+    + supplied.ignored.map(column => "\n{ignoring(column)}").join("")
+    + supplied.long_rows.map(row => "\n{read_as_one(row)}").join("")
 }
 
 fn ignoring(column: IgnoredColumn) -> Text {
@@ -31,6 +33,10 @@ fn ignoring(column: IgnoredColumn) -> Text {
     some(heading) => "Ignored column {column.number}, '{heading}'."
     none => "Ignored column {column.number}."
   }
+}
+
+fn read_as_one(row: LongRow) -> Text {
+  "Lines {row.first_line} to {row.last_line} were read as one row. Check their quote marks."
 }
 
 pub fn unknown_rank(ranks: [Name], name: Str) -> Text {

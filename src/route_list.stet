@@ -5,10 +5,14 @@ import ./network { Name, Network, Rand, RankId, Route }
 
 type Column = route | from | to | fare | minutes | wait
 
-pub data RouteList { city: Network, ignored: List<IgnoredColumn> }
+pub data RouteList { city: Network, ignored: List<IgnoredColumn>, long_rows: List<LongRow> }
 
 // `number` counts from 1. There's no heading if it's blank or invisible, or can't be printed.
 pub data IgnoredColumn { number: Int, heading: Name? }
+
+// A row that takes up several lines. It may have a long note, or stray quote marks may have
+// swallowed other rows.
+pub data LongRow { first_line: Size, last_line: Int }
 
 // A row's cells, and for each the column that it's in, unless that's unknown.
 data Cells { texts: [Text], columns: [Column?] } where texts.size == columns.size
@@ -45,13 +49,14 @@ pub fn Mistake.message(self) -> Text {
 // Ranks and routes are sorted, so the order of the rows doesn't decide which of two equal trips a
 // rider is shown.
 pub fn parse(file: [u8]) -> RouteList fails BadLine {
-  var rows = rows_of(file)
-  headings = if next_row(edit rows) { copy rows.row } else { [] }
+  var rows = rows_of(file), long_rows = List<LongRow>()
+  headings = if next_noted_row(edit rows, edit long_rows) { copy rows.row } else { [] }
   columns = columns_of(headings) catch mistake { fail BadLine { line: rows.line, mistake } }
 
   var ranks = Map<Text, Name>()
-  routes = read_routes(edit rows, columns, edit ranks)
-  RouteList { city: sorted_network(ranks, routes), ignored: ignored_among(headings, columns) }
+  routes = read_routes(edit rows, columns, edit ranks, edit long_rows)
+  ignored = ignored_among(headings, columns)
+  RouteList { city: sorted_network(ranks, routes), ignored, long_rows }
 }
 
 pub fn rows_of(file: [u8]) -> csv.Reader fails BadLine {
@@ -67,6 +72,18 @@ pub fn next_row(edit rows: csv.Reader) -> Bool fails BadLine {
     kind = if e.kind is :too_many_cells { csv.ErrorKind.wrong_cell_count } else { e.kind }
     fail BadLine { line: e.line, mistake: :not_csv(kind) }
   }
+}
+
+// The same, but a row that takes up several lines is added to the list.
+fn next_noted_row(edit rows: csv.Reader, edit long_rows: List<LongRow>) -> Bool fails BadLine {
+  if not next_row(edit rows) { return false }
+
+  breaks = rows.row.sum(text => text.bytes.count(byte => byte == '\n'))
+  if breaks > 0 {
+    long_rows.push(LongRow { first_line: rows.line, last_line: rows.line + breaks })
+  }
+
+  true
 }
 
 fn columns_of(headings: [Text]) -> List<Column?> fails Mistake {
@@ -100,10 +117,11 @@ fn read_routes(
   edit rows: csv.Reader,
   columns: [Column?],
   edit ranks: Map<Text, Name>,
+  edit long_rows: List<LongRow>,
 ) -> List<Route> {
   rows.max_cells = columns.size
   var routes = List<Route>()
-  while next_row(edit rows) {
+  while next_noted_row(edit rows, edit long_rows) {
     if rows.row.size != columns.size {
       fail BadLine { line: rows.line, mistake: :not_csv(:wrong_cell_count) }
     }
