@@ -14,7 +14,7 @@ None.
 8. Packing never costs me a file that isn't a packed one.
 9. However I write a rank's dashes and apostrophes, I get the same trips from a newly packed file, and closing it closes it.
 10. No column is ignored without my being told.
-11. I'm never sent through a closed rank, or on a closed route.
+11. I'm never sent through a closed rank, or on a closed route. This goes by the list's rows, since nothing says where a row stops partway.
 12. Closing something that none of my usual choices uses never changes my trips.
 13. A slip in a closure never gets me an answer that leaves it out.
 14. Only my first taxi ever loses its wait, and only if I named its route.

@@ -76,6 +76,17 @@ A notice is a CSV, read by the same rules as a list of routes. It has any of the
 
 A row with a rank closes it, and mustn't fill any other cell. Any other row closes each route that matches all of its filled cells. So T6 still runs the other way, and nothing goes straight from Langa to Athlone. A row of blank cells is skipped, and headings alone close nothing.
 
+**If you write a notice, mind the stops partway.** A list of routes doesn't say which of its rows are parts of which, and `ask` doesn't guess. Say that T6 has a row from Mitchells Plain to Cape Town, and two more for its stretches to and from Athlone.
+- **Closing a route from end to end leaves its stretches open.** With only `T6,Mitchells Plain,Cape Town`, riders are still sent on T6, in two legs by Athlone.
+- **Closing a rank leaves open the routes that only stop there on the way.** With Athlone closed, riders are still sent on the direct T6. If it can't get through, close it too.
+
+To close one direction, give each of its stretches a row:
+
+    route,from,to
+    T6,Mitchells Plain,Cape Town
+    T6,Mitchells Plain,Athlone
+    T6,Athlone,Cape Town
+
 Each usual choice that's still open stays on the list, leg for leg. If they all are, or there was none, the answer is as usual. Otherwise its second line says how many were ruled out, even if no trip is left. If your origin or destination is closed, the whole answer is `Nyanga is closed.`
 
 An unknown name, a row that matches no route, any other mistake and a notice that can't be read all give exit 2 and no answer. A mistake in a notice names its file and line.

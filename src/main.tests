@@ -917,3 +917,33 @@ test "a row is reported whichever cells take up its lines, which are numbered as
       == ["Lines 1001 to 1004 were read as one row. Check their quote marks."]
   })
 }
+
+test "a direction is only closed once each of its stretches is, as README.md warns" with scenarios {
+  with_punctuated_city(() => {
+    question = "ask r.taxis 'Mitchells Plain' 'Cape Town'"
+    write_file("ends.csv", "route,from,to\nT6,Mitchells Plain,Cape Town\n")
+    expect run_command("{question} --closures ends.csv").stdout
+      .contains("\n  Mitchell's Plain to Athlone  T6  R14.00")
+    expect run_command("{question} --closed-rank Athlone").stdout
+      .contains("\n  Mitchell's Plain to Cape Town  T6  R25.00")
+
+    write_file(
+      "stretches.csv",
+      """
+        route,from,to
+        T6,Mitchells Plain,Cape Town
+        T6,Mitchells Plain,Athlone
+        T6,Athlone,Cape Town
+        """,
+    )
+    expected = """
+      Mitchell's Plain to Cape Town: 1 choice
+      Usual choices ruled out: 1 of 1.
+
+      R30.00, 70 min, direct
+        Mitchell's Plain to Cape Town  T7  R30.00  70 min
+
+      """
+    expect run_command("{question} --closures stretches.csv") == CommandResult { stdout: expected }
+  })
+}
