@@ -947,3 +947,38 @@ test "a direction is only closed once each of its stretches is, as README.md war
     expect run_command("{question} --closures stretches.csv") == CommandResult { stdout: expected }
   })
 }
+
+test "a notice that's copied from a chat may have marks of writing direction" with scenarios {
+  with_punctuated_city(() => {
+    write_file(
+      "chat.csv",
+      """
+        rank,route,from,to
+        \u{200e}Bo\u{2014}Kaap,,,
+        ,\u{2068}T6\u{2069},\u{202a}Mitchells Plain\u{202c},\u{200f}
+        """,
+    )
+    expected = """
+      Langa to Cape Town: 1 choice
+      Usual choices ruled out: 2 of 2.
+
+      R80.00, 120 min, 1 change
+        Langa to Mitchell's Plain      T3  R50.00  50 min
+        Mitchell's Plain to Cape Town  T7  R30.00  70 min
+
+      """
+    expect run_command("ask r.taxis Langa 'Cape Town' --closures chat.csv")
+      == CommandResult { stdout: expected }
+  })
+}
+
+test "ditto marks in a notice are still a mistake" with scenarios {
+  with_punctuated_city(() => {
+    write_file(
+      "ditto.csv",
+      "route,from,to\nT6,Mitchells Plain,Athlone\nT6,\",Cape Town\nT7,\",Cape Town\n",
+    )
+    expect run_command("ask r.taxis Langa 'Cape Town' --closures ditto.csv")
+      == refused("\"ditto.csv\": line 3: 'from' has a control character")
+  })
+}
