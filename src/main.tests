@@ -2,7 +2,7 @@
 import server/scenarios {
   CommandResult, check_all_or_nothing, run_command, read_file, read_file_bytes, write_file,
 }
-import ./samples { Punctuation, punctuated, route, v1_file_of }
+import ./samples { Punctuation, direction_marks, punctuated, route, v1_file_of }
 
 const routes = """
   route,from,to,fare,minutes,wait
@@ -980,5 +980,25 @@ test "ditto marks in a notice are still a mistake" with scenarios {
     )
     expect run_command("ask r.taxis Langa 'Cape Town' --closures ditto.csv")
       == refused("\"ditto.csv\": line 3: 'from' has a control character")
+  })
+}
+
+test "no message prints a mark of writing direction raw" with scenarios {
+  mark = each(direction_marks)
+  with_city(() => {
+    write_file("rank.csv", "rank\n{mark}Soweto")
+    write_file("heading.csv", "{mark}why")
+    for rest in [
+      "{mark}Soweto",
+      "Wynberg --closed-rank {mark}Soweto",
+      "Wynberg --closed-route {mark}Z9",
+      "Wynberg --leaving-now {mark}Z9",
+      "Wynberg --closures rank.csv",
+      "Wynberg --closures heading.csv",
+      "Wynberg --closures {mark}absent.csv",
+    ] {
+      asked = run_command("ask city.taxis Nyanga {rest}")
+      expect asked.exit_code == 2 and not asked.stderr.contains("{mark}")
+    }
   })
 }

@@ -1,4 +1,4 @@
-import ./samples { Disguise, disguised }
+import ./samples { Disguise, disguised, with_invisibles }
 
 // Each route's fare in cents tells it from the others.
 const routes = """
@@ -77,4 +77,15 @@ test "the first mistake is reported with its line" {
 test "a byte that isn't UTF-8 is reported with its line" {
   expect mistake_in(concat(["rank\nNyanga\nCaf", [0xe9]]))
     == BadLine { line: 3, mistake: :as_in_routes(:not_utf8) }
+}
+
+test "invisible characters change nothing that a notice closes" (marks: List<(u8, u8)>) {
+  text = "rank,route,from,to\r\nNyanga,,,\n\n,T1,\"Site C, North\",Langa\n"
+  expect open_after(with_invisibles(text, marks)) == [1]
+}
+
+test "nor do they change a mistake, or show up in it" (marks: List<(u8, u8)>) {
+  text = each("", "rank,why", "rank\nSoweto", "route\nT9", "rank\nNya\tnga", "to\n\"Lan\nga\"")
+  expect mistake_in(text) is not none
+  expect mistake_in(with_invisibles(text, marks)) == mistake_in(text)
 }

@@ -1,4 +1,4 @@
-import ./samples { Disguise, Punctuation, disguised, punctuated }
+import ./samples { Disguise, Punctuation, direction_marks, disguised, punctuated }
 
 const header = "route,from,to,fare,minutes,wait\n"
 
@@ -64,6 +64,12 @@ test "names are one rank just if they read the same" (one: List<Disguise>, other
 test "a name with nothing to see is blank" (disguises: List<Disguise>) {
   blank = disguised("", disguises)
   row = each("{blank},A,B", "T,{blank},B", "T,A,{blank}")
+  expect parse("{header}{row},1,5,0") fails BadLine { line: 2, mistake: :bad_name(_) }
+}
+
+test "no name may have a mark of writing direction" {
+  mark = each(direction_marks)
+  row = each("{mark}T,A,B", "T,A{mark},B", "T,A,B{mark}B")
   expect parse("{header}{row},1,5,0") fails BadLine { line: 2, mistake: :bad_name(_) }
 }
 

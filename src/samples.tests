@@ -166,3 +166,19 @@ pub data Punctuation { dash: u8, marks: List<Apostrophe> }
 pub fn punctuated(name: Str, style: Punctuation) -> Text {
   with_apostrophes(name.replace("-", "{dashes[style.dash % dashes.size]}"), style.marks)
 }
+
+pub const direction_marks = [
+  '\u{61c}', '\u{200e}', '\u{200f}', '\u{202a}', '\u{202b}', '\u{202c}', '\u{202d}', '\u{202e}',
+  '\u{2066}', '\u{2067}', '\u{2068}', '\u{2069}',
+]
+
+// Puts invisible characters of any kind anywhere in a text. Each pair is a place and a pick.
+pub fn with_invisibles(text: Str, marks: [(u8, u8)]) -> Text {
+  kinds = invisible_chars + direction_marks
+  var chars = text.char_list()
+  for (place, pick) in marks {
+    chars.insert(place % (chars.size + 1), kinds[pick % kinds.size])
+  }
+
+  chars.map(char => "{char}").join("")
+}
