@@ -34,7 +34,7 @@ None.
 - An ignored column's heading is printed as it's written, without the spaces or tabs around it. If it's blank or invisible, or has a control character, the line is just `Ignored column 6.`
 - A fare may start with R. It has a decimal point and not a comma, and a fraction of a cent is refused. Times are whole minutes.
 - A route's fare in cents, its wait and its ride may each be from 0 to 4,294,967,295, which is what the packed file holds.
-- The first mistake in the CSV stops the packing, and its line is named. Bytes that aren't UTF-8 are looked for before anything else. A name that's blank or invisible, a rank's name that has only apostrophes, a control character in a name, a route that ends where it starts and a list with no routes are all mistakes.
+- The first mistake in the CSV stops the packing, and its line is named. Bytes that aren't UTF-8 are looked for before anything else. A name that's blank or invisible, a rank's name that has only apostrophes, a control character or a mark of writing direction in a name, a route that ends where it starts and a list with no routes are all mistakes.
 - The file sizes in README.md are small enough for a cheap phone.
 - `ask` and `ranks` read a packed file of either version, from a file or a pipe. `pack` writes version 2, which the older program refuses as "packed by another version".
 - A file that `pack` may not replace is reported ahead of any mistake in the routes. A packed file whose signature or version is damaged has to be removed by hand, and so does a file that can't be read. A link, such as /dev/stdout, is judged by what it leads to. The file is looked at again just before the save, but isn't locked against other programs.
@@ -45,6 +45,7 @@ None.
 - Closing something twice is fine, so a notice's row may match only routes that are already closed.
 - `--leaving-now` only means routes from the origin itself, and not from its twin in an older file. A route that leaves from somewhere else is refused under the name that it was supplied with.
 - A route that's both closed and leaving now stays closed, and isn't refused. The usual choices that it rules out are those without its wait.
+- A notice is read as if its invisible characters weren't there, even outside a cell's quote marks, so its mistakes leave them out. Any other control character inside one of its names is a mistake. Other messages show a mark of writing direction as an escape.
 - In a notice, a cell with nothing to see is blank, and a row of blank cells is skipped however many it has. A blank heading is a mistake, and so is a notice with no headings, such as an empty file.
 - Only the first refusal is reported. The packed file comes first, then the origin and the destination, `--closed-rank`, `--closed-route`, each notice from its top, and each `--leaving-now` in the order given.
 - "Nyanga is closed." comes after every refusal, and is the whole answer even if there's usually no trip. It names the origin if both ends are closed.

@@ -67,7 +67,7 @@ These options may be repeated, and mixed in any order:
 - `--closed-route NAME` closes every route of that name, both ways. `t1` closes T1, but not T1 Express.
 - `--closures FILE` reads a notice, which riders can pass around.
 
-A notice is a CSV, read by the same rules as a list of routes. It has any of these four columns, and no others:
+A notice is a CSV, read by the same rules as a list of routes, except that it ignores every invisible character, even the marks of writing direction that come with text from a chat. It has any of these four columns, and no others:
 
     rank,route,from,to
     Nyanga,,,

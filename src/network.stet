@@ -83,12 +83,17 @@ fn key_by(name: Str, read_as: fn(Char) -> Char) -> Text {
 
 // Case, invisible characters and the kind or number of spaces make no difference to this.
 fn reading_of(name: Str) -> Text {
+  unicode.name_key(unicode.words(without_invisibles(name)).join(" "))
+}
+
+// The marks of writing direction are among those that go. Spaces and line breaks stay.
+pub fn without_invisibles(text: Str) -> Text {
   var visible = ""
-  for char in name.chars {
+  for char in text.chars {
     if not unicode.is_default_ignorable(char) { visible.push_char(char) }
   }
 
-  unicode.name_key(unicode.words(visible).join(" "))
+  visible
 }
 
 pub fn is_invisible(name: Str) -> Bool { reading_of(name).is_empty() }

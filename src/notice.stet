@@ -1,5 +1,4 @@
 // Reads a notice of closures, which is CSV by the same rules as a list of routes.
-import csv
 import ./closures { Closure, Closures, Filter, Slip }
 import ./network { Name }
 import ./route_list
@@ -18,17 +17,19 @@ pub data BadLine { line: Size, mistake: Mistake }
 
 // Each row is added as it's read, so the line that's named is the first with a mistake of any kind.
 pub fn read(file: [u8], edit closed: Closures) fails BadLine {
-  from file
-
   claim closed.city == (old closed).city and (old closed).given.is_prefix_of(closed.given)
 
-  read_rows(route_list.rows_of(file), edit closed) catch route_list.BadLine(bad) {
+  read_rows(file, edit closed) catch route_list.BadLine(bad) {
     fail BadLine { line: bad.line, mistake: :as_in_routes(bad.mistake) }
   }
 }
 
-fn read_rows(take rows: csv.Reader, edit closed: Closures) {
+fn read_rows(file: [u8], edit closed: Closures) {
   claim closed.city == (old closed).city and (old closed).given.is_prefix_of(closed.given)
+
+  // Invisible characters go first, since a chat may put them outside a cell's quote marks.
+  text = network.without_invisibles(route_list.text_of(file))
+  var rows = route_list.rows_of(text)
 
   // An empty file is likelier to be a failed download than news that nothing is closed.
   if not route_list.next_row(edit rows) { fail BadLine { line: 1, mistake: :no_header } }

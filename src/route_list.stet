@@ -49,7 +49,7 @@ pub fn Mistake.message(self) -> Text {
 // Ranks and routes are sorted, so the order of the rows doesn't decide which of two equal trips a
 // rider is shown.
 pub fn parse(file: [u8]) -> RouteList fails BadLine {
-  var rows = rows_of(file), long_rows = List<LongRow>()
+  var rows = rows_of(text_of(file)), long_rows = List<LongRow>()
   headings = if next_noted_row(edit rows, edit long_rows) { copy rows.row } else { [] }
   columns = columns_of(headings) catch mistake { fail BadLine { line: rows.line, mistake } }
 
@@ -59,13 +59,15 @@ pub fn parse(file: [u8]) -> RouteList fails BadLine {
   RouteList { city: sorted_network(ranks, routes), ignored, long_rows }
 }
 
-pub fn rows_of(file: [u8]) -> csv.Reader fails BadLine {
-  // A reader that knows columns by name would refuse two unknown ones with the same heading.
-  if file.utf8() is some(text) { return csv.reader(text, ',') }
+pub fn text_of(file: [u8]) -> Str fails BadLine {
+  if file.utf8() is some(text) { return text }
 
   at = file.find_invalid_utf8() else panic("bytes that aren't UTF-8 go wrong somewhere")
   fail BadLine { line: 1 + file[..at].count(byte => byte == '\n'), mistake: :not_utf8 }
 }
+
+// A reader that knows columns by name would refuse two unknown ones with the same heading.
+pub fn rows_of(text: Str) -> csv.Reader { csv.reader(text, ',') }
 
 pub fn next_row(edit rows: csv.Reader) -> Bool fails BadLine {
   rows.next() catch e {
