@@ -70,8 +70,12 @@ code=0
 grep -q "late.csv.* isn't a packed file" out
 echo mine | diff - late.csv
 
-# Devices and pipes aren't looked into, and standard output may be an empty file.
+# Devices aren't looked into.
 "$PROGRAM" pack "$(dirname "$0")/../examples/cape-town.csv" /dev/null > summary
-"$PROGRAM" pack "$(dirname "$0")/../examples/cape-town.csv" /dev/stdout > out
-cat cape-town.taxis summary | cmp - out
-"$PROGRAM" pack "$(dirname "$0")/../examples/cape-town.csv" /dev/stdout | cmp - out
+
+# Standard output is refused, as the summary would follow the packed file there.
+code=0
+"$PROGRAM" pack "$(dirname "$0")/../examples/cape-town.csv" /dev/stdout > r.taxis 2> out || code=$?
+[ $code = 2 ] || { echo "packing to standard output gave $code"; exit 1; }
+grep -q "standard output" out
+[ ! -s r.taxis ]
