@@ -19,6 +19,7 @@ None.
 13. A slip in a closure never gets me an answer that leaves it out.
 14. Only my first taxi ever loses its wait, and only if I named its route.
 15. No line of my list becomes part of another row without my being told.
+16. If `pack` says that it succeeded, the file that it wrote opens.
 
 ## Other rules
 - Trips are listed cheapest first, and then quickest. There's no limit on changes.
@@ -37,8 +38,8 @@ None.
 - The first mistake in the CSV stops the packing, and its line is named. Bytes that aren't UTF-8 are looked for before anything else. A name that's blank or invisible, a rank's name that has only apostrophes, a control character or a mark of writing direction in a name, a route that ends where it starts and a list with no routes are all mistakes.
 - The file sizes in README.md are small enough for a cheap phone.
 - `ask` and `ranks` read a packed file of either version, from a file or a pipe. `pack` writes version 2, which the older program refuses as "packed by another version".
-- A file that `pack` may not replace is reported ahead of any mistake in the routes. A packed file whose signature or version is damaged has to be removed by hand, and so does a file that can't be read. A link, such as /dev/stdout, is judged by what it leads to. The file is looked at again just before the save, but isn't locked against other programs.
-- `pack` prints its summary after saving, so the new file stays even if that can't be printed. Packing to standard output gives a damaged file, as the summary follows it.
+- A file that `pack` may not replace is reported first, then a place that's standard output or standard error, and then any mistake in the routes. A socket counts as a pipe. A refusal's message goes to standard error, even if that's the place that was refused. A packed file whose signature or version is damaged has to be removed by hand, and so does a file that can't be read. A link, such as /dev/stdout, is judged by what it leads to. The file is looked at again just before the save, but isn't locked against other programs.
+- `pack` prints its summary after saving, so the new file stays even if that can't be printed.
 - A file whose contents make no sense under a correct checksum has been forged, and may be slow or use up memory. In version 2 it's only refused if the nonsense is in a part that the command decodes.
 - A question with closures or `--leaving-now` may search all the routes in the packed file, and not only its graph. It writes nothing, and takes under a tenth of a second in an ordinary city of 4,000 ranks with a hundred closures.
 - In a closure, a name means every rank or route that it matches, even an older file's twins. Routes' names are matched and suggested as ranks' are.

@@ -24,6 +24,8 @@
 
 `pack` only replaces a file that's empty, or begins with the signature and version of a packed file of version 1 or 2. It refuses any other, and leaves it untouched.
 
+It also refuses to pack to the file or pipe that standard output goes to, by whatever name, since its summary would damage the packed file. Likewise it refuses /dev/stderr if that goes to a file that isn't empty. A device, such as /dev/null, isn't refused for either reason.
+
 The exit code is 0 on success, 1 if no trip joins the two ranks or one of them is closed, and 2 for a bad argument or file. It's 101 if the output can't be written, 141 if its pipe is closed, and 102 if memory runs out.
 
 ## When a taxi is about to leave
@@ -189,7 +191,7 @@ For `--leaving-now`:
 - No bytes can crash the code that reads a file of either format, prices its patterns or words the answer. The exceptions are a trip of a billion legs, and four billion nodes in a file of the older format. Opening the file and printing, in src/main.stet, are only tested.
 - That code always ends, which is proved with the file's bytes in memory, since a disk or a pipe can stall. There's no limit on its time or memory, and the proofs take it that memory doesn't run out. A small file can use up either, as "What can be slow" says.
 
-**`pack` only saves** once it has read the routes without a mistake, and checked that it isn't saving over them. Its latest check of the file that it replaces has to have passed too. That this check only passes an empty or a packed file, or something that isn't a file, is only tested. It only reports success once it has saved the file that was named.
+**`pack` only saves** once it has read the routes without a mistake, and checked that it isn't saving over them. Its latest checks of the place that it saves to have to have passed too. That they only pass an empty or a packed file, or something that isn't a file, and never the file or pipe of standard output, is only tested. It only reports success once it has saved the file that was named.
 
 ## What's only tested
 - That the fast search and the merge give the plain ones' patterns, in as few edges, and that the file's graph gives those patterns back.
@@ -201,4 +203,5 @@ For `--leaving-now`:
 - That a good CSV or packed file is accepted, and that `pack` ends without crashing.
 - Reading the CSV's rows, reporting each column that's ignored and each row that takes up several lines, the columns and marks of an answer, the names that are suggested, the wording of mistakes and of an answer's second line, and what `ranks` lists.
 - That a file which isn't a packed one is refused from its first bytes. It's proved that a signature is checked before a file is held whole, but not whose.
+- That the file opens whenever `pack` succeeds, even if one of its streams has that file open, which test/outputs.py tries.
 - That a crash or a failing disk leaves the old packed file or the new one.

@@ -96,6 +96,34 @@ fn check_replaceable(path: Path) {
   if not may_replace(path) {
     fail Refusal { message: "{not_packed(path)}, so it wasn't replaced" }
   }
+
+  if is_standard_output(path) {
+    fail Refusal { message: "\"{path.display()}\" is standard output, where the summary goes" }
+  }
+
+  if keeps_old_bytes(path) {
+    fail Refusal { message: "\"{path.display()}\" is standard error, whose file isn't empty" }
+  }
+}
+
+// A device doesn't count. A socket does, since some programs give one to a child for a pipe.
+fn is_standard_output(path: Path) -> Bool {
+  io.stat(path)?.kind is some(:file | :pipe | :socket) and is_stream(path, "/dev/stdout")
+}
+
+// A save by a link such as /dev/stderr writes to that stream, without emptying its file.
+fn keeps_old_bytes(path: Path) -> Bool {
+  found = io.stat(path) else return false
+  found.kind is :file
+    and found.size > 0
+    and is_stream(path, "/dev/stderr")
+    and io.stat_no_follow(path)?.kind is some(:link)
+}
+
+// A stream may go to a log that this program can't look up. Then no path that it can save to leads
+// through that stream.
+fn is_stream(path: Path, stream_path: Path) -> Bool {
+  io.is_same_file(path, stream_path) catch io.Error { reason: :denied, .. } { false }
 }
 
 fn not_packed(path: Path) -> Text { "\"{path.display()}\" isn't a packed file" }
@@ -276,6 +304,11 @@ fn run(command: Command) -> u8 {
 
   // Nothing is saved over a file that wasn't fit to replace when it was last looked at.
   claim before io.save(saved, _, _) { last may_replace(saved) returned true }
+
+  // Nor is it saved where the summary, or what a stream's file already had, would spoil it.
+  claim before io.save(saved, _, _) {
+    last is_standard_output(saved) returned false and last keeps_old_bytes(saved) returned false
+  }
 
   // A file that was picked by mistake may be huge, so none is held whole before it's recognized.
   claim before io.File.read_all(_, _) { format.check_signature returned _ }

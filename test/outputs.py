@@ -79,12 +79,28 @@ reset(b"my notes")
 expect_refusal(pack("r.csv /dev/stdout >> place"), "isn't a packed file, so it wasn't replaced")
 expect_refusal(pack("r.csv /dev/stdout >> r.csv"), "would overwrite the routes")
 
-# Devices, other pipes and other files are packed to, wherever the summary goes.
+# Another pipe can't be saved to, unless it's standard error.
+for arguments in "pipe", "/dev/fd/3 3>&1 > /dev/null":
+    expect_refusal(pack(f"r.csv {arguments}"), "a device that can't be used here")
+
+assert pack("r.csv /dev/stderr").stderr == good
+
+# Devices and other files are packed to, wherever the summary goes.
 for arguments in "/dev/null > /dev/null", "/dev/stdout > /dev/null", "/dev/null > place":
     assert pack(f"r.csv {arguments}").returncode == 0, arguments
 
-assert pack("r.csv /dev/fd/3 3>&1 > /dev/null").stdout == good
-assert pack("r.csv /dev/stderr").stderr == good
 for arguments in "place > summary", "place 2>> place", "/dev/stderr 2> place", "/dev/fd/3 3>> place":
     reset(longer)
     assert pack(f"r.csv {arguments}").returncode == 0 and PLACE.read_bytes() == good, arguments
+
+# The streams may go to a log that the program can't look up. This one's path is too long for that.
+folder = os.open(".", os.O_RDONLY)
+for _ in range(25):
+    os.mkdir("d" * 200, dir_fd=folder)
+    folder = os.open("d" * 200, os.O_RDONLY, dir_fd=folder)
+
+log = os.open("log", os.O_WRONLY | os.O_CREAT, dir_fd=folder)
+reset(longer)
+codes = [pack(f"r.csv {name}", stdout=log, stderr=log).returncode for name in ("place", "/dev/stdout")]
+subprocess.run(["rm", "-r", "d" * 200], check=True)
+assert codes == [0, 2] and PLACE.read_bytes() == good, codes
