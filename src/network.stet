@@ -53,32 +53,31 @@ pub fn match_key(name: Str) -> Text {
   claim never panics
   claim terminates
 
-  key_by(name, plain_mark)
-}
-
-// The key that older programs had, which told dashes apart and took no accent for an apostrophe.
-fn older_key(name: Str) -> Text { key_by(name, char => char) }
-
-fn plain_mark(char: Char) -> Char {
-  match char {
-    '\u{2010}'..='\u{2015}' | '\u{2212}' => '-'
-    // These are the grave and acute accents, each of which has two codes.
-    '\u{60}' | '\u{1fef}' | '\u{b4}' | '\u{1ffd}' => '\u{27}'
-    else => char
-  }
-}
-
-fn key_by(name: Str, read_as: fn(Char) -> Char) -> Text {
   var bare = ""
   for char in name.chars {
-    match read_as(char) {
-      '\u{27}' | '\u{2018}' | '\u{2019}' | '\u{2bc}' => {}
-      '\u{149}' => bare.push('n')  // This is Afrikaans 'n, as one character.
-      other => bare.push_char(other)
+    match char {
+      '\u{2010}'..='\u{2015}' | '\u{2212}' => bare.push('-')
+      '\u{60}' | '\u{1fef}' | '\u{b4}' | '\u{1ffd}' => {}  // Each of these accents has two codes.
+      else => push_without_apostrophe(edit bare, char)
     }
   }
 
   reading_of(bare)
+}
+
+// The key that older programs had, which told dashes apart and took no accent for an apostrophe.
+fn older_key(name: Str) -> Text {
+  var bare = ""
+  for char in name.chars { push_without_apostrophe(edit bare, char) }
+  reading_of(bare)
+}
+
+inline fn push_without_apostrophe(edit text: Text, char: Char) {
+  match char {
+    '\u{27}' | '\u{2018}' | '\u{2019}' | '\u{2bc}' => {}
+    '\u{149}' => text.push('n')  // This is Afrikaans 'n, as one character.
+    else => text.push_char(char)
+  }
 }
 
 // Case, invisible characters and the kind or number of spaces make no difference to this.
