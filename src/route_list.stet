@@ -166,7 +166,9 @@ fn read_name(row: Cells, column: Column) -> Name {
 }
 
 fn read_rank(row: Cells, column: Column, edit ranks: Map<Text, Name>) -> RankId {
-  name = read_name(row, column)
+  name = Name.of(cell(row, column)) else fail Mistake.bad_name(column)
+
+  // A name has no key if it's invisible, or has only apostrophes.
   key = network.match_key(name)
   if key.is_empty() { fail Mistake.bad_name(column) }
   u32(ranks.position_or_insert(key, name))
