@@ -38,7 +38,8 @@ None.
 - The first mistake in the CSV stops the packing, and its line is named. Bytes that aren't UTF-8 are looked for before anything else. A name that's blank or invisible, a rank's name that has only apostrophes, a control character or a mark of writing direction in a name, a route that ends where it starts and a list with no routes are all mistakes.
 - The file sizes in README.md are small enough for a cheap phone.
 - `ask` and `ranks` read a packed file of either version, from a file or a pipe. `pack` writes version 2, which the older program refuses as "packed by another version".
-- A file that `pack` may not replace is reported first, then a place that's standard output or standard error, and then any mistake in the routes. A socket counts as a pipe. A refusal's message goes to standard error, even if that's the place that was refused. A packed file whose signature or version is damaged has to be removed by hand, and so does a file that can't be read. A link, such as /dev/stdout, is judged by what it leads to. The file is looked at again just before the save, but isn't locked against other programs.
+- A file that `pack` may not replace is reported first, then a place that's standard output or standard error, and then any mistake in the routes. A packed file whose signature or version is damaged has to be removed by hand, and so does a file that can't be read. A link, such as /dev/stdout, is judged by what it leads to. The file is looked at again just before the save, but isn't locked against other programs.
+- A socket at standard output counts as a pipe. A refusal's message goes to standard error, even if that's the place that was refused.
 - `pack` prints its summary after saving, so the new file stays even if that can't be printed.
 - A file whose contents make no sense under a correct checksum has been forged, and may be slow or use up memory. In version 2 it's only refused if the nonsense is in a part that the command decodes.
 - A question with closures or `--leaving-now` may search all the routes in the packed file, and not only its graph. It writes nothing, and takes under a tenth of a second in an ordinary city of 4,000 ranks with a hundred closures.

@@ -191,7 +191,7 @@ For `--leaving-now`:
 - No bytes can crash the code that reads a file of either format, prices its patterns or words the answer. The exceptions are a trip of a billion legs, and four billion nodes in a file of the older format. Opening the file and printing, in src/main.stet, are only tested.
 - That code always ends, which is proved with the file's bytes in memory, since a disk or a pipe can stall. There's no limit on its time or memory, and the proofs take it that memory doesn't run out. A small file can use up either, as "What can be slow" says.
 
-**`pack` only saves** once it has read the routes without a mistake, and checked that it isn't saving over them. Its latest checks of the place that it saves to have to have passed too. That they only pass an empty or a packed file, or something that isn't a file, and never the file or pipe of standard output, is only tested. It only reports success once it has saved the file that was named.
+**`pack` only saves** once it has read the routes without a mistake, and checked that it isn't saving over them. The place that it saves to must also have passed its latest checks. What those let through is only tested: an empty or a packed file, or something that isn't a file, but never the file or pipe of standard output. It only reports success once it has saved the file that was named.
 
 ## What's only tested
 - That the fast search and the merge give the plain ones' patterns, in as few edges, and that the file's graph gives those patterns back.

@@ -56,8 +56,9 @@ assert not damaged, damaged
 
 # Standard output is refused by any name, ahead of a mistake in the routes, and isn't written to.
 OUTPUT_NAMES = ["/dev/stdout", "/dev/fd/1", "/proc/self/fd/1", "link-to-output", "/dev/fd/3 3>&1"]
+FILE_NAMES = ["place", "link", "hard-link"]
 for routes in "r.csv", "bad.csv", "absent.csv":
-    for name, had in itertools.product(OUTPUT_NAMES + ["place", "link", "hard-link"], [b"", longer]):
+    for name, had in itertools.product(OUTPUT_NAMES + FILE_NAMES, [b"", longer]):
         reset(had)
         expect_refusal(pack(f"{routes} >> place {name}"))
         assert PLACE.read_bytes() == had, name
