@@ -3,6 +3,7 @@ import ./closures { Closures, names_rank }
 import ./departures
 import ./detours
 import ./excerpt { Excerpt }
+import ./naming
 import ./network { Network, RankId, Route }
 import ./query
 import ./trips { Choices, Trip, fare_of, leads, time_of }
@@ -137,7 +138,7 @@ pub proof fn only_the_first_wait_is_lost(
   require at < trip.legs.size
   claim if around(part, closed, :shortened) returns found and found.trips().has(trip) {
     any route in packed.city.routes {
-      if at == 0 and any name in leaving { network.means(name, route.name) } {
+      if at == 0 and any name in leaving { naming.means(name, route.name) } {
         trip.legs[at] == Route { ..route, wait_minutes: 0 }
       } else {
         trip.legs[at] == route

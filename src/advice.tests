@@ -2,7 +2,7 @@ import random
 import ./closures { Closure, Filter }
 import ./departures
 import ./model
-import ./network { Name, Route }
+import ./network { Route }
 import ./packed
 import ./samples { FewRoutes, file_of, region, town_of, v1_file_of }
 import ./walk_v1

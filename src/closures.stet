@@ -1,5 +1,6 @@
 // Which of a city's ranks and routes a rider has been told are closed.
-import ./network { Name, Network, RankId, Route, UnknownRank, match_key, means }
+import ./naming { Name, match_key, means }
+import ./network { Network, RankId, Route, UnknownRank }
 
 // Names are as the rider wrote them.
 pub type Closure = rank(Text) | routes(Filter)

@@ -4,7 +4,8 @@
 // since a trip that comes back to the origin is beaten by the rest of itself.
 import ./closures { Slip }
 import ./excerpt { Excerpt }
-import ./network { Name, Network, RankId, Route, match_key, means }
+import ./naming { Name, match_key, means }
+import ./network { Network, RankId, Route }
 
 // A rider named a route that only leaves from other ranks.
 pub data LeavesElsewhere { route: Name, origin: Name }

@@ -3,7 +3,8 @@
 import cursor
 import ./contents
 import ./format { Unreadable }
-import ./network { Name, RankId, match_key }
+import ./naming { Name, key_ignoring_case, match_key }
+import ./network { RankId }
 import ./numbers { Numbers }
 
 must not panic
@@ -92,7 +93,7 @@ pub fn Directory.find_rank(self, name: Str) -> RankId? fails Unreadable {
   claim terminates
   claim if succeeds {
     match result {
-      some(rank) => rank < @rank_count() and network.means(name, @name(rank))
+      some(rank) => rank < @rank_count() and naming.means(name, @name(rank))
       none => every rank in u32(0)..@rank_count() {
         @name(rank) returns other and match_key(other) != match_key(name)
       }
@@ -100,12 +101,13 @@ pub fn Directory.find_rank(self, name: Str) -> RankId? fails Unreadable {
   }
 
   if @search_for(name) is some(rank) { return rank }
-  network.find_rank(@all_names(), name)
+  naming.find_rank(@all_names(), name)
 }
 
+// Only finds a rank that's spelled as it was typed, since any other may have a twin that's closer.
 fn Directory.search_for(self, name: Str) -> RankId? fails Unreadable {
   claim if succeeds and result is some(rank) {
-    rank < @rank_count() and network.means(name, @name(rank))
+    rank < @rank_count() and naming.means(name, @name(rank))
   }
 
   key = match_key(name)
@@ -113,7 +115,10 @@ fn Directory.search_for(self, name: Str) -> RankId? fails Unreadable {
   while low < high {
     middle = low + (high - low) / 2
     found = match_key(@name(middle))
-    if found == key and network.is_spelled_as(@name(middle), name) { return middle }
+    if found == key and key_ignoring_case(@name(middle)) == key_ignoring_case(name) {
+      return middle
+    }
+
     if found < key { low = middle + 1 } else { high = middle }
   }
 

@@ -1,5 +1,6 @@
 // The part of a packed graph that one question needs.
-import ./network { Network, RankId, means }
+import ./naming { means }
+import ./network { Network, RankId }
 
 // `next` has the positions of the nodes that this one leads to, in order of their ranks.
 pub data Node { rank: RankId, next: List<Size> }

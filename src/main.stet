@@ -9,7 +9,8 @@ import ./departures { LeavesElsewhere }
 import ./excerpt { Excerpt, Scope }
 import ./format
 import ./merge
-import ./network { Name, Network, UnknownRank }
+import ./naming { Name }
+import ./network { Network, UnknownRank }
 import ./notice
 import ./packed
 import ./packed_v1

@@ -1,6 +1,6 @@
 // Reads a notice of closures, which is CSV by the same rules as a list of routes.
 import ./closures { Closure, Closures, Filter, Slip }
-import ./network { Name }
+import ./naming { Name }
 import ./route_list
 
 pub type Column = rank | route | from | to
@@ -28,7 +28,7 @@ fn read_rows(file: [u8], edit closed: Closures) {
   claim closed.city == (old closed).city and (old closed).given.is_prefix_of(closed.given)
 
   // Invisible characters go first, since a chat may put them outside a cell's quote marks.
-  text = network.without_invisibles(route_list.text_of(file))
+  text = naming.without_invisibles(route_list.text_of(file))
   var rows = route_list.rows_of(text)
 
   // An empty file is likelier to be a failed download than news that nothing is closed.
@@ -36,7 +36,7 @@ fn read_rows(file: [u8], edit closed: Closures) {
 
   columns = columns_of(rows.row) catch mistake { fail BadLine { line: rows.line, mistake } }
   while route_list.next_row(edit rows) {
-    if rows.row.all(cell => network.is_invisible(cell)) { continue }
+    if rows.row.all(cell => naming.is_blank(cell)) { continue }
 
     line = rows.line
     closure = closure_in(rows.row, columns) catch mistake { fail BadLine { line, mistake } }
@@ -47,7 +47,7 @@ fn read_rows(file: [u8], edit closed: Closures) {
 fn columns_of(headings: [Text]) -> List<Column> fails Mistake {
   var columns = List<Column>()
   for at, heading in headings {
-    column = Column.from_name(network.match_key(heading))
+    column = Column.from_name(naming.match_key(heading))
       else fail :unknown_column(at + 1, route_list.name_in(heading))
     if columns.has(column) { fail :as_in_routes(:not_csv(:duplicate_column)) }
     columns.push(column)
@@ -61,7 +61,7 @@ fn closure_in(cells: [Text], columns: [Column]) -> Closure fails Mistake {
 
   var names = Map<Column, Text>()
   for at, cell in cells {
-    if network.is_invisible(cell) { continue }
+    if naming.is_blank(cell) { continue }
     names[columns[at]] = route_list.name_in(cell) else fail :bad_name(columns[at])
   }
 

@@ -5,7 +5,8 @@ import ./contents
 import ./directory { Directory }
 import ./excerpt { Excerpt, Scope }
 import ./format { Unreadable }
-import ./network { Name, Network, RankId, UnknownRank }
+import ./naming { Name }
+import ./network { Network, RankId, UnknownRank }
 import ./numbers
 import ./pruning
 import ./renumbering { position_in, ranks_used, renumbered, used_network }
@@ -113,7 +114,7 @@ fn rank_named<E>(
   edit input: Stream,
   read: fn(Size, edit [u8]) -> Size fails E,
 ) -> RankId {
-  claim if succeeds { network.means(name, file.name(result)) }
+  claim if succeeds { naming.means(name, file.name(result)) }
   claim if succeeds { input.passed() == (old input).passed() }
   claim if fails UnknownRank(_) { input.is_checked() }
 

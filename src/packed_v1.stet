@@ -25,7 +25,8 @@ import crc
 import cursor { Cursor }
 import cursor/low_bits
 import ./format { Unreadable, bits_for, signature }
-import ./network { Hop, Name, Network, RankId, Route }
+import ./naming { Name }
+import ./network { Hop, Network, RankId, Route }
 
 must not panic
 

@@ -5,7 +5,8 @@ import ./contents { leaving, route_bytes }
 import ./directory { Directory }
 import ./excerpt { Node }
 import ./format { Unreadable }
-import ./network { Name, Network, RankId, Route, are_kept }
+import ./naming { Name }
+import ./network { Network, RankId, Route, are_kept }
 
 must not panic
 

@@ -5,7 +5,8 @@ import ./closures { Slip }
 import ./departures { LeavesElsewhere }
 import ./excerpt { Excerpt }
 import ./graph { Graph }
-import ./network { Name, Network, Rand, RankId, Route }
+import ./naming { Name }
+import ./network { Network, Rand, RankId, Route }
 import ./notice
 import ./query
 import ./route_list { IgnoredColumn, LongRow, RouteList }
@@ -74,8 +75,8 @@ pub fn bad_notice(bad: notice.BadLine) -> Text {
 }
 
 fn unknown(kind: Str, names: [Name], name: Str) -> Text {
-  key = network.match_key(name)
-  similar = names.filter(known => network.match_key(known).contains(key))
+  key = naming.match_key(name)
+  similar = names.filter(known => naming.match_key(known).contains(key))
   message = "there's no {kind} called '{name}'"
   if key.is_empty() or similar.is_empty() { return message }
 

@@ -1,7 +1,8 @@
 // Reads the supplied routes, from CSV with a row for each direction of each route.
 import csv
 import unicode
-import ./network { Name, Network, Rand, RankId, Route }
+import ./naming { Name }
+import ./network { Network, Rand, RankId, Route }
 
 type Column = route | from | to | fare | minutes | wait
 
@@ -89,7 +90,7 @@ fn next_noted_row(edit rows: csv.Reader, edit long_rows: List<LongRow>) -> Bool 
 }
 
 fn columns_of(headings: [Text]) -> List<Column?> fails Mistake {
-  columns = headings.map(heading => Column.from_name(network.match_key(heading)))
+  columns = headings.map(heading => Column.from_name(naming.match_key(heading)))
   if Column.all.any(column => columns.count(each => each == column) > 1) {
     fail :not_csv(:duplicate_column)
   }
@@ -158,7 +159,7 @@ fn cell(row: Cells, column: Column) -> Str {
 
 pub fn name_in(text: Str) -> Name? {
   name = try Name.of(unicode.trim(text))
-  if network.is_invisible(name) { none } else { name }
+  if naming.is_blank(name) { none } else { name }
 }
 
 fn read_name(row: Cells, column: Column) -> Name {
@@ -169,7 +170,7 @@ fn read_rank(row: Cells, column: Column, edit ranks: Map<Text, Name>) -> RankId 
   name = Name.of(cell(row, column)) else fail Mistake.bad_name(column)
 
   // A name has no key if it's invisible, or has only apostrophes.
-  key = network.match_key(name)
+  key = naming.match_key(name)
   if key.is_empty() { fail Mistake.bad_name(column) }
   u32(ranks.position_or_insert(key, name))
 }

@@ -4,10 +4,11 @@ import random
 import unicode
 import ./excerpt { Excerpt }
 import ./merge
+import ./naming { Name }
+import ./network { Network, RankId, Route }
 import ./packed
 import ./packer
 import ./plain_merge
-import ./network { Name, Network, RankId, Route }
 import ./plain_packer
 
 pub fn route(from: RankId, to: RankId, cents: u32 = 1000, minutes: u32 = 10) -> Route {

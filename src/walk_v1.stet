@@ -1,7 +1,8 @@
 // Walks the graph of a version 1 file from the origin's root.
 import ./excerpt { Excerpt }
 import ./format { Unreadable }
-import ./network { Name, RankId, UnknownRank }
+import ./naming { Name }
+import ./network { RankId, UnknownRank }
 import ./packed_v1 { Node, Packed }
 
 must only panic explicitly
@@ -19,7 +20,7 @@ pub fn excerpt_in(bytes: [u8], from: Str, to: Str) -> Excerpt {
 fn rank_named(ranks: [Name], name: Str) -> RankId {
   require ranks.size <= u32.max_value()
 
-  network.find_rank(ranks, name) else fail UnknownRank { name, ranks }
+  naming.find_rank(ranks, name) else fail UnknownRank { name, ranks }
 }
 
 pub fn excerpt_of(take file: Packed, origin: RankId, destination: RankId) -> Excerpt
