@@ -5,6 +5,7 @@ import system
 import ./advice
 import ./closures { Closures, Filter, Slip }
 import ./contents
+import ./csv_rows
 import ./departures { LeavesElsewhere }
 import ./excerpt { Excerpt, Scope }
 import ./format
@@ -287,8 +288,14 @@ spec fn Conditions.are_in(self, closed: Closures) -> Bool {
 }
 
 fn read_notice(path: Path, edit closed: Closures) {
-  notice.read(io.read(path), edit closed) catch notice.BadLine(bad) {
-    fail Refusal { message: "\"{path.display()}\": {report.bad_notice(bad)}" }
+  file = io.read(path)
+  notice.read(file, edit closed) catch failure {
+    mistake = match failure {
+      csv_rows.BadLine(bad) => report.bad_csv(bad)
+      notice.BadLine(bad) => report.bad_notice(bad)
+    }
+
+    fail Refusal { message: "\"{path.display()}\": {mistake}" }
   }
 }
 
@@ -339,7 +346,8 @@ fn main() -> u8 {
       UnknownRank(unknown) => report.unknown_rank(unknown.ranks, unknown.name)
       Slip(slip) => report.slip(slip)
       LeavesElsewhere(named) => report.leaves_elsewhere(named)
-      route_list.BadLine(line) => "{line}"
+      csv_rows.BadLine(bad) => report.bad_csv(bad)
+      route_list.BadLine(bad) => report.bad_route_list(bad)
       format.Unreadable(reason) => "can't use that file: {reason.message}"
       io.Error(e) => "{e}"
     }

@@ -84,6 +84,12 @@ pub fn without_invisibles(text: Str) -> Text {
 // Whether it has nothing but spaces and invisible characters.
 pub fn is_blank(text: Str) -> Bool { key_ignoring_spacing(text).is_empty() }
 
+// The text without the spaces around it, or none if it's blank or can't be printed.
+pub fn visible_name(text: Str) -> Name? {
+  name = try Name.of(unicode.trim(text))
+  if is_blank(name) { none } else { name }
+}
+
 // Returns the position of the rank that a rider means by this name.
 //
 // A file from an older program can have *twins*, which are ranks with the same name. The rider then

@@ -1,4 +1,6 @@
+import csv
 import ./samples { Disguise, disguised, with_invisibles }
+import ./route_list
 
 // Each route's fare in cents tells it from the others.
 const routes = """
@@ -45,6 +47,11 @@ fn mistake_in(file: [u8]) -> BadLine? {
   none
 }
 
+fn bad_csv_in(file: [u8]) -> csv_rows.BadLine? {
+  _ = open_after(file) catch csv_rows.BadLine(bad) { return bad }
+  none
+}
+
 test "a header needs known columns, each once" {
   (header, mistake) = each(
     ("", Mistake.no_header),
@@ -52,10 +59,13 @@ test "a header needs known columns, each once" {
     ("Nyanga", Mistake.unknown_column(1, "Nyanga")),
     ("route,from,to, fare", Mistake.unknown_column(4, "fare")),
     ("rank,", Mistake.unknown_column(2, none)),
-    ("rank,route,Rank", Mistake.as_in_routes(:not_csv(:duplicate_column))),
+    ("rank,route,Rank", Mistake.repeated_column),
   )
   expect mistake_in(header) == BadLine { line: 1, mistake }
 }
+
+// A notice whose lines before this one are good, and whose line after it is bad.
+fn with_fifth_line(row: Str) -> Text { "rank,route,from,to\n,T1,,\n\n,,,\n{row}\nand,another" }
 
 test "the first mistake is reported with its line" {
   (row, mistake) = each(
@@ -64,19 +74,24 @@ test "the first mistake is reported with its line" {
     ("Nyanga,,,Langa", Mistake.more_than_a_rank),
     ("Nyanga\u{1b},,,", Mistake.bad_name(:rank)),
     (",,\"Site C,\nNorth\",", Mistake.bad_name(:from)),
-    ("Nyanga", Mistake.as_in_routes(:not_csv(:wrong_cell_count))),
-    ("Nyanga,,,,", Mistake.as_in_routes(:not_csv(:wrong_cell_count))),
-    ("Nya\"nga,,,", Mistake.as_in_routes(:not_csv(:bare_quote))),
     (",T9,,", Mistake.slip(:unknown_route("T9", ["T1", "T2", "T3"]))),
     (",T2,Nyanga,Langa", Mistake.slip(:matches_no_route)),
   )
-  expect mistake_in("rank,route,from,to\n,T1,,\n\n,,,\n{row}\nand,another")
-    == BadLine { line: 5, mistake }
+  expect mistake_in(with_fifth_line(row)) == BadLine { line: 5, mistake }
+}
+
+test "so is a row that breaks the rules of CSV" {
+  (row, kind) = each(
+    ("Nyanga", csv.ErrorKind.wrong_cell_count),
+    ("Nyanga,,,,", csv.ErrorKind.wrong_cell_count),
+    ("Nya\"nga,,,", csv.ErrorKind.bare_quote),
+  )
+  expect bad_csv_in(with_fifth_line(row)) == csv_rows.BadLine { line: 5, mistake: :not_csv(kind) }
 }
 
 test "a byte that isn't UTF-8 is reported with its line" {
-  expect mistake_in(concat(["rank\nNyanga\nCaf", [0xe9]]))
-    == BadLine { line: 3, mistake: :as_in_routes(:not_utf8) }
+  expect bad_csv_in(concat(["rank\nNyanga\nCaf", [0xe9]]))
+    == csv_rows.BadLine { line: 3, mistake: :not_utf8 }
 }
 
 test "invisible characters change nothing that a notice closes" (marks: List<(u8, u8)>) {

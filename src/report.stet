@@ -1,7 +1,9 @@
 // Puts results into the words that the command prints.
+import csv
 import unicode
 import ./advice { Advice, Loss }
 import ./closures { Slip }
+import ./csv_rows { LongRow }
 import ./departures { LeavesElsewhere }
 import ./excerpt { Excerpt }
 import ./graph { Graph }
@@ -9,7 +11,7 @@ import ./naming { Name }
 import ./network { Network, Rand, RankId, Route }
 import ./notice
 import ./query
-import ./route_list { IgnoredColumn, LongRow, RouteList }
+import ./route_list { IgnoredColumn, RouteList }
 import ./trips { Choices, Trip, fare_of, time_of }
 
 const max_suggestions = 5
@@ -59,20 +61,47 @@ pub fn leaves_elsewhere(named: LeavesElsewhere) -> Text {
   "route {named.route} doesn't leave from {named.origin}"
 }
 
+pub fn bad_csv(bad: csv_rows.BadLine) -> Text {
+  message: Text = match bad.mistake {
+    :not_utf8 => "this isn't UTF-8 text, which the file has to be saved as"
+    :not_csv(kind) => not_csv(kind)
+  }
+
+  at_line(bad.line, message)
+}
+
+pub fn bad_route_list(bad: route_list.BadLine) -> Text {
+  message: Text = match bad.mistake {
+    :missing_column(column) => "the header has no '{column.name}' column"
+    :repeated_column => not_csv(:duplicate_column)
+    :bad_name(column) => "'{column.name}' is blank, or has a control character"
+    :bad_fare => "'fare' must be in rand, such as 18.50, from 0 to {Rand.units(u32.max_value())}"
+    :bad_minutes(column) => "'{column.name}' must be a whole number from 0 to {u32.max_value()}"
+    :goes_nowhere => "the route ends at the rank where it starts"
+    :no_routes => "there are no routes below the header"
+  }
+
+  at_line(bad.line, message)
+}
+
 pub fn bad_notice(bad: notice.BadLine) -> Text {
   columns = "rank, route, from or to"
   message: Text = match bad.mistake {
-    :as_in_routes(mistake) => mistake.message()
     :no_header => "there's no header, which should name any of {columns}"
     :unknown_column(number, some(heading)) => "column {number}, '{heading}', isn't {columns}"
     :unknown_column(number, none) => "column {number} isn't {columns}"
+    :repeated_column => not_csv(:duplicate_column)
     :bad_name(column) => "'{column.name}' has a control character"
     :more_than_a_rank => "a row that closes a rank can't fill any other cell"
     :slip(found) => slip(found)
   }
 
-  "line {bad.line}: {message}"
+  at_line(bad.line, message)
 }
+
+fn not_csv(kind: csv.ErrorKind) -> Text { "{kind.message()}" }
+
+fn at_line(line: Size, message: Str) -> Text { "line {line}: {message}" }
 
 fn unknown(kind: Str, names: [Name], name: Str) -> Text {
   key = naming.match_key(name)

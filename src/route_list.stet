@@ -1,27 +1,22 @@
 // Reads the supplied routes, from CSV with a row for each direction of each route.
-import csv
 import unicode
+import ./csv_rows { LongRow, Rows }
 import ./naming { Name }
 import ./network { Network, Rand, RankId, Route }
 
-type Column = route | from | to | fare | minutes | wait
+pub type Column = route | from | to | fare | minutes | wait
 
 pub data RouteList { city: Network, ignored: List<IgnoredColumn>, long_rows: List<LongRow> }
 
 // `number` counts from 1. There's no heading if it's blank or invisible, or can't be printed.
 pub data IgnoredColumn { number: Int, heading: Name? }
 
-// A row that takes up several lines. It may have a long note, or stray quote marks may have
-// swallowed other rows.
-pub data LongRow { first_line: Size, last_line: Int }
-
 // A row's cells, and for each the column that it's in, unless that's unknown.
 data Cells { texts: [Text], columns: [Column?] } where texts.size == columns.size
 
 pub type Mistake =
-  | not_utf8
-  | not_csv(csv.ErrorKind)
   | missing_column(Column)
+  | repeated_column
   | bad_name(Column)
   | bad_fare
   | bad_minutes(Column)
@@ -30,70 +25,22 @@ pub type Mistake =
 
 pub data BadLine { line: Size, mistake: Mistake }
 
-BadLine is Shown {
-  fn text(self) -> Text { "line {@line}: {@mistake.message()}" }
-}
-
-pub fn Mistake.message(self) -> Text {
-  match self {
-    :not_utf8 => "this isn't UTF-8 text, which the file has to be saved as"
-    :not_csv(kind) => "{kind.message()}"
-    :missing_column(column) => "the header has no '{column.name}' column"
-    :bad_name(column) => "'{column.name}' is blank, or has a control character"
-    :bad_fare => "'fare' must be in rand, such as 18.50, from 0 to {Rand.units(u32.max_value())}"
-    :bad_minutes(column) => "'{column.name}' must be a whole number from 0 to {u32.max_value()}"
-    :goes_nowhere => "the route ends at the rank where it starts"
-    :no_routes => "there are no routes below the header"
-  }
-}
-
 // Ranks and routes are sorted, so the order of the rows doesn't decide which of two equal trips a
 // rider is shown.
-pub fn parse(file: [u8]) -> RouteList fails BadLine {
-  var rows = rows_of(text_of(file)), long_rows = List<LongRow>()
-  headings = if next_noted_row(edit rows, edit long_rows) { copy rows.row } else { [] }
-  columns = columns_of(headings) catch mistake { fail BadLine { line: rows.line, mistake } }
+pub fn parse(file: [u8]) -> RouteList fails BadLine | csv_rows.BadLine {
+  var rows = Rows.new(csv_rows.text_of(file))
+  headings = if rows.advance() { copy rows.cells() } else { [] }
+  columns = columns_of(headings) catch mistake { fail BadLine { line: rows.line(), mistake } }
 
   var ranks = Map<Text, Name>()
-  routes = read_routes(edit rows, columns, edit ranks, edit long_rows)
+  routes = read_routes(edit rows, columns, edit ranks)
   ignored = ignored_among(headings, columns)
-  RouteList { city: sorted_network(ranks, routes), ignored, long_rows }
-}
-
-pub fn text_of(file: [u8]) -> Str fails BadLine {
-  if file.utf8() is some(text) { return text }
-
-  at = file.find_invalid_utf8() else panic("bytes that aren't UTF-8 go wrong somewhere")
-  fail BadLine { line: 1 + file[..at].count(byte => byte == '\n'), mistake: :not_utf8 }
-}
-
-// A reader that knows columns by name would refuse two unknown ones with the same heading.
-pub fn rows_of(text: Str) -> csv.Reader { csv.reader(text, ',') }
-
-pub fn next_row(edit rows: csv.Reader) -> Bool fails BadLine {
-  rows.next() catch e {
-    kind = if e.kind is :too_many_cells { csv.ErrorKind.wrong_cell_count } else { e.kind }
-    fail BadLine { line: e.line, mistake: :not_csv(kind) }
-  }
-}
-
-// The same, but a row that takes up several lines is added to the list.
-fn next_noted_row(edit rows: csv.Reader, edit long_rows: List<LongRow>) -> Bool fails BadLine {
-  if not next_row(edit rows) { return false }
-
-  breaks = rows.row.sum(text => text.bytes.count(byte => byte == '\n'))
-  if breaks > 0 {
-    long_rows.push(LongRow { first_line: rows.line, last_line: rows.line + breaks })
-  }
-
-  true
+  RouteList { city: sorted_network(ranks, routes), ignored, long_rows: rows.long_rows }
 }
 
 fn columns_of(headings: [Text]) -> List<Column?> fails Mistake {
   columns = headings.map(heading => Column.from_name(naming.match_key(heading)))
-  if Column.all.any(column => columns.count(each => each == column) > 1) {
-    fail :not_csv(:duplicate_column)
-  }
+  if Column.all.any(column => columns.count(each => each == column) > 1) { fail :repeated_column }
 
   for column in Column.all {
     if column is not :wait and not columns.has(column) { fail :missing_column(column) }
@@ -108,7 +55,7 @@ fn ignored_among(headings: [Text], columns: [Column?]) -> List<IgnoredColumn> {
   var ignored = List<IgnoredColumn>()
   for at, column in columns {
     if column is none {
-      ignored.push(IgnoredColumn { number: at + 1, heading: name_in(headings[at]) })
+      ignored.push(IgnoredColumn { number: at + 1, heading: naming.visible_name(headings[at]) })
     }
   }
 
@@ -116,25 +63,16 @@ fn ignored_among(headings: [Text], columns: [Column?]) -> List<IgnoredColumn> {
 }
 
 // `ranks` gets each rank's name as it's first spelled, at the position that the routes know it by.
-fn read_routes(
-  edit rows: csv.Reader,
-  columns: [Column?],
-  edit ranks: Map<Text, Name>,
-  edit long_rows: List<LongRow>,
-) -> List<Route> {
-  rows.max_cells = columns.size
+fn read_routes(edit rows: Rows, columns: [Column?], edit ranks: Map<Text, Name>) -> List<Route> {
+  rows.limit_cells(columns.size)
   var routes = List<Route>()
-  while next_noted_row(edit rows, edit long_rows) {
-    if rows.row.size != columns.size {
-      fail BadLine { line: rows.line, mistake: :not_csv(:wrong_cell_count) }
-    }
-
-    row = Cells { texts: rows.row, columns }
-    route = read_route(row, edit ranks) catch mistake { fail BadLine { line: rows.line, mistake } }
-    routes.push(route)
+  while rows.advance() {
+    rows.check_cell_count(columns.size)
+    (row, line) = (Cells { texts: rows.cells(), columns }, rows.line())
+    routes.push(read_route(row, edit ranks) catch mistake { fail BadLine { line, mistake } })
   }
 
-  if routes.is_empty() { fail BadLine { line: rows.line, mistake: :no_routes } }
+  if routes.is_empty() { fail BadLine { line: rows.line(), mistake: :no_routes } }
   routes
 }
 
@@ -157,13 +95,8 @@ fn cell(row: Cells, column: Column) -> Str {
   unicode.trim(row.texts[row.columns.find(column) else return ""])
 }
 
-pub fn name_in(text: Str) -> Name? {
-  name = try Name.of(unicode.trim(text))
-  if naming.is_blank(name) { none } else { name }
-}
-
 fn read_name(row: Cells, column: Column) -> Name {
-  name_in(cell(row, column)) else fail Mistake.bad_name(column)
+  naming.visible_name(cell(row, column)) else fail Mistake.bad_name(column)
 }
 
 fn read_rank(row: Cells, column: Column, edit ranks: Map<Text, Name>) -> RankId {

@@ -34,7 +34,7 @@ test "a known column can't come twice, however it's written" (disguises: List<Di
   again = disguised(each(Column.all).name, disguises)
   expect parse("{header.trim()},{again}\nT,A,B,1,5,25,5") fails BadLine {
     line: 1,
-    mistake: :not_csv(:duplicate_column),
+    mistake: :repeated_column,
   }
 }
 
@@ -161,10 +161,8 @@ test "a mistake is reported with its line" {
     ("T,A,B,1,,0", Mistake.bad_minutes(:minutes)),
     ("T,A,B,1,5,4294967296", Mistake.bad_minutes(:wait)),
     ("T,A,a,1,5,0", Mistake.goes_nowhere),
-    ("T,A,B,18,50,5,0", Mistake.not_csv(:wrong_cell_count)),
-    ("T,A,B,1,5", Mistake.not_csv(:wrong_cell_count)),
   )
-  _ = parse("{header}T,A,B,1,5,0\n{row}\n") catch e {
+  _ = parse("{header}T,A,B,1,5,0\n{row}\n") catch BadLine(e) {
     expect e == BadLine { line: 3, mistake: expected }
     return
   }
@@ -172,12 +170,20 @@ test "a mistake is reported with its line" {
   panic("the row was accepted")
 }
 
+test "so is a row with too many cells, or too few" {
+  row = each("T,A,B,18,50,5,0", "T,A,B,1,5")
+  expect parse("{header}T,A,B,1,5,0\n{row}\n") fails csv_rows.BadLine {
+    line: 3,
+    mistake: :not_csv(:wrong_cell_count),
+  }
+}
+
 test "a list needs its header and a route" {
   expect parse("route,from,to,minutes\n") fails BadLine { line: 1, mistake: :missing_column(:fare) }
   expect parse("") fails BadLine { line: 1, mistake: :missing_column(:route) }
   expect parse("route,from,to,fare,minutes,Fare\n") fails BadLine {
     line: 1,
-    mistake: :not_csv(:duplicate_column),
+    mistake: :repeated_column,
   }
 
   expect parse(header) fails BadLine { mistake: :no_routes, .. }
