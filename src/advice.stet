@@ -1,6 +1,6 @@
 // Answers a rider's question when some ranks and routes are closed, or a taxi is about to leave.
 import ./closures { Closures, names_rank }
-import ./departures
+import ./departures { ExcerptNow }
 import ./detours
 import ./excerpt { Excerpt }
 import ./naming
@@ -12,9 +12,6 @@ pub type Advice =
   | closed(RankId)  // the origin or the destination
   | as_usual(Choices)
   | changed(Choices, Loss)
-
-// Whether the excerpt's routes have the waits that its graph was packed for.
-pub type Waits = as_packed | shortened
 
 // How many of the usual choices can't be taken.
 pub data Loss { ruled_out: Size, usual: Size }
@@ -40,15 +37,15 @@ spec fn covers_open(found: Choices, part: Excerpt, closed: Closures) -> Bool {
 }
 
 // The choices if nothing is closed.
-fn usual_choices(part: Excerpt, waits: Waits) -> Choices {
-  claim query.all_run(result, part.city, part.origin(), part.destination)
-  claim if waits is :as_packed { result == query.choices(part) }
+fn usual_choices(now: ExcerptNow) -> Choices {
+  claim query.all_run(result, now.part.city, now.part.origin(), now.part.destination)
+  claim if not now.has_departures() { result == query.choices(now.part) }
 
   // Whatever way I could go with the shorter waits, a listed trip is at least as good.
-  claim if waits is :shortened {
+  claim if now.has_departures() {
     every legs: List<Route> {
-      if leads(legs, part.origin(), part.destination)
-          and every leg in legs { part.city.routes.has(leg) } {
+      if leads(legs, now.part.origin(), now.part.destination)
+          and every leg in legs { now.part.city.routes.has(leg) } {
         result.covers(legs)
       }
     }
@@ -56,8 +53,9 @@ fn usual_choices(part: Excerpt, waits: Waits) -> Choices {
 
   // A shorter wait can make a trip worthwhile that the graph lacks. The graph's trips come first,
   // so that naming a taxi doesn't change how other trips' ties are broken.
+  part = now.part
   var found = query.choices(part)
-  if waits is :shortened {
+  if now.has_departures() {
     found.offer_all(detours.choices(part.city, part.origin(), part.destination))
   }
 
@@ -65,8 +63,9 @@ fn usual_choices(part: Excerpt, waits: Waits) -> Choices {
 }
 
 // Only the excerpt's routes are tried, so it should have the whole city.
-pub fn around(part: Excerpt, closed: Closures, waits: Waits) -> Advice {
-  proved require closed.city == part.city
+pub fn for_conditions(now: ExcerptNow, closed: Closures) -> Advice {
+  proved require closed.city == now.part.city
+  spec part = now.part
   claim result.is_for(part)
   claim never panics except [trips.sum_overflowed]
 
@@ -84,23 +83,23 @@ pub fn around(part: Excerpt, closed: Closures, waits: Waits) -> Advice {
   // Otherwise, the answer is the usual one just if all of that is still open.
   claim match result {
     :closed(_) => true
-    :as_usual(found) => found == usual_choices(part, waits)
-    :changed(_, loss) => loss.usual == usual_choices(part, waits).trips.size
+    :as_usual(found) => found == usual_choices(now)
+    :changed(_, loss) => loss.usual == usual_choices(now).trips.size
       and 0 < loss.ruled_out
       and loss.usual - loss.ruled_out
-        == usual_choices(part, waits).trips.count(trip => is_open(trip.legs, closed))
+        == usual_choices(now).trips.count(trip => is_open(trip.legs, closed))
   }
 
   // If it isn't, or a wait is shortened, then whatever way I could go on what's open, a listed trip
   // is at least as good.
   claim if result is :changed(found, _) { covers_open(found, part, closed) }
-  claim if result is :as_usual(found) and waits is :shortened { covers_open(found, part, closed) }
+  claim if result is :as_usual(found) and now.has_departures() { covers_open(found, part, closed) }
 
-  (origin, destination) = (part.origin(), part.destination)
+  (origin, destination) = (now.part.origin(), now.part.destination)
   if closed.has_rank(origin) { return :closed(origin) }
   if closed.has_rank(destination) { return :closed(destination) }
 
-  usual = usual_choices(part, waits)
+  usual = usual_choices(now)
   open = closed.open_network()
   var found = still_open(usual, open, proof_only(closed))
   loss = Loss { ruled_out: usual.trips.size - found.trips.size, usual: usual.trips.size }
@@ -112,13 +111,13 @@ pub fn around(part: Excerpt, closed: Closures, waits: Waits) -> Advice {
 }
 
 // Closing something that none of my usual choices uses never changes my trips.
-pub proof fn other_closures_change_nothing(part: Excerpt, closed: Closures, waits: Waits) {
-  require closed.city == part.city and part.origin() != part.destination
-  claim if usual_choices(part, waits) returns usual and around(part, closed, waits) returns found {
+pub proof fn other_closures_change_nothing(now: ExcerptNow, closed: Closures) {
+  require closed.city == now.part.city and now.part.origin() != now.part.destination
+  claim if usual_choices(now) returns usual and for_conditions(now, closed) returns found {
     if every trip in usual.trips { is_open(trip.legs, closed) } { found.trips() == usual.trips }
   }
 
-  if usual_choices(part, waits) returns usual
+  if usual_choices(now) returns usual
       and usual.trips.first() is some(trip)
       and is_open(trip.legs, closed) {
     prove closed.allows(trip.legs[0]) and closed.allows(trip.legs[trip.legs.size - 1])
@@ -126,19 +125,11 @@ pub proof fn other_closures_change_nothing(part: Excerpt, closed: Closures, wait
 }
 
 // Only my first taxi ever loses its wait, and it does just if I named its route.
-pub proof fn only_the_first_wait_is_lost(
-  packed: Excerpt,
-  leaving: [Text],
-  part: Excerpt,
-  closed: Closures,
-  trip: Trip,
-  at: Size,
-) {
-  require departures.is_now(part, packed, leaving) and closed.city == part.city
-  require at < trip.legs.size
-  claim if around(part, closed, :shortened) returns found and found.trips().has(trip) {
-    any route in packed.city.routes {
-      if at == 0 and any name in leaving { naming.means(name, route.name) } {
+pub proof fn only_the_first_wait_is_lost(now: ExcerptNow, closed: Closures, trip: Trip, at: Size) {
+  require closed.city == now.part.city and at < trip.legs.size
+  claim if for_conditions(now, closed) returns found and found.trips().has(trip) {
+    any route in now.as_packed.city.routes {
+      if at == 0 and any name in now.leaving { naming.means(name, route.name) } {
         trip.legs[at] == Route { ..route, wait_minutes: 0 }
       } else {
         trip.legs[at] == route
@@ -146,16 +137,16 @@ pub proof fn only_the_first_wait_is_lost(
     }
   }
 
-  if around(part, closed, :shortened) returns found and found.trips().has(trip) {
+  if for_conditions(now, closed) returns found and found.trips().has(trip) {
     match found {
       :closed(_) => {}
       :as_usual(choices) | :changed(choices, _) => {
-        if at > 0 { never_comes_back(choices, part, closed, trip, at) }
+        if at > 0 and now.has_departures() { never_comes_back(choices, now.part, closed, trip, at) }
       }
     }
 
-    prove (trip.legs[at].from == packed.origin()) == (at == 0)
-    prove part.city.routes.has(trip.legs[at])
+    prove if now.has_departures() { (trip.legs[at].from == now.as_packed.origin()) == (at == 0) }
+    prove now.part.city.routes.has(trip.legs[at])
   }
 }
 

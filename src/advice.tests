@@ -1,6 +1,5 @@
 import random
 import ./closures { Closure, Filter }
-import ./departures
 import ./model
 import ./network { Route }
 import ./packed
@@ -39,10 +38,10 @@ fn closures_in(city: Network, edit rng: random.Rng) -> List<Closure> {
 }
 
 fn advice_for(as_packed: Excerpt, given: [Closure], leaving: [Text] = []) -> Advice {
-  part = departures.without_waits(as_packed, leaving)
-  var closed = Closures.new(part.city)
+  now = ExcerptNow.new(as_packed, leaving)
+  var closed = Closures.new(now.part.city)
   for closure in given { closed.add(closure) }
-  around(part, closed, if leaving.is_empty() { :as_packed } else { :shortened })
+  for_conditions(now, closed)
 }
 
 fn check_question(part: Excerpt, given: [Closure]) {

@@ -1,6 +1,6 @@
 // Which of a city's ranks and routes a rider has been told are closed.
 import ./naming { Name, match_key, means }
-import ./network { Network, RankId, Route, UnknownRank }
+import ./network { Network, RankId, Route, UnknownRank, UnknownRoute }
 
 // Names are as the rider wrote them.
 pub type Closure = rank(Text) | routes(Filter)
@@ -8,9 +8,8 @@ pub type Closure = rank(Text) | routes(Filter)
 // The routes that match all of these names that are given.
 pub data Filter { name: Text? = none, from: Text? = none, to: Text? = none }
 
-// Why a closure can't be what the rider meant. An unknown route comes with the names that there
-// are.
-pub type Slip = unknown_rank(UnknownRank) | unknown_route(Text, List<Name>) | matches_no_route
+// Why a closure can't be what the rider meant.
+pub type Slip = unknown_rank(UnknownRank) | unknown_route(UnknownRoute) | matches_no_route
 
 // Each list has an item for each of the city's ranks, or each of its routes.
 pub type Closures {
@@ -133,7 +132,7 @@ fn Closures.routes_matching(self, filter: Filter) -> List<Bool> fails Slip {
 
   named = matches(@route_keys, filter.name)
   if filter.name is some(typed) and not named.has(true) {
-    fail :unknown_route(typed, @city.route_names())
+    fail :unknown_route(UnknownRoute { name: typed, routes: @city.route_names() })
   }
 
   (starts, ends) = (@ranks_named(filter.from), @ranks_named(filter.to))

@@ -61,9 +61,10 @@ test "an unknown name is a slip, and so is part of one" {
     expect open_after([closure]) fails Slip.unknown_rank(_)
   }
 
-  expect open_after([:routes(Filter { name })]) fails Slip.unknown_route(_, [
-    "T1", "T1 Express", "T2",
-  ])
+  expect open_after([:routes(Filter { name })]) fails Slip.unknown_route(UnknownRoute {
+    routes: ["T1", "T1 Express", "T2"],
+    ..,
+  })
 }
 
 test "known names that match no route together are a slip" {

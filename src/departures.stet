@@ -2,16 +2,22 @@
 //
 // A question is put to a city in which those routes have none. Only a first leg can gain by that,
 // since a trip that comes back to the origin is beaten by the rest of itself.
-import ./closures { Slip }
 import ./excerpt { Excerpt }
 import ./naming { Name, match_key, means }
-import ./network { Network, RankId, Route }
+import ./network { Network, RankId, Route, UnknownRoute }
 
-// A rider named a route that only leaves from other ranks.
-pub data LeavesElsewhere { route: Name, origin: Name }
+// An excerpt as it is now, when the taxis that the rider named are leaving.
+pub type ExcerptNow {
+  pub readonly part: Excerpt,
+  pub readonly leaving: List<Text>,  // as the rider wrote them
+  pub readonly as_packed: ProofOnly<Excerpt>,
+}
+  claim is_now(@part, @as_packed, @leaving)
 
-// Names are as the rider wrote them.
-pub spec fn is_leaving(route: Route, origin: RankId, names: [Text]) -> Bool {
+// Why a taxi that the rider named can't be leaving.
+pub type Mistake = unknown_route(UnknownRoute) | leaves_elsewhere(route: Name, origin: Name)
+
+spec fn is_leaving(route: Route, origin: RankId, names: [Text]) -> Bool {
   route.from == origin and any name in names { means(name, route.name) }
 }
 
@@ -30,7 +36,17 @@ pub spec fn is_now(part: Excerpt, packed: Excerpt, names: [Text]) -> Bool {
     }
 }
 
-pub fn without_waits(take part: Excerpt, names: [Text]) -> Excerpt {
+// A name that's no route from the origin changes nothing here. `check_names` refuses it.
+pub fn ExcerptNow.new(take packed: Excerpt, leaving: [Text]) -> ExcerptNow {
+  claim result.as_packed == old packed and result.leaving == leaving
+  claim never panics
+
+  spec before = packed
+  part = without_waits(packed, leaving)
+  ExcerptNow { part, leaving: copy leaving, as_packed: proof_only(before) }
+}
+
+fn without_waits(take part: Excerpt, names: [Text]) -> Excerpt {
   claim is_now(result, old part, names)
   claim never panics
 
@@ -45,28 +61,32 @@ pub fn without_waits(take part: Excerpt, names: [Text]) -> Excerpt {
   Excerpt.new(Network.new(part.city.ranks, routes), part.nodes, part.destination)
 }
 
-// Whether each of these is the name of a route from the origin.
-pub spec fn all_leave(part: Excerpt, names: [Text]) -> Bool {
-  every name in names {
-    any route in part.city.routes { route.from == part.origin() and means(name, route.name) }
+// If not, the routes have the waits that the graph was packed for.
+pub fn ExcerptNow.has_departures(self) -> Bool { @leaving.size > 0 }
+
+// Whether each name is that of a route from the origin.
+pub spec fn ExcerptNow.all_leave(self) -> Bool {
+  every name in @leaving {
+    any route in @part.city.routes { route.from == @part.origin() and means(name, route.name) }
   }
 }
 
-pub fn check(part: Excerpt, names: [Text]) {
-  claim succeeds == all_leave(part, names)
+pub fn ExcerptNow.check_names(self) fails Mistake {
+  claim succeeds == @all_leave()
   claim never panics
 
-  if names.is_empty() { return }
+  if not @has_departures() { return }
 
-  from_origin = part.city.routes.filter(route => route.from == part.origin())
+  (city, origin) = (@part.city, @part.origin())
+  from_origin = city.routes.filter(route => route.from == origin)
   keys = from_origin.map(route => match_key(route.name))
-  for name in names {
+  for name in @leaving {
     key = match_key(name)
     if keys.has(key) { continue }
 
-    known = part.city.route_names()
-    route =
-      known.first_where(each => match_key(each) == key) else fail Slip.unknown_route(name, known)
-    fail LeavesElsewhere { route, origin: part.city.ranks[part.origin()] }
+    routes = city.route_names()
+    route = routes.first_where(each => match_key(each) == key)
+      else fail :unknown_route(UnknownRoute { name, routes })
+    fail :leaves_elsewhere(route, city.ranks[origin])
   }
 }

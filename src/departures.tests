@@ -21,9 +21,9 @@ fn waits_in(part: Excerpt) -> List<u32> {
 }
 
 fn waits_after(names: [Text]) -> List<u32> {
-  part = without_waits(from_langa(), names)
-  check(part, names)
-  waits_in(part)
+  now = ExcerptNow.new(from_langa(), names)
+  now.check_names()
+  waits_in(now.part)
 }
 
 test waits_after {
@@ -37,13 +37,16 @@ test "a name is matched however it's typed" (marks: List<Apostrophe>, disguises:
   expect waits_after([with_apostrophes(disguised("T1 Express", disguises), marks)]) == [1, 2, 4, 5]
 }
 
-test "an unknown name is a slip, and so is part of one" {
+test "an unknown name is refused, and so is part of one" {
   name: Text = each("", "Express", "Langa")
-  expect waits_after(["T1", name, "T2"]) fails Slip.unknown_route(_, ["T1", "T1 Express", "T2"])
+  expect waits_after(["T1", name, "T2"]) fails Mistake.unknown_route(UnknownRoute {
+    routes: ["T1", "T1 Express", "T2"],
+    ..,
+  })
 }
 
 test "a route that only leaves from elsewhere is refused" {
-  expect waits_after(["T1", "t2", "T9"]) fails LeavesElsewhere { route: "T2", origin: "Langa" }
+  expect waits_after(["T1", "t2", "T9"]) fails Mistake.leaves_elsewhere("T2", "Langa")
 }
 
 test "the origin's twin in an older file is another rank" {
@@ -56,6 +59,9 @@ test "the origin's twin in an older file is another rank" {
     ],
   )
   part = Excerpt.new(city, [excerpt.Node { rank: 0, next: [] }], 2)
-  expect waits_in(without_waits(part, ["T"])) == [2]
-  expect check(part, ["Twin"]) fails LeavesElsewhere { route: "Twin", origin: "Sam's Bay" }
+  expect waits_in(ExcerptNow.new(part, ["T"]).part) == [2]
+  expect ExcerptNow.new(part, ["Twin"]).check_names() fails Mistake.leaves_elsewhere(
+    "Twin",
+    "Sam's Bay",
+  )
 }

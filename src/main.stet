@@ -6,7 +6,7 @@ import ./advice
 import ./closures { Closures, Filter, Slip }
 import ./contents
 import ./csv_rows
-import ./departures { LeavesElsewhere }
+import ./departures { ExcerptNow }
 import ./excerpt { Excerpt, Scope }
 import ./format
 import ./merge
@@ -212,37 +212,40 @@ fn check_ends_differ(part: Excerpt) {
   }
 }
 
-fn ask_around(path: Path, from: Str, to: Str, given: Conditions) -> u8 {
+fn ask_in_conditions(path: Path, from: Str, to: Str, given: Conditions) -> u8 {
   claim never uses files except [files.read]
 
-  // All that's printed is the advice for the rider's two ranks, around all that the options name.
+  // All that's printed is the advice for the rider's two ranks, given all that the options name.
   // Its routes are the file's, but for the waits of the taxis that are leaving.
   claim before Console.print(text) {
-    any advice.around(part, closed, waits) returned found {
-      part.joins(from, to)
-        and part.origin() != part.destination
+    any advice.for_conditions(now, closed) returned found {
+      now.part.joins(from, to)
+        and now.part.origin() != now.part.destination
         and given.are_in(closed)
-        and departures.all_leave(part, given.leaving)
-        and (waits is :shortened) == (given.leaving.size > 0)
-        and (any Source.excerpt returned whole { departures.is_now(part, whole, given.leaving) })
-        and text == report.advice(part, found)
+        and now.leaving == given.leaving
+        and now.all_leave()
+        and (any Source.excerpt returned whole { now.as_packed == whole })
+        and text == report.advice(now.part, found)
     }
   }
 
   claim if succeeds { Console.print.calls.size == 1 }
   claim if succeeds {
-    any advice.around returned found {
+    any advice.for_conditions returned found {
       result == if found.trips().size == 0 { 1 } else { 0 }
     }
   }
 
-  part = departures.without_waits(Source.open(path).excerpt(from, to, :whole_city), given.leaving)
-  check_ends_differ(part)
-  closed = closures_in(part.city, given)
-  departures.check(part, given.leaving)
-  found =
-    advice.around(part, closed, if given.leaving.is_empty() { :as_packed } else { :shortened })
-  Console.print(report.advice(part, found))
+  now = ExcerptNow.new(Source.open(path).excerpt(from, to, :whole_city), given.leaving)
+
+  // The rider hears of a slip in a closure ahead of one in `--leaving-now`. But closures pick from
+  // the routes as they are now, so the waits had to go first, and their names are checked last.
+  check_ends_differ(now.part)
+  closed = closures_in(now.part.city, given)
+  now.check_names()
+
+  found = advice.for_conditions(now, closed)
+  Console.print(report.advice(now.part, found))
   if found.trips().is_empty() { exit_no_trip } else { 0 }
 }
 
@@ -331,7 +334,7 @@ fn run(command: Command) -> u8 {
   match command {
     :pack(routes, output) => pack(routes.path(), output.path())
     :ask(file, from, to, given) if given.is_empty() => return ask(file.path(), from, to)
-    :ask(file, from, to, given) => return ask_around(file.path(), from, to, given)
+    :ask(file, from, to, given) => return ask_in_conditions(file.path(), from, to, given)
     :ranks(file) => list_ranks(file.path())
   }
 
@@ -345,7 +348,7 @@ fn main() -> u8 {
       Refusal(refusal) => refusal.message
       UnknownRank(unknown) => report.unknown_rank(unknown.ranks, unknown.name)
       Slip(slip) => report.slip(slip)
-      LeavesElsewhere(named) => report.leaves_elsewhere(named)
+      departures.Mistake(mistake) => report.bad_departure(mistake)
       csv_rows.BadLine(bad) => report.bad_csv(bad)
       route_list.BadLine(bad) => report.bad_route_list(bad)
       format.Unreadable(reason) => "can't use that file: {reason.message}"

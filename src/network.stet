@@ -18,6 +18,9 @@ pub data Route {
 // A rider asked for a name that isn't one of these.
 pub data UnknownRank { name: Text, ranks: List<Name> }
 
+// The same for a route, with one spelling of each name that there is.
+pub data UnknownRoute { name: Text, routes: List<Name> }
+
 // A step from a rank to the rank `to`, which any of the routes at `start..end` will make.
 pub data Hop { to: RankId, start: Size, end: Size }
 

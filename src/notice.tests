@@ -1,6 +1,7 @@
 import csv
-import ./samples { Disguise, disguised, with_invisibles }
+import ./network { UnknownRoute }
 import ./route_list
+import ./samples { Disguise, disguised, with_invisibles }
 
 // Each route's fare in cents tells it from the others.
 const routes = """
@@ -74,7 +75,10 @@ test "the first mistake is reported with its line" {
     ("Nyanga,,,Langa", Mistake.more_than_a_rank),
     ("Nyanga\u{1b},,,", Mistake.bad_name(:rank)),
     (",,\"Site C,\nNorth\",", Mistake.bad_name(:from)),
-    (",T9,,", Mistake.slip(:unknown_route("T9", ["T1", "T2", "T3"]))),
+    (
+      ",T9,,",
+      Mistake.slip(:unknown_route(UnknownRoute { name: "T9", routes: ["T1", "T2", "T3"] })),
+    ),
     (",T2,Nyanga,Langa", Mistake.slip(:matches_no_route)),
   )
   expect mistake_in(with_fifth_line(row)) == BadLine { line: 5, mistake }

@@ -4,11 +4,11 @@ import unicode
 import ./advice { Advice, Loss }
 import ./closures { Slip }
 import ./csv_rows { LongRow }
-import ./departures { LeavesElsewhere }
+import ./departures
 import ./excerpt { Excerpt }
 import ./graph { Graph }
 import ./naming { Name }
-import ./network { Network, Rand, RankId, Route }
+import ./network { Network, Rand, RankId, Route, UnknownRoute }
 import ./notice
 import ./query
 import ./route_list { IgnoredColumn, RouteList }
@@ -49,16 +49,21 @@ pub fn unknown_rank(ranks: [Name], name: Str) -> Text {
   unknown("rank", ranks, name)
 }
 
+fn unknown_route(route: UnknownRoute) -> Text { unknown("route", route.routes, route.name) }
+
 pub fn slip(found: Slip) -> Text {
   match found {
     :unknown_rank(rank) => unknown_rank(rank.ranks, rank.name)
-    :unknown_route(name, routes) => unknown("route", routes, name)
+    :unknown_route(route) => unknown_route(route)
     :matches_no_route => "no route matches this row"
   }
 }
 
-pub fn leaves_elsewhere(named: LeavesElsewhere) -> Text {
-  "route {named.route} doesn't leave from {named.origin}"
+pub fn bad_departure(mistake: departures.Mistake) -> Text {
+  match mistake {
+    :unknown_route(route) => unknown_route(route)
+    :leaves_elsewhere(route, origin) => "route {route} doesn't leave from {origin}"
+  }
 }
 
 pub fn bad_csv(bad: csv_rows.BadLine) -> Text {
