@@ -1,13 +1,13 @@
 // Says which ranks and routes a packed file holds, by the format that format.stet describes. It's
 // only for proofs: the packer's claims and the reader's meet here.
 import leb128
-import ./format { between }
+import ./format { between, preamble }
 import ./network { Network, RankId, Route }
 import ./numbers { count_in, number_in }
 
 // Whether the file has just this city's names and routes.
 pub spec fn holds(file: [u8], city: Network) -> Bool {
-  has_names(part_at(file, directory_at), city) and every rank in 0..city.ranks.size {
+  has_names(part_at(file, preamble.size), city) and every rank in 0..city.ranks.size {
     on_shelf(file, routes_at(file), rank) == leaving(city.routes, rank).flat_map(route_bytes)
   }
 }
@@ -39,9 +39,8 @@ pub spec fn names_in(directory: [u8]) -> [u8] {
   between(rest, leb128.end(rest, 0), leb128.end(rest, 0) + leb128.first(rest))
 }
 
-// Where each section of the file starts.
-pub const directory_at = format.signature.size + 1
-pub spec fn endings_at(file: [u8]) -> Int { part_end(file, directory_at) }
+// Where each section starts, after the directory that follows the preamble.
+pub spec fn endings_at(file: [u8]) -> Int { part_end(file, preamble.size) }
 pub spec fn blocks_at(file: [u8]) -> Int { shelf_end(file, endings_at(file)) }
 pub spec fn routes_at(file: [u8]) -> Int { blocks_end(file, size_at(file, blocks_at(file))) }
 

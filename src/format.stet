@@ -1,7 +1,7 @@
 // The format of a packed file, which is made to be read once from start to end, through a small
 // buffer. graph.stet says what trunks and crowns are. Bits come lowest first, and so do bytes.
 //
-//   "TAXI", 2    the signature and the version
+//   "TAXI", 2    the preamble, which is the signature and the version
 //   directory    a part, which a query keeps. It has these, with an entry for each rank:
 //     names          a table of starts, and then the bytes, after their size in a varint
 //     crown bits     a table of how wide the numbers of the rank's crowns are
@@ -40,8 +40,8 @@ must not panic
 pub const signature = "TAXI"
 pub const version: u8 = 2
 
-// The size of the signature and the version.
-pub const heading_size = signature.size + 1
+// How a packed file starts. That of any other version is the same size.
+pub const preamble = concat([signature, [version]])
 
 // The most ranks that an ending has before its destination.
 pub const longest_ending = 5

@@ -4,7 +4,7 @@ import cursor
 import ./contents
 import ./directory { Directory }
 import ./excerpt { Excerpt, Scope }
-import ./format { Unreadable }
+import ./format { Unreadable, preamble }
 import ./naming { Name }
 import ./network { Network, RankId, UnknownRank }
 import ./numbers
@@ -15,12 +15,10 @@ import ./walk { Walk }
 
 must not panic
 
-const heading = concat([format.signature, [format.version]])
-
 // Whether this module reads the file. If not, it's of another version, or damaged.
 pub fn is_current<E>(read: fn(Size, edit [u8]) -> Size fails E) -> Bool {
-  var start = List.filled(heading.size, u8(0))
-  read(0, edit start) == heading.size and start == heading
+  var start = List.filled(preamble.size, u8(0))
+  read(0, edit start) == preamble.size and start == preamble
 }
 
 pub fn ranks<E>(edit input: Stream, read: fn(Size, edit [u8]) -> Size fails E) -> List<Name> {
@@ -141,12 +139,12 @@ fn read_directory<E>(edit input: Stream, read: fn(Size, edit [u8]) -> Size fails
   proved require input.passed() == []
   claim every whole: List<u8> {
     if succeeds and input.passed().is_prefix_of(whole) {
-      result == contents.part_at(whole, contents.directory_at)
+      result == contents.part_at(whole, preamble.size)
         and input.passed().size == contents.endings_at(whole)
     }
   }
 
-  if input.bytes(heading.size, read) != heading { fail Unreadable.damaged }
+  if input.bytes(preamble.size, read) != preamble { fail Unreadable.damaged }
   input.copy_of(input.le32(read), read)
 }
 

@@ -114,7 +114,7 @@ test "a file that makes no sense is refused, even with the right checksum" {
 // Where each block's rank is.
 fn block_offsets(file: [u8]) -> List<Size> {
   var input = cursor.new(file), offsets = List<Size>()
-  _ = input.bytes(heading.size)
+  _ = input.bytes(preamble.size)
   _ = input.bytes(input.le32())
   _ = input.bytes(spans_of(input.bytes(input.le32()), []).1)
   for _ in 0..input.le32() {

@@ -3,7 +3,7 @@
 //
 // Numbers are LEB128 varints, and each list, name and area begins with its size.
 //
-//   "TAXI", 1   the signature and the version
+//   "TAXI", 1   the preamble, which is the signature and the version
 //   ranks       a name for each
 //   routes      for each: its name, from, to, cents, minutes of waiting and minutes of riding
 //   directory   for each rank: where its root's record is, and how many records the rank has
@@ -24,7 +24,7 @@
 import crc
 import cursor { Cursor }
 import cursor/low_bits
-import ./format { Unreadable, bits_for, signature }
+import ./format { Unreadable, bits_for, preamble, signature }
 import ./naming { Name }
 import ./network { Hop, Network, RankId, Route }
 
@@ -59,11 +59,10 @@ pub fn open(file: [u8]) -> Packed fails Unreadable {
 fn checked_contents(file: [u8]) -> [u8] fails Unreadable {
   format.check_signature(file)
 
-  start = signature.size + 1
   end = file.size - checksum_size
-  if end < start or file.le32(end) != crc.crc32(0, file[..end]) { fail :damaged }
+  if end < preamble.size or file.le32(end) != crc.crc32(0, file[..end]) { fail :damaged }
   if file[signature.size] != version { fail :other_version }
-  file[start..end]
+  file[preamble.size..end]
 }
 
 fn read_contents(edit input: Cursor) -> Packed {

@@ -16,8 +16,7 @@ pub fn pack(city: Network, merged: Graph, block_size: Size = trunks_per_block) -
 
   numbering = Numbering.new(city, merged, block_size)
 
-  var file = copy format.signature.bytes
-  file.push(format.version)
+  var file = copy format.preamble
   put_part(edit file, directory(city, merged, numbering))
   put_shelf(edit file, endings_by_destination(city, merged, numbering))
   parts = parallel.map(numbering.blocks, block => numbering.block_bytes(city, merged, block))

@@ -27,7 +27,7 @@ fn may_replace(path: Path) -> Bool {
   // Saving replaces no folder, device or pipe, and reading the last two could block or use them up.
   if io.stat(path)?.kind is not some(:file) { return true }
 
-  var start = List.filled(format.heading_size, u8(0))
+  var start = List.filled(format.preamble.size, u8(0))
   size = io.open(path).read_at(0, edit start)
   size == 0 or format.is_ours(start[..size])
 }
