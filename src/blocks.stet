@@ -15,14 +15,17 @@ pub const trunks_per_block = 1024
 // The number of a trunk that isn't shared.
 const unshared = u32.max_value()
 
+// The number of a twig that hasn't been met as a crown.
+const unnumbered = u32.max_value()
+
 data Place { rank: RankId, number: u32 }
 
 // All that's known of a rank.
 pub data Rank {
   crowns: List<Id> = [],  // by number
   shared_count: Size = 0,
-  branches: List<RankId> = [],  // commonest first
-  turns: List<u32> = [],        // for each hop, the position of its rank in `branches`
+  branches: List<RankId> = [],       // commonest first
+  branch_positions: List<u32> = [],  // for each hop, where its rank is in `branches`
 }
 
 pub data Block { rank: RankId, trunks: List<Id> }
@@ -36,13 +39,13 @@ pub type Numbering {
 
 pub fn Numbering.new(city: Network, merged: Graph, block_size: Size) -> Numbering {
   var ranks = List.filled(city.ranks.size, Rank {}), places = List<Place>()
-  var crown_numbers = List.filled(merged.twigs.count(), unshared)
+  var crown_numbers = List.filled(merged.twigs.count(), unnumbered)
   twig_ranks = List.filled_by(merged.twigs.count(), twig => merged.rank_of_twig(u32(twig)))
   places.reserve_exact(merged.trunks.count())
   for trunk in 0..u32(merged.trunks.count()) {
     crown = merged.crown(trunk)
     places.push(Place { rank: twig_ranks[crown], number: unshared })
-    if crown_numbers[crown] == unshared {
+    if crown_numbers[crown] == unnumbered {
       edit crowns = ranks[twig_ranks[crown]].crowns
       crown_numbers[crown] = u32(crowns.size)
       crowns.push(crown)
@@ -86,10 +89,10 @@ fn branch_counts(city: Network, merged: Graph, places: [Place]) -> List<List<Int
 }
 
 fn Rank.order_branches(edit self, city: Network, rank: RankId, counts: [Int]) {
-  @turns = List.filled(counts.size, 0)
+  @branch_positions = List.filled(counts.size, 0)
   for hop in List.filled_by(counts.size, at => at).sorted_by(at => -counts[at]) {
     if counts[hop] == 0 { break }
-    @turns[hop] = u32(@branches.size)
+    @branch_positions[hop] = u32(@branches.size)
     @branches.push(city.hops[rank][hop].to)
   }
 }
@@ -136,7 +139,8 @@ fn blocks_of(merged: Graph, places: [Place], block_size: Size) -> List<Block> {
 
 pub fn Numbering.number_of(self, shared: Id) -> u32 { @places[shared].number }
 
-data Branch { turn: u32, trunk: Id }
+// `position` is where the trunk's rank is among the branches of the rank before it.
+data Branch { position: u32, trunk: Id }
 
 pub fn Numbering.block_bytes(self, city: Network, merged: Graph, block: Block) -> List<u8> {
   var bits = low_bits.Writer.new(), starts = List<u32>()
@@ -150,11 +154,11 @@ pub fn Numbering.block_bytes(self, city: Network, merged: Graph, block: Block) -
 
       branches.clear()
       for next in merged.branches(trunk) {
-        turn = @ranks[rank].turns[city.hop_to(rank, @places[next].rank)]
-        branches.push(Branch { turn, trunk: next })
+        position = @ranks[rank].branch_positions[city.hop_to(rank, @places[next].rank)]
+        branches.push(Branch { position, trunk: next })
       }
 
-      branches.sort_by(branch => branch.turn)
+      branches.sort_by(branch => branch.position)
       @put_branches(edit bits, branches, edit waiting)
     }
   }
@@ -176,8 +180,8 @@ inline fn Numbering.put_branches(
   bits.unary(u32(branches.size))
   var passed: u32 = 0
   for branch in branches {
-    bits.unary(branch.turn - passed)
-    passed = branch.turn + 1
+    bits.unary(branch.position - passed)
+    passed = branch.position + 1
 
     next = @places[branch.trunk]
     bits.put(Int(next.number != unshared), 1)

@@ -38,8 +38,8 @@ pub fn unbeaten_trips(
     if trip.size > 0 and leaving.has(trip[0].name) { trip[0].wait_minutes = 0 }
   }
 
-  rivals = Set.of(trips.map(trip => measures_of(trip)))
-  trips.filter(trip => not rivals.any(rival => beats(rival, measures_of(trip))))
+  others = Set.of(trips.map(trip => measures_of(trip)))
+  trips.filter(trip => not others.any(other => beats(other, measures_of(trip))))
 }
 
 // For cities too large to try every trip: the unbeaten measures from the origin to each rank, found
@@ -57,9 +57,9 @@ pub fn unbeaten_measures(
       leg = measures_of([route])
       for before in copy best[route.from] {
         after = (before.0 + leg.0, before.1 + leg.1, before.2 + 1)
-        if best[route.to].any(rival => rival == after or beats(rival, after)) { continue }
+        if best[route.to].any(other => other == after or beats(other, after)) { continue }
 
-        best[route.to].retain(rival => not beats(after, rival))
+        best[route.to].retain(other => not beats(after, other))
         best[route.to].push(after)
         has_improved = true
       }

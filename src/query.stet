@@ -1,10 +1,10 @@
 // Answers a rider's question by pricing the patterns that lead to the destination.
 import ./excerpt { Excerpt, Node }
 import ./network { Network, RankId, Route }
-import ./rivals { Rivals }
+import ./yardsticks { Yardsticks }
 import ./trips { Choices, Trip }
 
-// Finding rivals takes a pass of its own, which only pays once a node has more choices than this.
+// Finding yardsticks takes a pass of its own, which only pays if a node has more choices than this.
 const crowd_size = 1024
 
 // The most choices that a node keeps in that pass.
@@ -28,30 +28,33 @@ fn price(part: Excerpt, crowd: Size) -> Choices {
   last_uses = last_uses_of(part.nodes)
 
   // The choices from each node on are worked out once, however many patterns share that node.
-  var onward = List<Choices>(), rivals: Rivals? = none
+  var onward = List<Choices>(), yardsticks: Yardsticks? = none
   for at in 0..part.nodes.size - 1 {
     invariant onward.size == at and all_lead_on(onward, part)
-    invariant if rivals is some(them) {
+    invariant if yardsticks is some(them) {
       them.are_for(part) and all_run(them.known, part.city, part.origin(), part.destination)
     }
 
     invariant every done in 0..at {
-      last_uses[done] < at or miss_only_beaten(onward[done], rivals, part, done)
+      last_uses[done] < at or miss_only_beaten(onward[done], yardsticks, part, done)
     }
 
     var found = choices_from(part, at, onward)
-    proof steps_miss_only_beaten(found, rivals, part, at, onward)
-    if rivals is none and found.trips.size > crowd { rivals = Rivals.new(part, sample_of(part)) }
-    if rivals is some(them) { them.sift(at, edit found) }
+    proof steps_miss_only_beaten(found, yardsticks, part, at, onward)
+    if yardsticks is none and found.trips.size > crowd {
+      yardsticks = Yardsticks.new(part, sample_of(part))
+    }
+
+    if yardsticks is some(them) { them.sift(at, edit found) }
     onward.push(found)
     free_finished(edit onward, part.nodes[at], last_uses)
   }
 
   var found = choices_from(part, part.nodes.size - 1, onward)
-  proof steps_miss_only_beaten(found, rivals, part, part.nodes.size - 1, onward)
+  proof steps_miss_only_beaten(found, yardsticks, part, part.nodes.size - 1, onward)
 
-  // Whatever was dropped for a rival is then covered by a listed trip.
-  if rivals is some(them) { found.offer_all(them.known) }
+  // Whatever was dropped for a yardstick is then covered by a listed trip.
+  if yardsticks is some(them) { found.offer_all(them.known) }
 
   found
 }
@@ -161,11 +164,11 @@ pub spec fn miss_nothing(found: Choices, part: Excerpt, at: Int) -> Bool {
   }
 }
 
-// The same, except for ways that can only end trips which are no better than a rival.
-spec fn miss_only_beaten(found: Choices, rivals: Rivals?, part: Excerpt, at: Int) -> Bool {
+// The same, except for ways that can only end trips which are no better than a yardstick.
+spec fn miss_only_beaten(found: Choices, yardsticks: Yardsticks?, part: Excerpt, at: Int) -> Bool {
   every legs: List<Route> {
     if is_pattern(part, at, legs) {
-      found.covers(legs) or (rivals is some(them) and them.cover(at, legs))
+      found.covers(legs) or (yardsticks is some(them) and them.cover(at, legs))
     }
   }
 }
@@ -200,15 +203,18 @@ spec fn covers_steps(found: Choices, part: Excerpt, at: Int, onward: [Choices]) 
 
 proof fn steps_miss_only_beaten(
   found: Choices,
-  rivals: Rivals?,
+  yardsticks: Yardsticks?,
   part: Excerpt,
   at: Size,
   onward: [Choices],
 ) {
   require onward.size == at < part.nodes.size and covers_steps(found, part, at, onward)
-  require if rivals is some(them) { them.are_for(part) }
-  require every next in part.nodes[at].next { miss_only_beaten(onward[next], rivals, part, next) }
-  claim miss_only_beaten(found, rivals, part, at)
+  require if yardsticks is some(them) { them.are_for(part) }
+  require every next in part.nodes[at].next {
+    miss_only_beaten(onward[next], yardsticks, part, next)
+  }
+
+  claim miss_only_beaten(found, yardsticks, part, at)
 }
 
 fn choices_from(part: Excerpt, at: Size, onward: [Choices]) -> Choices {

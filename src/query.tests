@@ -127,24 +127,24 @@ test "few choices are found quickly, however many mixes of rival routes they bea
   }
 }
 
-// Small cities never crowd a node, so this looks for rivals from the first one.
-fn compare_with_rivals(city: Network, origins: [RankId]) {
+// Small cities never crowd a node, so this looks for yardsticks from the first one.
+fn compare_with_yardsticks(city: Network, origins: [RankId]) {
   file = file_of(city)
   for from in origins {
     for to in 0..u32(city.ranks.size) {
       part = excerpt_of(file, from, to)
-      (with_rivals, without) = (price(part, 0).trips, price(part, u32.max_value()).trips)
-      expect with_rivals.size == without.size and with_rivals.all(trip => without.has(trip))
+      (with_yardsticks, without) = (price(part, 0).trips, price(part, u32.max_value()).trips)
+      expect with_yardsticks.size == without.size and with_yardsticks.all(trip => without.has(trip))
     }
   }
 }
 
-test "rivals change none of a town's trips, even those that tie" (drawn: List<TownRoute>) {
-  compare_with_rivals(town_of(drawn), List.filled_by(town_size, rank => u32(rank)))
+test "yardsticks change none of a town's trips, even those that tie" (drawn: List<TownRoute>) {
+  compare_with_yardsticks(town_of(drawn), List.filled_by(town_size, rank => u32(rank)))
 }
 
 test "nor those of a corridor, where a sample leaves trips out" (seed: u64) {
-  compare_with_rivals(corridor(20, seed), [0])
+  compare_with_yardsticks(corridor(20, seed), [0])
 }
 
 test "there's no limit on changes, and a one-way ring is never ridden backward" {

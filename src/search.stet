@@ -14,14 +14,15 @@ import ./tree { Stop, Tree, hops_per_word }
 
 const ranks_per_task = 128
 
-data Trip { cost: Word = 0, rank: RankId = 0, pattern: u32 = 0, junction: u32 = 0 }
+// All that the search keeps of a trip: what it has cost, and where and how it ends.
+data TripLabel { cost: Word = 0, rank: RankId = 0, pattern: u32 = 0, junction: u32 = 0 }
 
 // The lists of trips only grow, and each round uses the start of them.
 pub type Search {
   pub readonly tree: Tree,
   fronts: Fronts,
-  arrivals: List<Trip>,
-  survivors: List<Trip>,  // those that were unbeaten when their round ended, and have a turn
+  arrivals: List<TripLabel>,
+  survivors: List<TripLabel>,  // those that were unbeaten when their round ended, and have a turn
 }
 
 // Lays out a network, with only the turns that patterns take.
@@ -67,7 +68,7 @@ pub fn Search.new(map: Roads) -> Search {
   claim result.is_for(map)
 
   fronts = Fronts.new(map.rank_count, map.layout)
-  Search { tree: Tree {}, fronts, arrivals: [], survivors: [Trip {}] }
+  Search { tree: Tree {}, fronts, arrivals: [], survivors: [TripLabel {}] }
 }
 
 // Replaces `tree` with the patterns from this origin, or returns false if a trip costs too much.
@@ -99,7 +100,7 @@ fn Search.run(edit self, map: Roads, origin: RankId, max_taxis: Size) -> Bool {
   claim @is_for(map)
 
   @clear(map)
-  @survivors[0] = Trip { cost: map.layout.start(), rank: origin, junction: origin }
+  @survivors[0] = TripLabel { cost: map.layout.start(), rank: origin, junction: origin }
 
   var count = try_to_add(edit @survivors[..1], edit @fronts) else return false
   while count > 0 and @tree.round_ends.size < max_taxis {
@@ -108,19 +109,24 @@ fn Search.run(edit self, map: Roads, origin: RankId, max_taxis: Size) -> Bool {
 
     count = take_another_taxi(map, @survivors[..count], @fronts.rows, edit @tree, edit @arrivals)
     count = try_to_add(edit @arrivals[..count], edit @fronts) else return false
-    @survivors.grow_to(count, Trip {})
+    @survivors.grow_to(count, TripLabel {})
     count = keep_unbeaten(@arrivals[..count], @fronts, edit @tree.onward, edit @survivors)
   }
 
   true
 }
 
-spec fn all_fit(trips: [Trip], layout: Layout) -> Bool {
+spec fn all_fit(trips: [TripLabel], layout: Layout) -> Bool {
   every trip in trips { layout.is_cost(trip.cost) }
 }
 
 // Whether each one's fare and time are exactly those of one of the trips before, and of a ride.
-spec fn are_sums(arrivals: [Trip], before: [Trip], rides: [Ride], layout: Layout) -> Bool {
+spec fn are_sums(
+  arrivals: [TripLabel],
+  before: [TripLabel],
+  rides: [Ride],
+  layout: Layout,
+) -> Bool {
   every arrival in arrivals {
     any trip in before {
       any ride in rides { is_sum(arrival, trip, ride, layout) }
@@ -128,7 +134,7 @@ spec fn are_sums(arrivals: [Trip], before: [Trip], rides: [Ride], layout: Layout
   }
 }
 
-spec fn is_sum(arrival: Trip, trip: Trip, ride: Ride, layout: Layout) -> Bool {
+spec fn is_sum(arrival: TripLabel, trip: TripLabel, ride: Ride, layout: Layout) -> Bool {
   layout.cents(arrival.cost) == layout.cents(trip.cost) + layout.cents(ride.cost)
     and layout.minutes(arrival.cost) == layout.minutes(trip.cost) + layout.minutes(ride.cost)
 }
@@ -136,10 +142,10 @@ spec fn is_sum(arrival: Trip, trip: Trip, ride: Ride, layout: Layout) -> Bool {
 // Lists the trips that no earlier round has beaten, and returns how many there are.
 simd fn take_another_taxi(
   map: Roads,
-  survivors: [Trip],
+  survivors: [TripLabel],
   rows: [Row],
   edit tree: Tree,
-  edit arrivals: List<Trip>,
+  edit arrivals: List<TripLabel>,
 ) -> Size {
   proved require all_fit(survivors, map.layout)
   claim result <= arrivals.size and are_sums(arrivals[..result], survivors, map.rides, map.layout)
@@ -171,7 +177,7 @@ simd fn take_another_taxi(
       invariant count <= arrivals.size
         and are_sums(arrivals[..count], survivors, map.rides, map.layout)
 
-      arrivals.grow_to(count + rides_per_word * trips.size, Trip {})
+      arrivals.grow_to(count + rides_per_word * trips.size, TripLabel {})
       fork = Fork { rides: map.rides[first_ride..], set, first_pattern }
       count = if trips.size == 1 {
         // Most patterns have one trip, and this copy of the code has no loop over them.
@@ -194,11 +200,11 @@ data Fork { rides: [Ride], set: u64, first_pattern: u32 }
 
 inline fn Fork.try_each(
   self,
-  trips: [Trip],
+  trips: [TripLabel],
   rows: [Row],
   layout: ProofOnly<Layout>,
   carries: Word,
-  edit arrivals: [Trip],
+  edit arrivals: [TripLabel],
   first: Size,
 ) -> Size {
   proved require all_fit(trips, layout) and every ride in @rides { layout.fits(ride.cost) }
@@ -214,7 +220,7 @@ inline fn Fork.try_each(
       proof fronts.sums_are_exact(layout, trip.cost, ride.cost)
       cost = trip.cost + ride.cost
       pattern = @first_pattern + ride.hop
-      arrivals[count] = Trip { cost, rank: ride.to, pattern, junction: ride.junction }
+      arrivals[count] = TripLabel { cost, rank: ride.to, pattern, junction: ride.junction }
       count += Int(not fronts.is_beaten_in(rows[ride.to], cost, carries))
     }
   }
@@ -225,7 +231,7 @@ inline fn Fork.try_each(
 // Moves the trips that the fronts accept to the start of the list, and returns how many there are.
 // Returns none if one doesn't fit. Such a trip looks cheaper than it is, so if it seemed to be
 // beaten before now, it was.
-simd fn try_to_add(edit trips: [Trip], edit fronts: Fronts) -> Size? {
+simd fn try_to_add(edit trips: [TripLabel], edit fronts: Fronts) -> Size? {
   spec layout = old fronts.layout
   proved require every trip in trips {
     layout.cents(trip.cost) >= 1 and layout.minutes(trip.cost) >= 1
@@ -251,10 +257,10 @@ simd fn try_to_add(edit trips: [Trip], edit fronts: Fronts) -> Size? {
 
 // Adds the patterns of the trips that are still unbeaten, and lists those that can go on.
 simd fn keep_unbeaten(
-  arrivals: [Trip],
+  arrivals: [TripLabel],
   fronts: Fronts,
   edit onward: [u32],
-  edit survivors: [Trip],
+  edit survivors: [TripLabel],
 ) -> Size {
   proved require all_fit(arrivals, fronts.layout)
   claim result <= survivors.size and all_fit(survivors[..result], fronts.layout)

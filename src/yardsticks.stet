@@ -1,27 +1,28 @@
-// Whole trips that are known early, and rule out the ends of others before they're priced in full.
+// A *yardstick* is a whole trip that's known early. It rules out the ends of others before they're
+// priced in full.
 import ./excerpt { Excerpt }
 import ./measures { Measures, is_no_more, is_within }
 import ./network { Network, RankId, Route }
 import ./trips { Choices, Trip, fare_of, time_of, total }
 
 // A node's *approach* is the least that a rider can have spent on the way to it, on each measure.
-pub type Rivals {
+pub type Yardsticks {
   pub readonly known: Choices,
   approaches: List<Measures?>,  // by node, and none if no routes lead there
 }
 
-// Whether a rival is as good as every trip that comes to this node and goes on by these legs.
-pub spec fn Rivals.cover(self, at: Int, legs: [Route]) -> Bool {
+// Whether a yardstick is as good as every trip that comes to this node and goes on by these legs.
+pub spec fn Yardsticks.cover(self, at: Int, legs: [Route]) -> Bool {
   some(some(least)) = @approaches.get(at) else return true
-  any rival in @known.trips {
-    rival.cents <= least.cents + fare_of(legs)
-      and rival.minutes <= least.minutes + time_of(legs)
-      and rival.legs.size <= least.leg_count + legs.size
+  any yardstick in @known.trips {
+    yardstick.cents <= least.cents + fare_of(legs)
+      and yardstick.minutes <= least.minutes + time_of(legs)
+      and yardstick.legs.size <= least.leg_count + legs.size
   }
 }
 
 // Whether these are the approaches to this excerpt's nodes.
-pub spec fn Rivals.are_for(self, part: Excerpt) -> Bool {
+pub spec fn Yardsticks.are_for(self, part: Excerpt) -> Bool {
   @approaches.size == part.nodes.size
     and @approaches[part.nodes.size - 1] == measures.nothing
     and every at in 0..part.nodes.size { bounds_steps(@approaches, part, at) }
@@ -49,7 +50,7 @@ spec fn bounds_step(
   }
 }
 
-pub fn Rivals.new(part: Excerpt, take known: Choices) -> Rivals {
+pub fn Yardsticks.new(part: Excerpt, take known: Choices) -> Yardsticks {
   claim result.known == old known and result.are_for(part)
 
   var approaches = List<Measures?>.filled(part.nodes.size, none)
@@ -62,7 +63,7 @@ pub fn Rivals.new(part: Excerpt, take known: Choices) -> Rivals {
     approach_from(part, at, edit approaches)
   }
 
-  Rivals { known, approaches }
+  Yardsticks { known, approaches }
 }
 
 // Lowers the approaches of the nodes that this one leads to.
@@ -110,7 +111,7 @@ fn lowered(there: Measures?, here: Measures, city: Network, from: RankId, to: Ra
 }
 
 // Drops those of a node's choices that can only end a beaten trip.
-pub fn Rivals.sift(self, at: Size, edit found: Choices) {
+pub fn Yardsticks.sift(self, at: Size, edit found: Choices) {
   proved require at < @approaches.size
   claim every kept in found.trips { (old found).trips.has(kept) }
   claim every legs: List<Route> {
@@ -120,19 +121,19 @@ pub fn Rivals.sift(self, at: Size, edit found: Choices) {
   found.retain(rest => not @beat(at, rest))
 }
 
-// Whether a rival beats every trip that comes to this node and goes on by `rest`. A tie doesn't
-// count, so the rivals have no say in which of two equal trips is listed.
-fn Rivals.beat(self, at: Size, rest: Trip) -> Bool {
+// Whether a yardstick beats every trip that comes to this node and goes on by `rest`. A tie
+// doesn't count, so the yardsticks have no say in which of two equal trips is listed.
+fn Yardsticks.beat(self, at: Size, rest: Trip) -> Bool {
   claim if result { @cover(at, rest.legs) }
 
   least = @approaches[at] else return true
   cents = total(least.cents, rest.cents)
   minutes = total(least.minutes, rest.minutes)
   leg_count = total(least.leg_count, rest.legs.size)
-  @known.trips.any(rival => {
-    rival.cents <= cents
-      and rival.minutes <= minutes
-      and rival.legs.size <= leg_count
-      and (rival.cents, rival.minutes, rival.legs.size) != (cents, minutes, leg_count)
+  @known.trips.any(yardstick => {
+    yardstick.cents <= cents
+      and yardstick.minutes <= minutes
+      and yardstick.legs.size <= leg_count
+      and (yardstick.cents, yardstick.minutes, yardstick.legs.size) != (cents, minutes, leg_count)
   })
 }
