@@ -115,7 +115,7 @@ A file from an older program may have two such spellings as separate ranks. Each
 1. src/search.stet finds the transfer patterns from each rank, as a tree that shares their beginnings. If fares and times are too large for it, src/plain_search.stet finds the same ones more slowly.
 2. src/merge.stet joins the trees into one graph that shares their endings too, which src/graph.stet describes.
 3. src/packer.stet writes that in three or four bits for each edge of a typical city. src/format.stet describes the format.
-4. src/packed.stet reads the file once, through a small buffer. On the way it checks every byte, and walks the graph from the origin. src/renumbering.stet keeps the routes that the question needs.
+4. src/packed.stet reads the file once, through a small buffer. On the way it checks every byte, and walks the graph from the origin. src/packed_routes.stet keeps the routes that the question needs.
 5. src/query.stet prices the patterns that reach the destination, working backward from it. If the choices pile up, it finds a few good trips first, and src/yardsticks.stet drops what those are sure to beat.
 
 With closures, a question keeps all of the file's routes, and src/closures.stet picks out the open ones. If a usual choice is ruled out, src/advice.stet has src/detours.stet search those, steered by src/bounds.stet.

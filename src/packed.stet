@@ -8,8 +8,9 @@ import ./format { Unreadable, preamble }
 import ./naming { Name }
 import ./network { Network, RankId, UnknownRank }
 import ./numbers
+import ./packed_routes { used_network }
 import ./pruning
-import ./renumbering { position_in, ranks_used, renumbered, used_network }
+import ./renumbering { position_in, ranks_used, renumbered }
 import ./stream { Stream }
 import ./walk { Walk }
 
