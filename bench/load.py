@@ -1,5 +1,5 @@
 #!/usr/bin/env python3
-"""Times the load of TICKET.md: load.py PROGRAM ROUTES.csv [QUESTIONS]
+"""Times a pack, and questions between random ranks: load.py PROGRAM ROUTES.csv [QUESTIONS]
 
 It packs the routes, and asks each question in a run of its own. The digest covers every answer, so
 two builds that print the same one agree.

@@ -6,7 +6,8 @@ import ./packed
 import ./samples { FewRoutes, file_of, region, town_of, v1_file_of }
 import ./walk_v1
 
-// What the ticket says is open. The samples' names are spelled just one way.
+// Whether no closure names the route or either of its ranks. The samples' names are spelled just
+// one way.
 fn is_open(route: Route, city: Network, given: [Closure]) -> Bool {
   (from, to): (Text, Text) = (city.ranks[route.from], city.ranks[route.to])
   not given.any(closure => match closure {

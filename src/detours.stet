@@ -1,5 +1,6 @@
 // Searches a city's routes for the trips between two ranks that are worth taking. The packed graph
-// can't give these once something is closed, since it only has the patterns of a normal day.
+// only has the patterns of a normal day, so it may lack some of these once something is closed, or
+// a taxi that's leaving has lost its wait.
 //
 // Trips grow from the origin, and the most promising goes first. So whole trips are found early,
 // and rule out the rest, however many mixes of routes there are elsewhere in the city.

@@ -1,5 +1,5 @@
 import ./plain_merge
-import ./plain_packer
+import ./packer_v1
 import ./samples { TownRoute, v1_file_of, network_of, resealed, route, town_of }
 
 fn line_of_three() -> List<u8> {
@@ -31,7 +31,7 @@ fn is_same(file: Packed, node: Node, graph: plain_merge.Graph, id: plain_merge.N
 test "what's read is what was packed" (drawn: List<TownRoute>) {
   town = town_of(drawn)
   graph = plain_merge.graph_of(town)
-  bytes = plain_packer.pack(town, graph)
+  bytes = packer_v1.pack(town, graph)
   file = open(bytes)
   expect file.city == town
   for rank, root in graph.roots { expect is_same(file, file.root(u32(rank)), graph, root) }

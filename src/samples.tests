@@ -9,7 +9,7 @@ import ./network { Network, RankId, Route }
 import ./packed
 import ./packer
 import ./plain_merge
-import ./plain_packer
+import ./packer_v1
 
 pub fn route(from: RankId, to: RankId, cents: u32 = 1000, minutes: u32 = 10) -> Route {
   Route { name: "T", from, to, cents, wait_minutes: 0, ride_minutes: minutes }
@@ -103,7 +103,7 @@ fn each_way(edit rng: random.Rng) -> Size { [0, 1, 1, 1, 1, 1, 2, 3][rng.below(8
 pub fn file_of(city: Network) -> List<u8> { packer.pack(city, merge.graph_of(city)) }
 
 // What the program used to write.
-pub fn v1_file_of(city: Network) -> List<u8> { plain_packer.pack(city, plain_merge.graph_of(city)) }
+pub fn v1_file_of(city: Network) -> List<u8> { packer_v1.pack(city, plain_merge.graph_of(city)) }
 
 pub fn excerpt_of(file: [u8], from: RankId, to: RankId) -> Excerpt {
   packed.excerpt_in(file, "Rank {from}", "Rank {to}")

@@ -84,9 +84,9 @@ rival_line() {
   }'
 }
 
-for last in 29 18; do
+for last in 18 29; do
   rival_line $((last + 1)) > rivals.csv
-  "$PROGRAM" pack rivals.csv rivals.taxis > summary
+  "$PROGRAM" pack rivals.csv rivals.taxis > summary-$last
   timeout 1 "$PROGRAM" ask rivals.taxis P0 P$last > out || { echo "P$last took over 1 s"; exit 1; }
   {
     printf 'P0 to P%d: 2 choices\n\n' $last
@@ -109,7 +109,7 @@ for last in 29 18; do
   grep -qx 'Usual choices ruled out: 1 of 2.' out
 done
 
-diff - summary <<END
+diff - summary-18 <<END
 Found 324 transfer patterns among 19 ranks and 189 routes.
 Packed a graph of 187 edges into 2,859 bytes.
 END

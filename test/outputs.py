@@ -63,6 +63,9 @@ for routes in "r.csv", "bad.csv", "absent.csv":
         expect_refusal(pack(f"{routes} >> place {name}"))
         assert PLACE.read_bytes() == had, name
 
+    expect_refusal(pack(f"{routes} /dev/stdout > place"))
+    assert PLACE.read_bytes() == b""
+
     for name in OUTPUT_NAMES:
         expect_refusal(pack(f"{routes} {name}"))
 
@@ -75,7 +78,7 @@ expect_refusal(pack("r.csv /dev/stdout", stdout=theirs))
 theirs.close()
 assert ours.recv(1) == b""
 
-# The older refusals of a place come first.
+# A file that mustn't be replaced is refused for that, even if it's standard output too.
 reset(b"my notes")
 expect_refusal(pack("r.csv /dev/stdout >> place"), "isn't a packed file, so it wasn't replaced")
 expect_refusal(pack("r.csv /dev/stdout >> r.csv"), "would overwrite the routes")

@@ -72,10 +72,3 @@ echo mine | diff - late.csv
 
 # Devices aren't looked into.
 "$PROGRAM" pack "$(dirname "$0")/../examples/cape-town.csv" /dev/null > summary
-
-# Standard output is refused, as the summary would follow the packed file there.
-code=0
-"$PROGRAM" pack "$(dirname "$0")/../examples/cape-town.csv" /dev/stdout > r.taxis 2> out || code=$?
-[ $code = 2 ] || { echo "packing to standard output gave $code"; exit 1; }
-grep -q "standard output" out
-[ ! -s r.taxis ]

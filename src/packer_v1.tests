@@ -1,4 +1,4 @@
-// Writes a packed file as version 1 did, for tests. packed_v1.stet describes the format.
+// The writer of version 1, which only tests still need. packed_v1.stet describes the format.
 import crc
 import cursor
 import leb128
