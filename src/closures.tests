@@ -1,5 +1,6 @@
 import ./route_list
-import ./samples { Apostrophe, Disguise, disguised, route, with_apostrophes }
+import ./samples { route }
+import ./spellings { Apostrophe, Disguise, disguised, with_apostrophes }
 
 // Each route's fare in cents tells it from the others.
 const routes = """

@@ -1,6 +1,7 @@
 import ./packed
 import ./route_list
-import ./samples { Apostrophe, Disguise, disguised, file_of, with_apostrophes }
+import ./samples { file_of }
+import ./spellings { Apostrophe, Disguise, disguised, with_apostrophes }
 
 // Each route's wait tells it from the others.
 const routes = """

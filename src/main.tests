@@ -2,7 +2,8 @@
 import server/scenarios {
   CommandResult, check_all_or_nothing, run_command, read_file, read_file_bytes, write_file,
 }
-import ./samples { Punctuation, direction_marks, punctuated, route, v1_file_of }
+import ./samples { route, v1_file_of }
+import ./spellings { Punctuation, direction_marks, punctuated }
 
 const routes = """
   route,from,to,fare,minutes,wait

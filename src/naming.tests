@@ -1,5 +1,5 @@
 import unicode
-import ./samples { apostrophes, dashes }
+import ./spellings { apostrophes, dashes }
 
 test "a name can't be empty, or hold a control character" {
   expect Name.of("Mitchell's Plain") is not none

@@ -1,7 +1,7 @@
 import csv
 import ./network { UnknownRoute }
 import ./route_list
-import ./samples { Disguise, disguised, with_invisibles }
+import ./spellings { Disguise, disguised, with_invisibles }
 
 // Each route's fare in cents tells it from the others.
 const routes = """

@@ -1,12 +1,12 @@
 import unicode
-import ./samples {
-  Apostrophe, Disguise, with_apostrophes, TownRoute, corridor, disguised, file_of, great_hub,
-  network_of, region, resealed, route, town_of,
-}
 import ./merge
 import ./packer
 import ./plain_search
 import ./route_list
+import ./samples {
+  TownRoute, corridor, file_of, great_hub, network_of, region, resealed, route, town_of,
+}
+import ./spellings { Apostrophe, Disguise, disguised, with_apostrophes }
 import ./walk_v1
 
 fn line_of_three() -> List<u8> {

@@ -1,4 +1,4 @@
-import ./samples { Disguise, Punctuation, direction_marks, disguised, punctuated }
+import ./spellings { Disguise, Punctuation, direction_marks, disguised, punctuated }
 
 const header = "route,from,to,fare,minutes,wait\n"
 
