@@ -3,7 +3,7 @@ import ./closures { Closure, Filter }
 import ./model
 import ./network { Route }
 import ./packed
-import ./samples { FewRoutes, file_of, region, town_of, v1_file_of }
+import ./samples { FewRoutes, file_of, forged, region, town_of, v1_file_of }
 import ./walk_v1
 
 // Whether no closure names the route or either of its ranks. The samples' names are spelled just
@@ -45,24 +45,22 @@ fn advice_for(as_packed: Excerpt, given: [Closure], leaving: [Text] = []) -> Adv
   for_conditions(now, closed)
 }
 
-fn check_question(part: Excerpt, given: [Closure]) {
-  (city, origin, destination) = (part.city, part.origin(), part.destination)
-  found = advice_for(part, given)
-  expect found == advice_for(part, given.reversed() + given)
-  for end in [origin, destination] {
-    if given.has(:rank(city.ranks[end])) {
+// Returns the advice, once it's passed the checks that need no model of the best trips.
+fn checked_advice(part: Excerpt, given: [Closure], leaving: [Text]) -> Advice {
+  found = advice_for(part, given, leaving)
+  expect found == advice_for(part, given.reversed() + given, leaving)
+  expect found == advice_for(part, given, leaving.reversed() + leaving)
+  for end in [part.origin(), part.destination] {
+    if given.has(:rank(part.city.ranks[end])) {
       expect found == :closed(end)
-      return
+      return found
     }
   }
 
-  open = city.routes.filter(route => is_open(route, city, given))
-  expect found.trips().all(trip => trip.legs.all(leg => open.has(leg)))
-  expect found.trips().map(trip => model.measures_of(trip.legs)).sorted()
-    == model.unbeaten_measures(open, city.ranks.size, origin)[destination].sorted()
+  :as_usual(usual) = advice_for(part, [], leaving) else panic("nothing is closed")
+  if leaving.is_empty() { expect usual == query.choices(part) }
 
-  usual = query.choices(part)
-  left = usual.trips.filter(trip => trip.legs.all(leg => open.has(leg)))
+  left = usual.trips.filter(trip => trip.legs.all(leg => is_open(leg, part.city, given)))
   expect left.all(trip => found.trips().has(trip))
   if left.size == usual.trips.size {
     expect found == :as_usual(usual)
@@ -70,29 +68,48 @@ fn check_question(part: Excerpt, given: [Closure]) {
     expect found is :changed(_, loss)
       and loss == Loss { ruled_out: usual.trips.size - left.size, usual: usual.trips.size }
   }
+
+  found
 }
 
-fn check_city(city: Network, seed: u64) {
+// Asks the way from the first rank to each other one, with nothing closed and with a few closures.
+// `compare` gets the trips, the routes that are open, and the destination.
+fn check_city(city: Network, leaving: [Text], seed: u64, compare: fn([Trip], [Route], RankId)) {
   var rng = random.new(seed)
   (file, old_file) = (file_of(city), v1_file_of(city))
   for to in city.ranks[1..] {
     part = packed.excerpt_in(file, city.ranks[0], to, :whole_city)
-    given = closures_in(city, edit rng)
-    check_question(part, given)
-    expect advice_for(walk_v1.excerpt_in(old_file, city.ranks[0], to), given)
-      == advice_for(part, given)
+    old_part = walk_v1.excerpt_in(old_file, city.ranks[0], to)
+    for given in [[], closures_in(city, edit rng)] {
+      found = checked_advice(part, given, leaving)
+      expect advice_for(old_part, given, leaving) == found
+
+      open = city.routes.filter(route => is_open(route, city, given))
+      compare(found.trips(), open, part.destination)
+    }
   }
+}
+
+fn measures_of(listed: [Trip]) -> List<model.Measures> {
+  listed.map(trip => model.measures_of(trip.legs)).sorted()
+}
+
+fn compare_with_plain_search(city: Network, seed: u64) {
+  check_city(city, [], seed, (listed, open, to) => {
+    expect listed.all(trip => trip.legs.all(leg => open.has(leg)))
+    expect measures_of(listed) == model.unbeaten_measures(open, city.ranks.size, 0)[to].sorted()
+  })
 }
 
 test "a town's trips are the best that are open, and the usual ones stay" (
   drawn: FewRoutes,
   seed: u64,
 ) {
-  check_city(town_of(drawn), seed)
+  compare_with_plain_search(town_of(drawn), seed)
 }
 
 test "so it is in a region, with many ties or few" (seed: u64) {
-  check_city(region(20, each(2, 100), seed), seed)
+  compare_with_plain_search(region(20, each(2, 100), seed), seed)
 }
 
 test "a usual choice stays, though a search would break its tie the other way" {
@@ -116,10 +133,7 @@ test "a forged file is refused, or gives trips by its own open routes" (
   edits: List<(u16, u8)>,
   to: u8,
 ) {
-  var bytes = file_of(region(20, 10, 1))
-  for (at, byte) in edits.first_items(2) { bytes[bytes.size - 1 - at % bytes.size] = byte }
-  bytes = samples.resealed(bytes)
-
+  bytes = forged(file_of(region(20, 10, 1)), edits)
   part = packed.excerpt_in(bytes, "Rank 1", "Rank {to % 20}", :whole_city) catch _ { return }
   given: List<Closure> = [:rank(part.city.ranks[10])]
   for trip in advice_for(part, given).trips() {
@@ -133,47 +147,20 @@ fn with_shared_names(town: Network) -> Network {
   Network.new(town.ranks, routes)
 }
 
-fn legs_of(found: Advice) -> Set<List<Route>> { Set.of(found.trips().map(trip => trip.legs)) }
-
-fn check_leaving(part: Excerpt, given: [Closure], leaving: [Text]) {
-  found = advice_for(part, given, leaving)
-  expect found == advice_for(part, given, leaving.reversed() + leaving)
-
-  open = part.city.routes.filter(route => is_open(route, part.city, given))
-  unbeaten = model.unbeaten_trips(open, part.origin(), part.destination, leaving)
-  expect legs_of(found).all(legs => unbeaten.has(legs))
-  expect found.trips().map(trip => model.measures_of(trip.legs)).sorted()
-    == Set.of(unbeaten.map(legs => model.measures_of(legs))).keys().sorted()
-  if found is :closed(_) { return }
-
-  usual = legs_of(advice_for(part, [], leaving))
-  left = usual.filter(legs => legs.all(leg => is_open(leg, part.city, given)))
-  expect left.all(legs => legs_of(found).has(legs))
-  if left.size == usual.size {
-    expect found == advice_for(part, [], leaving)
-  } else {
-    expect found is :changed(_, loss)
-      and loss == Loss { ruled_out: usual.size - left.size, usual: usual.size }
-  }
-}
-
 test "with taxis leaving, a town's trips are the best by the times that are shown" (
   drawn: FewRoutes,
   seed: u64,
 ) {
-  city = with_shared_names(town_of(drawn))
   leaving: List<Text> = each(["T0"], ["T1", "T2"])
-  var rng = random.new(seed)
-  (file, old_file) = (file_of(city), v1_file_of(city))
-  for to in city.ranks[1..] {
-    part = packed.excerpt_in(file, city.ranks[0], to, :whole_city)
-    old_part = walk_v1.excerpt_in(old_file, city.ranks[0], to)
-    for given in [[], closures_in(city, edit rng)] {
-      check_leaving(part, given, leaving)
-      expect advice_for(old_part, given, leaving) == advice_for(part, given, leaving)
-    }
-  }
+  check_city(with_shared_names(town_of(drawn)), leaving, seed, (listed, open, to) => {
+    unbeaten = model.unbeaten_trips(open, 0, to, leaving)
+    expect listed.all(trip => unbeaten.has(trip.legs))
+    expect measures_of(listed)
+      == Set.of(unbeaten.map(legs => model.measures_of(legs))).keys().sorted()
+  })
 }
+
+fn legs_of(found: Advice) -> Set<List<Route>> { Set.of(found.trips().map(trip => trip.legs)) }
 
 test "naming a taxi that no listed trip begins with changes nothing, even where trips tie" (
   drawn: FewRoutes,

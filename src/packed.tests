@@ -1,10 +1,10 @@
 import unicode
 import ./merge
 import ./packer
-import ./plain_search
 import ./route_list
 import ./samples {
-  TownRoute, corridor, file_of, great_hub, network_of, region, resealed, route, town_of,
+  TownRoute, corridor, file_of, great_hub, network_of, plain_patterns, region, resealed, route,
+  town_of,
 }
 import ./spellings { Apostrophe, Disguise, disguised, with_apostrophes }
 import ./walk_v1
@@ -49,11 +49,7 @@ fn compare_with_the_search(city: Network, origin: RankId) {
 fn compare_file(file: [u8], city: Network, origin: RankId) {
   expect ranks_in(file) == city.ranks
 
-  var patterns: List<List<Name>> = [[city.ranks[origin]]]
-  for pattern in plain_search.patterns_from(city, origin)[1..] {
-    patterns.push(patterns[pattern.parent] + [city.ranks[pattern.rank]])
-  }
-
+  patterns = plain_patterns(city, origin).map(ranks => ranks.map(rank => city.ranks[rank]))
   for to, name in city.ranks {
     found = samples.excerpt_of(file, origin, u32(to))
     expect paths_in(found, found.nodes.size - 1).sorted()

@@ -8,7 +8,7 @@
 import parallel
 import ./network { Network, RankId }
 import ./plain_search { Pattern }
-import ./samples { TownRoute, network_of, route, town_of, town_size }
+import ./samples { TownRoute, network_of, plain_patterns, route, town_of, town_size }
 
 // The trees are far larger than the graph, so only this many are held at once.
 const origins_per_batch = 64
@@ -99,12 +99,7 @@ test "merging neither loses a pattern nor makes one up" (drawn: List<TownRoute>)
   town = town_of(drawn)
   graph = graph_of(town)
   for origin in u32(0)..town_size {
-    var expected: List<List<RankId>> = [[origin]]
-    for pattern in plain_search.patterns_from(town, origin)[1..] {
-      expected.push(expected[pattern.parent] + [pattern.rank])
-    }
-
-    expect paths(graph, graph.roots[origin]).sorted() == expected.sorted()
+    expect paths(graph, graph.roots[origin]).sorted() == plain_patterns(town, origin).sorted()
   }
 }
 

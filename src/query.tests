@@ -3,11 +3,11 @@ import ./model
 import ./network { Route }
 import ./packed
 import ./packed_v1
-import ./walk_v1
 import ./samples {
-  FewRoutes, TownRoute, corridor, excerpt_of, region, v1_file_of, file_of, network_of, resealed,
-  route, town_of, town_size,
+  FewRoutes, TownRoute, corridor, excerpt_of, file_of, forged, network_of, region, route, town_of,
+  town_size, v1_file_of,
 }
+import ./walk_v1
 
 data Listed { legs: List<Route>, cents: Int, minutes: Int }
 
@@ -180,10 +180,7 @@ test "the largest fares and times add up exactly" {
 test "a forged file of version 1 is refused, or gives trips by its own routes" (
   edits: List<(u16, u8)>,
 ) {
-  var bytes = v1_file_of(corridor(town_size, 1))
-  for (at, byte) in edits.first_items(2) { bytes[bytes.size - 1 - at % bytes.size] = byte }
-  bytes = resealed(bytes)
-
+  bytes = forged(v1_file_of(corridor(town_size, 1)), edits)
   file = packed_v1.open(bytes) catch _ { return }
   for from in 0..u32(file.city.ranks.size) {
     for to in 0..u32(file.city.ranks.size) {
@@ -226,10 +223,7 @@ test "a forged file is refused, or gives trips by its own routes" (
   edits: List<(u16, u8)>,
   from: u8,
 ) {
-  var bytes = file_of(region(20, 10, 1))
-  for (at, byte) in edits.first_items(2) { bytes[bytes.size - 1 - at % bytes.size] = byte }
-  bytes = resealed(bytes)
-
+  bytes = forged(file_of(region(20, 10, 1)), edits)
   for to in u32(0)..20 {
     part = excerpt_of(bytes, from % 20, to) catch _ { continue }
     expect choices(part).trips.all(trip => trip.legs.all(leg => part.city.routes.has(leg)))

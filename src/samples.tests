@@ -9,6 +9,7 @@ import ./packed
 import ./packer
 import ./packer_v1
 import ./plain_merge
+import ./plain_search
 
 pub fn route(from: RankId, to: RankId, cents: u32 = 1000, minutes: u32 = 10) -> Route {
   Route { name: "T", from, to, cents, wait_minutes: 0, ride_minutes: minutes }
@@ -108,9 +109,26 @@ pub fn excerpt_of(file: [u8], from: RankId, to: RankId) -> Excerpt {
   packed.excerpt_in(file, "Rank {from}", "Rank {to}")
 }
 
+// The ranks of each pattern that the plain search finds from this origin, in its order.
+pub fn plain_patterns(city: Network, origin: RankId) -> List<List<RankId>> {
+  var found: List<List<RankId>> = [[origin]]
+  for pattern in plain_search.patterns_from(city, origin)[1..] {
+    found.push(found[pattern.parent] + [pattern.rank])
+  }
+
+  found
+}
+
 // Makes a file's checksum right for whatever it holds.
 pub fn resealed(take file: List<u8>) -> List<u8> {
   file.truncate(file.size - 4)
   file.put_le32(crc.crc32(0, file))
   file
+}
+
+// Makes up to two of these edits, and hides them from the checksum. Each is a distance from the
+// file's end, and a byte.
+pub fn forged(take file: List<u8>, edits: [(u16, u8)]) -> List<u8> {
+  for (at, byte) in edits.first_items(2) { file[file.size - 1 - at % file.size] = byte }
+  resealed(file)
 }

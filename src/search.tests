@@ -1,5 +1,5 @@
 import ./plain_search
-import ./samples { TownRoute, corridor, network_of, region, route, town_of }
+import ./samples { TownRoute, corridor, network_of, plain_patterns, region, route, town_of }
 
 // A tree's patterns, as ranks, in the order of the plain search.
 fn sequences(city: Network, found: Tree) -> List<List<RankId>> {
@@ -22,11 +22,8 @@ fn compare_with_plain_search(city: Network) -> Int {
   map = roads_of(city) else panic("the routes cost too much")
   var search = Search.new(map), given_up = 0
   for origin in 0..u32(city.ranks.size) {
-    patterns = plain_search.patterns_from(city, origin)
-    var expected: List<List<RankId>> = [[origin]]
-    for pattern in patterns[1..] { expected.push(expected[pattern.parent] + [pattern.rank]) }
-
-    expect sequences(city, Tree.of(city, patterns)) == expected
+    expected = plain_patterns(city, origin)
+    expect sequences(city, Tree.of(city, plain_search.patterns_from(city, origin))) == expected
     if search.start_from(map, origin) {
       expect sequences(city, search.tree) == expected
     } else {
