@@ -14,10 +14,25 @@ const routes = """
   M1,Mitchells Plain,Wynberg,18.00,30,
   """
 
-// Runs a test's commands on a machine where routes.csv has been packed into city.taxis.
-fn with_city(scene: fn()) {
-  scenarios.run(main, autostart: false, files: [("routes.csv", routes)], () => {
+const cape_town: [u8] = embed "../examples/cape-town.csv"
+
+// Runs a test's commands on a machine that has no files.
+fn on_new_machine(scene: fn()) { scenarios.run(main, autostart: false, scene: scene) }
+
+// Runs them on one where this list is in routes.csv, and has been packed into city.taxis.
+fn with_routes(list: Str, scene: fn()) {
+  scenarios.run(main, autostart: false, files: [("routes.csv", list)], () => {
     expect run_command("pack routes.csv city.taxis").exit_code == 0
+    scene()
+  })
+}
+
+fn with_city(scene: fn()) { with_routes(routes, scene) }
+
+// Runs them on one that has only the example city, packed into city.taxis.
+fn in_cape_town(scene: fn()) {
+  on_new_machine(() => {
+    write_file("city.taxis", samples.file_of(route_list.parse(cape_town).city))
     scene()
   })
 }
@@ -96,7 +111,7 @@ test "a lone choice isn't compared with anything" with scenarios {
 }
 
 test "trips that tie on a measure aren't marked for it" with scenarios {
-  with_city(() => {
+  on_new_machine(() => {
     write_file(
       "ties.csv",
       """
@@ -205,7 +220,7 @@ test "a file of a later version is told from a damaged one" with scenarios {
 }
 
 test "a rider can change at a rank that's spelled two ways that look the same" with scenarios {
-  with_city(() => {
+  on_new_machine(() => {
     for spelling in ["Site C\u{200b}", "Site\u{a0}C", "Site  C"] {
       write_file(
         "pasted.csv",
@@ -280,7 +295,7 @@ test "a file is replaced just if it's empty, or begins as a packed one does" (re
 }
 
 test "a rider can change at a rank whose apostrophe is curly in one row" with scenarios {
-  with_city(() => {
+  on_new_machine(() => {
     write_file(
       "r.csv",
       """
@@ -314,7 +329,7 @@ test "a rider can change at a rank whose apostrophe is curly in one row" with sc
 }
 
 test "pack names each column that it ignores" with scenarios {
-  with_city(() => {
+  on_new_machine(() => {
     write_file(
       "r.csv",
       "route,from,to,fare,minutes, waits ,Notes,,notes\nT1,Langa,Athlone,10,10,25,busy,,early\n",
@@ -366,7 +381,7 @@ test "every column is either packed or reported" (extras: List<(u8, u8)>) with s
     cells.insert(at, "25")
   }
 
-  with_city(() => {
+  on_new_machine(() => {
     write_file("plain.csv", plain)
     var expected = run_command("pack plain.csv plain.taxis").stdout
     for at, (_, ending) in headings {
@@ -381,16 +396,6 @@ test "every column is either packed or reported" (extras: List<(u8, u8)>) with s
     write_file("wide.csv", "{headings.map(heading => heading.0).join(",")}\n{cells.join(",")}")
     expect run_command("pack wide.csv wide.taxis") == CommandResult { stdout: expected }
     expect read_file_bytes("wide.taxis") == read_file_bytes("plain.taxis")
-  })
-}
-
-const cape_town: [u8] = embed "../examples/cape-town.csv"
-
-// Runs a test's commands on a machine that has the example city, packed into city.taxis.
-fn in_cape_town(scene: fn()) {
-  with_city(() => {
-    write_file("city.taxis", samples.file_of(route_list.parse(cape_town).city))
-    scene()
   })
 }
 
@@ -592,22 +597,33 @@ const south_routes = """
   T10,Nyanga,Wynberg,13.00,30,15
   """
 
-// Asks a question of those routes, whose files of both versions have to agree.
-fn ask_south(question: Str) -> CommandResult {
-  write_file("south.csv", south_routes)
-  expect run_command("pack south.csv south.taxis").stdout.lines() == [
-    "Found 8 transfer patterns among 4 ranks and 4 routes.",
-    "Packed a graph of 4 edges into 203 bytes.",
-  ]
+// Runs a test's commands with those routes in city.taxis, and in old.taxis as version 1.
+fn in_the_south(scene: fn()) {
+  with_routes(south_routes, () => {
+    write_file("old.taxis", v1_file_of(route_list.parse(south_routes).city))
+    scene()
+  })
+}
 
-  write_file("old.taxis", v1_file_of(route_list.parse(south_routes).city))
-  answer = run_command("ask south.taxis {question}")
+// Asks a question of both of those files, which have to agree.
+fn ask_both_versions(question: Str) -> CommandResult {
+  answer = run_command("ask city.taxis {question}")
   expect run_command("ask old.taxis {question}") == answer
   answer
 }
 
+test "the packed file has only the patterns of a normal day" with scenarios {
+  on_new_machine(() => {
+    write_file("south.csv", south_routes)
+    expect run_command("pack south.csv south.taxis").stdout.lines() == [
+      "Found 8 transfer patterns among 4 ranks and 4 routes.",
+      "Packed a graph of 4 edges into 203 bytes.",
+    ]
+  })
+}
+
 test "a taxi that's leaving has no wait, and the marks go by that" with scenarios {
-  with_city(() => {
+  in_the_south(() => {
     expected = """
       Khayelitsha to Wynberg: 2 choices
 
@@ -619,12 +635,13 @@ test "a taxi that's leaving has no wait, and the marks go by that" with scenario
         Khayelitsha to Wynberg  T4  R26.00  50 min
 
       """
-    expect ask_south("Khayelitsha Wynberg --leaving-now t4") == CommandResult { stdout: expected }
+    expect ask_both_versions("Khayelitsha Wynberg --leaving-now t4")
+      == CommandResult { stdout: expected }
   })
 }
 
 test "a later leg keeps its wait, even on a route of the same name" with scenarios {
-  with_city(() => {
+  in_the_south(() => {
     expected = """
       Khayelitsha to Retreat: 2 choices
 
@@ -638,13 +655,14 @@ test "a later leg keeps its wait, even on a route of the same name" with scenari
         Wynberg to Retreat      T4  R11.00  15 min + 6 to fill
 
       """
-    expect ask_south("Khayelitsha Retreat --leaving-now T5 --leaving-now T4 --leaving-now t5")
-      == CommandResult { stdout: expected }
+    expect ask_both_versions(
+      "Khayelitsha Retreat --leaving-now T5 --leaving-now T4 --leaving-now t5"
+    ) == CommandResult { stdout: expected }
   })
 }
 
 test "a taxi that's leaving may be of no use" with scenarios {
-  with_city(() => {
+  in_the_south(() => {
     expected = """
       Khayelitsha to Nyanga: 1 choice
 
@@ -652,14 +670,15 @@ test "a taxi that's leaving may be of no use" with scenarios {
         Khayelitsha to Nyanga  T5  R12.50  15 min + 5 to fill
 
       """
-    expect ask_south("Khayelitsha Nyanga --leaving-now T4") == CommandResult { stdout: expected }
-    expect ask_south("Wynberg Nyanga --leaving-now T4")
+    expect ask_both_versions("Khayelitsha Nyanga --leaving-now T4")
+      == CommandResult { stdout: expected }
+    expect ask_both_versions("Wynberg Nyanga --leaving-now T4")
       == CommandResult { exit_code: 1, stdout: "No taxis lead from Wynberg to Nyanga.\n" }
   })
 }
 
 test "it may be mixed with closures, and a closed route stays closed" with scenarios {
-  with_city(() => {
+  in_the_south(() => {
     expected = """
       Khayelitsha to Wynberg: 1 choice
       Usual choices ruled out: 1 of 2.
@@ -669,17 +688,17 @@ test "it may be mixed with closures, and a closed route stays closed" with scena
 
       """
     for options in ["--closed-rank Nyanga", "--leaving-now T5 --closed-route T5"] {
-      expect ask_south("Khayelitsha Wynberg --leaving-now T4 {options}")
+      expect ask_both_versions("Khayelitsha Wynberg --leaving-now T4 {options}")
         == CommandResult { stdout: expected }
     }
 
-    expect ask_south("Khayelitsha Wynberg --leaving-now T4 --closed-rank Khayelitsha")
+    expect ask_both_versions("Khayelitsha Wynberg --leaving-now T4 --closed-rank Khayelitsha")
       == CommandResult { exit_code: 1, stdout: "Khayelitsha is closed.\n" }
   })
 }
 
 test "the usual choices are those with the same taxi leaving" with scenarios {
-  with_city(() => {
+  on_new_machine(() => {
     write_file("r.csv", "route,from,to,fare,minutes,wait\nFull,A,B,10,5,25\nEmpty,A,B,10,10,5")
     expect run_command("pack r.csv r.taxis").exit_code == 0
     expect run_command("ask r.taxis A B --leaving-now Full --closed-route Empty").stdout
@@ -705,7 +724,9 @@ test "a taxi that can't be leaving is the last refusal, but comes before a close
     ("Wynberg --leaving-now T1 --closed-route Z9", "there's no route called 'Z9'"),
     ("Wynberg --leaving-now T10 --closures absent.csv", "\"absent.csv\": no such file or folder"),
   )
-  with_city(() => { expect ask_south("Khayelitsha {rest}") == refused(message) })
+  in_the_south(() => {
+    expect ask_both_versions("Khayelitsha {rest}") == refused(message)
+  })
 }
 
 const punctuated_routes = """
@@ -720,22 +741,19 @@ const punctuated_routes = """
   T8,Bo Kaap,Cape Town,6,4
   """
 
-// Runs a test's commands on a machine where those routes have been packed into r.taxis.
-fn with_punctuated_city(scene: fn()) {
-  with_city(() => {
+test "the spellings of a rank are counted and packed as one" with scenarios {
+  on_new_machine(() => {
     write_file("r.csv", punctuated_routes)
     expect run_command("pack r.csv r.taxis").stdout.lines() == [
       "Found 14 transfer patterns among 6 ranks and 8 routes.",
       "Packed a graph of 7 edges into 314 bytes.",
     ]
-
-    scene()
   })
 }
 
 test "a rider can change at a rank that has a hyphen in one row and a dash in another"
     with scenarios {
-  with_punctuated_city(() => {
+  with_routes(punctuated_routes, () => {
     expected = """
       Langa to Mitchell's Plain: 2 choices
 
@@ -747,13 +765,13 @@ test "a rider can change at a rank that has a hyphen in one row and a dash in an
         Langa to Mitchell's Plain  T3  R50.00  50 min
 
       """
-    expect run_command("ask r.taxis Langa 'mitchell\u{b4}s plain'")
+    expect run_command("ask city.taxis Langa 'mitchell\u{b4}s plain'")
       == CommandResult { stdout: expected }
   })
 }
 
 test "a rank is closed by its name with any dash" with scenarios {
-  with_punctuated_city(() => {
+  with_routes(punctuated_routes, () => {
     expected = """
       Langa to Mitchell's Plain: 1 choice
       Usual choices ruled out: 1 of 2.
@@ -762,7 +780,7 @@ test "a rank is closed by its name with any dash" with scenarios {
         Langa to Mitchell's Plain  T3  R50.00  50 min
 
       """
-    expect run_command("ask r.taxis Langa 'Mitchells Plain' --closed-rank bo\u{2011}kaap")
+    expect run_command("ask city.taxis Langa 'Mitchells Plain' --closed-rank bo\u{2011}kaap")
       == CommandResult { stdout: expected }
   })
 }
@@ -777,7 +795,7 @@ test "however a rank's dashes and apostrophes are written, it's used, found and 
 ) with scenarios {
   (one, other) = (punctuated("Bo-Kaap", arriving), punctuated("Bo-Kaap", leaving))
   name = punctuated("Bo-Kaap", typed)
-  with_city(() => {
+  on_new_machine(() => {
     write_file(
       "r.csv",
       "route,from,to,fare,minutes\nT1,A,{one},5,5\nT2,{other},B,5,5\nT3,A,B,50,50",
@@ -807,7 +825,7 @@ test "a file that's already packed keeps its twins, and a closure closes them al
   for at in u32(1)..=4 { legs += [route(0, at), route(at, 5, 100 * at)] }
   city = Network.new(["A"] + twins + ["Z"], legs.sorted_by(leg => (leg.from, leg.to)))
   file = each(samples.file_of(city), v1_file_of(city))
-  with_city(() => {
+  on_new_machine(() => {
     write_file("old.taxis", file)
     expect run_command("ranks old.taxis").stdout.lines().size == 6
     for (typed, at) in [
@@ -829,7 +847,7 @@ test "a file that's already packed keeps its twins, and a closure closes them al
 }
 
 test "pack says which lines were read as one row" with scenarios {
-  with_city(() => {
+  on_new_machine(() => {
     write_file(
       "notes.csv",
       """
@@ -899,7 +917,7 @@ test "every line is a row of its own, or else pack says which row it's part of" 
     warnings.push("Lines {start} to {lines.size} were read as one row. Check their quote marks.")
   }
 
-  with_city(() => {
+  on_new_machine(() => {
     write_file("r.csv", lines.join(if ends_in_crlf { "\r\n" } else { "\n" }))
     packing = run_command("pack r.csv r.taxis")
     expect packing.exit_code == 0 and packing.stdout.lines()[3..].join("\n") == warnings.join("\n")
@@ -909,7 +927,7 @@ test "every line is a row of its own, or else pack says which row it's part of" 
 
 test "a row is reported whichever cells take up its lines, which are numbered as in mistakes"
     with scenarios {
-  with_city(() => {
+  on_new_machine(() => {
     write_file(
       "r.csv",
       "route,from,to,fare,minutes{"\n".repeat(1000)}\"T\n\",A,\"\nB\",\"1\n\",5\n",
@@ -920,8 +938,8 @@ test "a row is reported whichever cells take up its lines, which are numbered as
 }
 
 test "a direction is only closed once each of its stretches is, as README.md warns" with scenarios {
-  with_punctuated_city(() => {
-    question = "ask r.taxis 'Mitchells Plain' 'Cape Town'"
+  with_routes(punctuated_routes, () => {
+    question = "ask city.taxis 'Mitchells Plain' 'Cape Town'"
     write_file("ends.csv", "route,from,to\nT6,Mitchells Plain,Cape Town\n")
     expect run_command("{question} --closures ends.csv").stdout
       .contains("\n  Mitchell's Plain to Athlone  T6  R14.00")
@@ -950,7 +968,7 @@ test "a direction is only closed once each of its stretches is, as README.md war
 }
 
 test "a notice that's copied from a chat may have marks of writing direction" with scenarios {
-  with_punctuated_city(() => {
+  with_routes(punctuated_routes, () => {
     write_file(
       "chat.csv",
       """
@@ -968,18 +986,18 @@ test "a notice that's copied from a chat may have marks of writing direction" wi
         Mitchell's Plain to Cape Town  T7  R30.00  70 min
 
       """
-    expect run_command("ask r.taxis Langa 'Cape Town' --closures chat.csv")
+    expect run_command("ask city.taxis Langa 'Cape Town' --closures chat.csv")
       == CommandResult { stdout: expected }
   })
 }
 
 test "ditto marks in a notice are still a mistake" with scenarios {
-  with_punctuated_city(() => {
+  with_routes(punctuated_routes, () => {
     write_file(
       "ditto.csv",
       "route,from,to\nT6,Mitchells Plain,Athlone\nT6,\",Cape Town\nT7,\",Cape Town\n",
     )
-    expect run_command("ask r.taxis Langa 'Cape Town' --closures ditto.csv")
+    expect run_command("ask city.taxis Langa 'Cape Town' --closures ditto.csv")
       == refused("\"ditto.csv\": line 3: 'from' has a control character")
   })
 }
