@@ -1,81 +1,14 @@
 // These tests run the real main on a simulated machine.
-import server/scenarios {
-  CommandResult, check_all_or_nothing, run_command, read_file, read_file_bytes, write_file,
-}
-import ./samples { route, v1_file_of }
+import server/scenarios { CommandResult, read_file_bytes, run_command, write_file }
+import ./format
+import ./naming { Name }
+import ./network { Network }
+import ./route_list
+import ./samples { file_of, resealed, route, v1_file_of }
 import ./spellings { Punctuation, direction_marks, punctuated }
-
-const routes = """
-  route,from,to,fare,minutes,wait
-  K1,Khayelitsha,Wynberg,26.00,50,25
-  K2,Khayelitsha,Nyanga,12.50,15,5
-  K3,Khayelitsha,Mitchells Plain,12.00,15,5
-  N1,Nyanga,Wynberg,9.05,25,15
-  M1,Mitchells Plain,Wynberg,18.00,30,
-  """
-
-const cape_town: [u8] = embed "../examples/cape-town.csv"
-
-// Runs a test's commands on a machine that has no files.
-fn on_new_machine(scene: fn()) { scenarios.run(main, autostart: false, scene: scene) }
-
-// Runs them on one where this list is in routes.csv, and has been packed into city.taxis.
-fn with_routes(list: Str, scene: fn()) {
-  scenarios.run(main, autostart: false, files: [("routes.csv", list)], () => {
-    expect run_command("pack routes.csv city.taxis").exit_code == 0
-    scene()
-  })
-}
-
-fn with_city(scene: fn()) { with_routes(routes, scene) }
-
-// Runs them on one that has only the example city, packed into city.taxis.
-fn in_cape_town(scene: fn()) {
-  on_new_machine(() => {
-    write_file("city.taxis", samples.file_of(route_list.parse(cape_town).city))
-    scene()
-  })
-}
-
-fn refused(message: Str) -> CommandResult {
-  CommandResult { exit_code: 2, stderr: "taxis: {message}\n" }
-}
-
-test "pack says what it found" with scenarios {
-  with_city(() => {
-    printed = run_command("pack routes.csv out").stdout
-    saved = read_file_bytes("out") else panic("nothing was saved")
-    expect printed.lines() == [
-      "Found 7 transfer patterns among 4 ranks and 5 routes.",
-      "Packed a graph of 5 edges into {saved.size} bytes.",
-    ]
-  })
-}
-
-test "a refused pack leaves both files as they were" with scenarios {
-  with_city(() => {
-    before = read_file_bytes("city.taxis")
-    write_file("bad.csv", "{routes}\nX,Langa,langa,1,1,1")
-    expect run_command("pack bad.csv city.taxis")
-      == refused("line 7: the route ends at the rank where it starts")
-    expect run_command("pack absent.csv city.taxis")
-      == refused("\"absent.csv\": no such file or folder")
-    expect run_command("pack routes.csv ./routes.csv") == refused(
-      "\"./routes.csv\" isn't a packed file, and the packed file would overwrite the routes"
-    )
-    expect run_command("pack city.taxis ./city.taxis")
-      == refused("the packed file would overwrite the routes")
-    expect run_command("pack city.taxis routes.csv")
-      == refused("\"routes.csv\" isn't a packed file, so it wasn't replaced")
-    expect read_file("routes.csv") == routes and read_file_bytes("city.taxis") == before
-  })
-}
-
-test "whatever fails, the packed file is the old one or the new one" with scenarios {
-  with_city(() => {
-    write_file("more.csv", "{routes}\nW1,Wynberg,Retreat,11,15,6")
-    check_all_or_nothing("pack more.csv city.taxis")
-  })
+import ./end_to_end/machine {
+  cape_town, in_cape_town, on_new_machine, punctuated_routes, refused, routes, with_city,
+  with_routes,
 }
 
 test "ask lists each trade-off, cheapest first" with scenarios {
@@ -213,7 +146,7 @@ test "a file of a later version is told from a damaged one" with scenarios {
   with_city(() => {
     var bytes = read_file_bytes("city.taxis") else panic("nothing was saved")
     bytes[4] = 3
-    write_file("later.taxis", samples.resealed(bytes))
+    write_file("later.taxis", resealed(bytes))
     expect run_command("ask later.taxis Nyanga Wynberg")
       == refused("can't use that file: it was packed by another version of this program")
   })
@@ -234,62 +167,6 @@ test "a rider can change at a rank that's spelled two ways that look the same" w
       expect run_command("pack pasted.csv pasted.taxis").exit_code == 0
       expect run_command("ranks pasted.taxis").stdout == "A\nB\nSite C\n"
       expect run_command("ask pasted.taxis A B").stdout.contains("R10.00, 20 min, 1 change")
-    }
-  })
-}
-
-test "a name that was saved in a Windows code page is reported with its line" with scenarios {
-  with_city(() => {
-    write_file("excel.csv", concat([routes, "\nW1,Wynberg,Tygerberg Caf", [0xe9], ",11,15,6\n"]))
-    expect run_command("pack excel.csv city.taxis")
-      == refused("line 7: this isn't UTF-8 text, which the file has to be saved as")
-  })
-}
-
-// A quote or a line feed is left out, as it can move a mistake to another line.
-type StrayByte = u8 where it is not '"' | '\n'
-
-test "if a stray byte stops the packing, its line is named" (at: u8, byte: StrayByte)
-    with scenarios {
-  var bytes = copy routes.bytes
-  bytes.insert(at % bytes.size, byte)
-
-  // A comma that splits no required heading adds a column, which the first row is then missing.
-  headings = bytes.cut('\n').0.split(',').list()
-  adds_a_column = headings.size == 7
-    and ["route", "from", "to", "fare", "minutes"].all(name => headings.has(name.bytes))
-  line = if adds_a_column { 2 } else { 1 + bytes[..at % routes.size].count(each => each == '\n') }
-  with_city(() => {
-    write_file("stray.csv", bytes)
-    packing = run_command("pack stray.csv city.taxis")
-    expect packing.exit_code == 0
-      or (packing.exit_code == 2 and packing.stderr.starts_with("taxis: line {line}: "))
-  })
-}
-
-test "packing over another list of routes is refused" with scenarios {
-  with_city(() => {
-    south = "TAXI ASSOCIATION,route,from,to,fare,minutes\nSouthern,T2,Wynberg,Retreat,11,15\n"
-    write_file("south.csv", south)
-    expect run_command("pack routes.csv south.csv")
-      == refused("\"south.csv\" isn't a packed file, so it wasn't replaced")
-    expect read_file("south.csv") == south
-  })
-}
-
-test "a file is replaced just if it's empty, or begins as a packed one does" (rest: List<u8>)
-    with scenarios {
-  start = each("", "T", "TAXI", "taxi\u{2}", "TAXI\u{0}", "TAXI\u{1}", "TAXI\u{2}", "TAXI\u{3}")
-  with_city(() => {
-    for had in [concat([start]), concat([start, rest])] {
-      write_file("out", had)
-      packing = run_command("pack routes.csv out")
-      if had.is_empty() or had.starts_with("TAXI\u{1}") or had.starts_with("TAXI\u{2}") {
-        expect packing.exit_code == 0 and read_file_bytes("out") == read_file_bytes("city.taxis")
-      } else {
-        expect packing == refused("\"out\" isn't a packed file, so it wasn't replaced")
-        expect read_file_bytes("out") == had
-      }
     }
   })
 }
@@ -325,77 +202,6 @@ test "a rider can change at a rank whose apostrophe is curly in one row" with sc
 
       """
     expect run_command("ask r.taxis Nyanga 'simons town'") == CommandResult { stdout: expected }
-  })
-}
-
-test "pack names each column that it ignores" with scenarios {
-  on_new_machine(() => {
-    write_file(
-      "r.csv",
-      "route,from,to,fare,minutes, waits ,Notes,,notes\nT1,Langa,Athlone,10,10,25,busy,,early\n",
-    )
-    expect run_command("pack r.csv r.taxis").stdout.lines() == [
-      "Found 1 transfer pattern among 2 ranks and 1 route.",
-      "Packed a graph of 1 edge into 96 bytes.",
-      "Ignored column 6, 'waits'.",
-      "Ignored column 7, 'Notes'.",
-      "Ignored column 8.",
-      "Ignored column 9, 'notes'.",
-    ]
-
-    write_file(
-      "south.csv",
-      "TAXI ASSOCIATION,route,from,to,fare,minutes\nSouthern,T2,Wynberg,Retreat,11,15\n",
-    )
-    expect run_command("pack south.csv south.taxis").stdout.lines() == [
-      "Found 1 transfer pattern among 2 ranks and 1 route.",
-      "Packed a graph of 1 edge into 98 bytes.",
-      "Ignored column 1, 'TAXI ASSOCIATION'.",
-    ]
-  })
-}
-
-// Unknown headings, and what follows the column's number when each is reported.
-const unknown_headings: List<(Text, Text)> = [
-  ("waits", ", 'waits'."),
-  ("\u{a0} Wait  (min)\t", ", 'Wait  (min)'."),
-  ("\"to, or from\"", ", 'to, or from'."),
-  ("No\u{200b}tes", ", 'No\u{200b}tes'."),
-  ("notes", ", 'notes'."),
-  ("'", ", '''."),
-  ("", "."),
-  (" ", "."),
-  ("\u{200b} \u{2060}", "."),
-  ("\u{1b}[2J", "."),
-  ("\"two\nlines\"", "."),
-]
-
-test "every column is either packed or reported" (extras: List<(u8, u8)>) with scenarios {
-  var headings: List<(Text, Text)> =
-    ["route", "from", "to", "fare", "minutes", "wait"].map(known => ("{known}", ""))
-  var cells: List<Text> = ["T", "A", "B", "1", "5", "9"]
-  plain = "route,from,to,fare,minutes,wait\n{cells.join(",")}"
-  for (place, pick) in extras {
-    at = place % (cells.size + 1)
-    headings.insert(at, unknown_headings[pick % unknown_headings.size])
-    cells.insert(at, "25")
-  }
-
-  on_new_machine(() => {
-    write_file("plain.csv", plain)
-    var expected = run_command("pack plain.csv plain.taxis").stdout
-    for at, (_, ending) in headings {
-      if not ending.is_empty() { expected.add("Ignored column {at + 1}{ending}\n") }
-    }
-
-    last_line = 1 + headings.count(heading => heading.0.has('\n'))
-    if last_line > 1 {
-      expected.add("Lines 1 to {last_line} were read as one row. Check their quote marks.\n")
-    }
-
-    write_file("wide.csv", "{headings.map(heading => heading.0).join(",")}\n{cells.join(",")}")
-    expect run_command("pack wide.csv wide.taxis") == CommandResult { stdout: expected }
-    expect read_file_bytes("wide.taxis") == read_file_bytes("plain.taxis")
   })
 }
 
@@ -729,18 +535,6 @@ test "a taxi that can't be leaving is the last refusal, but comes before a close
   })
 }
 
-const punctuated_routes = """
-  route,from,to,fare,minutes
-  T1,Langa,Bo-Kaap,5,5
-  T2,Bo\u{2013}Kaap,Mitchell's Plain,5,5
-  T3,Langa,Mitchell\u{b4}s Plain,50,50
-  T6,Mitchell`s Plain,Cape Town,25,45
-  T6,Mitchells Plain,Athlone,14,25
-  T6,Athlone,Cape Town,13,20
-  T7,Mitchells Plain,Cape Town,30,70
-  T8,Bo Kaap,Cape Town,6,4
-  """
-
 test "the spellings of a rank are counted and packed as one" with scenarios {
   on_new_machine(() => {
     write_file("r.csv", punctuated_routes)
@@ -824,7 +618,7 @@ test "a file that's already packed keeps its twins, and a closure closes them al
   var legs: List<network.Route> = [route(0, 5, 9900)]
   for at in u32(1)..=4 { legs += [route(0, at), route(at, 5, 100 * at)] }
   city = Network.new(["A"] + twins + ["Z"], legs.sorted_by(leg => (leg.from, leg.to)))
-  file = each(samples.file_of(city), v1_file_of(city))
+  file = each(file_of(city), v1_file_of(city))
   on_new_machine(() => {
     write_file("old.taxis", file)
     expect run_command("ranks old.taxis").stdout.lines().size == 6
@@ -843,97 +637,6 @@ test "a file that's already packed keeps its twins, and a closure closes them al
       expect run_command("ask old.taxis A Z --closed-rank {quoted}").stdout
         .starts_with("A to Z: 1 choice\nUsual choices ruled out: 1 of 2.\n\nR99.00")
     }
-  })
-}
-
-test "pack says which lines were read as one row" with scenarios {
-  on_new_machine(() => {
-    write_file(
-      "notes.csv",
-      """
-        route,from,to,fare,minutes,notes
-        T1,Langa,Athlone,10,10,weekdays
-        T2,Athlone,Mowbray,10,12,"
-        T3,Mowbray,Claremont,10,12,"
-        T4,Claremont,Wynberg,9,8,"busy, early"
-        T5,Langa,Wynberg,45,70,"Not on Sundays.
-
-        Ask the marshal."
-
-        """,
-    )
-    expected = """
-      Found 5 transfer patterns among 5 ranks and 4 routes.
-      Packed a graph of 4 edges into 204 bytes.
-      Ignored column 6, 'notes'.
-      Lines 3 to 4 were read as one row. Check their quote marks.
-      Lines 6 to 8 were read as one row. Check their quote marks.
-
-      """
-    expect run_command("pack notes.csv notes.taxis") == CommandResult { stdout: expected }
-  })
-}
-
-// What a line of a list can be. Any but a blank one ends in a note.
-type Line = blank | plain_note | quoted_note | ditto_mark
-
-test "every line is a row of its own, or else pack says which row it's part of" (
-  first: Line,
-  rest: List<Line>,
-  ends_in_crlf: Bool,
-) with scenarios {
-  // Each line below the headings has a route to a rank that's named for it.
-  var lines = List<Text>(), ranks = Set<Text>(), warnings = List<Text>(), opened_at: Int? = none
-  for kind in [first, :plain_note] + rest + [:ditto_mark, :plain_note] {
-    number = lines.size + 1
-    if kind is :blank {
-      lines.push("")
-      continue
-    }
-
-    is_first = lines.all(line => line.is_empty())
-    note = match kind {
-      :ditto_mark => `"`
-      :quoted_note => if opened_at is none { `"busy, ""early"""` } else { `""early""` }
-      else => "weekdays"
-    }
-
-    lines.push(
-      if is_first { "route,from,to,fare,minutes,{note}" } else { "T,A,L{number},1,1,{note}" }
-    )
-    if opened_at is none and not is_first { ranks.add("L{number}") }
-    if kind is :ditto_mark {
-      if opened_at is some(start) {
-        warnings.push("Lines {start} to {number} were read as one row. Check their quote marks.")
-        opened_at = none
-      } else {
-        opened_at = number
-      }
-    }
-  }
-
-  if opened_at is some(start) {
-    lines.push(`the end"`)
-    warnings.push("Lines {start} to {lines.size} were read as one row. Check their quote marks.")
-  }
-
-  on_new_machine(() => {
-    write_file("r.csv", lines.join(if ends_in_crlf { "\r\n" } else { "\n" }))
-    packing = run_command("pack r.csv r.taxis")
-    expect packing.exit_code == 0 and packing.stdout.lines()[3..].join("\n") == warnings.join("\n")
-    expect run_command("ranks r.taxis").stdout == "A\n{ranks.keys().sorted().join("\n")}\n"
-  })
-}
-
-test "a row is reported whichever cells take up its lines, which are numbered as in mistakes"
-    with scenarios {
-  on_new_machine(() => {
-    write_file(
-      "r.csv",
-      "route,from,to,fare,minutes{"\n".repeat(1000)}\"T\n\",A,\"\nB\",\"1\n\",5\n",
-    )
-    expect run_command("pack r.csv r.taxis").stdout.lines()[2..]
-      == ["Lines 1001 to 1004 were read as one row. Check their quote marks."]
   })
 }
 
