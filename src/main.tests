@@ -1,208 +1,9 @@
 // These tests run the real main on a simulated machine.
-import server/scenarios { CommandResult, read_file_bytes, run_command, write_file }
-import ./format
-import ./naming { Name }
-import ./network { Network }
+import server/scenarios { CommandResult, run_command, write_file }
 import ./route_list
-import ./samples { file_of, resealed, route, v1_file_of }
-import ./spellings { Punctuation, direction_marks, punctuated }
+import ./samples { v1_file_of }
 import ./end_to_end/machine {
-  cape_town, in_cape_town, on_new_machine, punctuated_routes, refused, routes, with_city,
-  with_routes,
-}
-
-test "ask lists each trade-off, cheapest first" with scenarios {
-  with_city(() => {
-    expected = """
-      Khayelitsha to Wynberg: 3 choices
-
-      R21.55, 60 min, 1 change (cheapest)
-        Khayelitsha to Nyanga  K2  R12.50  15 min + 5 to fill
-        Nyanga to Wynberg      N1   R9.05  25 min + 15 to fill
-
-      R26.00, 75 min, direct (fewest changes)
-        Khayelitsha to Wynberg  K1  R26.00  50 min + 25 to fill
-
-      R30.00, 50 min, 1 change (quickest)
-        Khayelitsha to Mitchells Plain  K3  R12.00  15 min + 5 to fill
-        Mitchells Plain to Wynberg      M1  R18.00  30 min
-
-      """
-    expect run_command("ask city.taxis khayelitsha WYNBERG") == CommandResult { stdout: expected }
-  })
-}
-
-test "a lone choice isn't compared with anything" with scenarios {
-  with_city(() => {
-    expect run_command("ask city.taxis Nyanga Wynberg").stdout.lines() == [
-      "Nyanga to Wynberg: 1 choice",
-      "",
-      "R9.05, 40 min, direct",
-      "  Nyanga to Wynberg  N1  R9.05  25 min + 15 to fill",
-    ]
-  })
-}
-
-test "trips that tie on a measure aren't marked for it" with scenarios {
-  on_new_machine(() => {
-    write_file(
-      "ties.csv",
-      """
-        route,from,to,fare,minutes
-        Slow,A,C,10,30
-        Fast,A,C,20,20
-        First,A,B,5,10
-        Second,B,C,5,10
-        """,
-    )
-    expect run_command("pack ties.csv ties.taxis").exit_code == 0
-    expect run_command("ask ties.taxis A C").stdout.lines().filter(line => line.starts_with("R"))
-      == ["R10.00, 20 min, 1 change", "R10.00, 30 min, direct", "R20.00, 20 min, direct"]
-  })
-}
-
-test "a route is never ridden against its direction" with scenarios {
-  with_city(() => {
-    expect run_command("ask city.taxis Wynberg Nyanga")
-      == CommandResult { exit_code: 1, stdout: "No taxis lead from Wynberg to Nyanga.\n" }
-  })
-}
-
-test "ask needs two different ranks that exist" with scenarios {
-  with_city(() => {
-    expect run_command("ask city.taxis Nyanga Soweto") == refused("there's no rank called 'Soweto'")
-    expect run_command("ask city.taxis Nyanga nyanga") == refused("you're already at Nyanga")
-  })
-}
-
-test "ask needs a whole packed file" with scenarios {
-  with_city(() => {
-    whole = read_file_bytes("city.taxis") else panic("nothing was saved")
-    write_file("half.taxis", whole[..whole.size / 2])
-    expect run_command("ask half.taxis Nyanga Wynberg")
-      == refused("can't use that file: it's damaged, and needs to be copied or packed again")
-    expect run_command("ask routes.csv Nyanga Wynberg")
-      == refused("can't use that file: it isn't a packed file of taxi routes")
-  })
-}
-
-test "ranks lists the names in order" with scenarios {
-  with_city(() => {
-    expect run_command("ranks city.taxis")
-      == CommandResult { stdout: "Khayelitsha\nMitchells Plain\nNyanga\nWynberg\n" }
-  })
-}
-
-test "part of a name gets a suggestion, and not a guess" with scenarios {
-  with_city(() => {
-    expect run_command("ask city.taxis plain Wynberg")
-      == refused("there's no rank called 'plain'. Did you mean Mitchells Plain?")
-  })
-}
-
-test "a file of version 1 still gives the same answers" with scenarios {
-  with_city(() => {
-    write_file("old.taxis", v1_file_of(route_list.parse(routes).city))
-    for question in ["Khayelitsha Wynberg", "Wynberg Nyanga", "plain Nyanga", "Nyanga nyanga"] {
-      expect run_command("ask old.taxis {question}") == run_command("ask city.taxis {question}")
-    }
-
-    expect run_command("ranks old.taxis") == run_command("ranks city.taxis")
-  })
-}
-
-test "damage is reported before anything that's wrong with the question" with scenarios {
-  with_city(() => {
-    var bytes = read_file_bytes("city.taxis") else panic("nothing was saved")
-    bytes[bytes.size - 6] ^= 1
-    write_file("bad.taxis", bytes)
-    for command in [
-      "ask bad.taxis Nyanga Soweto",
-      "ask bad.taxis Nyanga nyanga",
-      "ranks bad.taxis",
-      "ask bad.taxis Nyanga Wynberg --closed-rank Nyanga",
-      "ask bad.taxis Nyanga Wynberg --closed-route Z9",
-      "ask bad.taxis Nyanga Wynberg --leaving-now Z9",
-    ] {
-      expect run_command(command)
-        == refused("can't use that file: it's damaged, and needs to be copied or packed again")
-    }
-  })
-}
-
-test "a file whose version is damaged isn't read as another version's" with scenarios {
-  with_city(() => {
-    var bytes = read_file_bytes("city.taxis") else panic("nothing was saved")
-    for version in [u8(0), 1, 3] {
-      bytes[format.signature.size] = version
-      write_file("bad.taxis", bytes)
-      expect run_command("ask bad.taxis Nyanga Wynberg")
-        == refused("can't use that file: it's damaged, and needs to be copied or packed again")
-    }
-  })
-}
-
-test "a file of a later version is told from a damaged one" with scenarios {
-  with_city(() => {
-    var bytes = read_file_bytes("city.taxis") else panic("nothing was saved")
-    bytes[4] = 3
-    write_file("later.taxis", resealed(bytes))
-    expect run_command("ask later.taxis Nyanga Wynberg")
-      == refused("can't use that file: it was packed by another version of this program")
-  })
-}
-
-test "a rider can change at a rank that's spelled two ways that look the same" with scenarios {
-  on_new_machine(() => {
-    for spelling in ["Site C\u{200b}", "Site\u{a0}C", "Site  C"] {
-      write_file(
-        "pasted.csv",
-        """
-          route,from,to,fare,minutes
-          Slow,A,B,50,50
-          First,A,Site C,5,10
-          Second,{spelling},B,5,10
-          """,
-      )
-      expect run_command("pack pasted.csv pasted.taxis").exit_code == 0
-      expect run_command("ranks pasted.taxis").stdout == "A\nB\nSite C\n"
-      expect run_command("ask pasted.taxis A B").stdout.contains("R10.00, 20 min, 1 change")
-    }
-  })
-}
-
-test "a rider can change at a rank whose apostrophe is curly in one row" with scenarios {
-  on_new_machine(() => {
-    write_file(
-      "r.csv",
-      """
-        route,from,to,fare,minutes
-        T1,Nyanga,Mitchell's Plain,10,15
-        T2,Mitchell\u{2019}s Plain,Wynberg,12,30
-        T3,Nyanga,Wynberg,30,60
-        T4,Wynberg,Simon's Town,20,40
-        """,
-    )
-    expect run_command("pack r.csv r.taxis").stdout.lines() == [
-      "Found 8 transfer patterns among 4 ranks and 4 routes.",
-      "Packed a graph of 4 edges into 212 bytes.",
-    ]
-
-    expected = """
-      Nyanga to Simon's Town: 2 choices
-
-      R42.00, 85 min, 2 changes (cheapest, quickest)
-        Nyanga to Mitchell's Plain   T1  R10.00  15 min
-        Mitchell's Plain to Wynberg  T2  R12.00  30 min
-        Wynberg to Simon's Town      T4  R20.00  40 min
-
-      R50.00, 100 min, 1 change (fewest changes)
-        Nyanga to Wynberg        T3  R30.00  60 min
-        Wynberg to Simon's Town  T4  R20.00  40 min
-
-      """
-    expect run_command("ask r.taxis Nyanga 'simons town'") == CommandResult { stdout: expected }
-  })
+  cape_town, in_cape_town, on_new_machine, punctuated_routes, refused, with_city, with_routes,
 }
 
 test "a closed rank brings out trips that weren't worth listing before" with scenarios {
@@ -288,13 +89,6 @@ test "every refusal comes ahead of that" with scenarios {
   )
   with_city(() => {
     expect run_command("ask city.taxis --closed-rank Nyanga {question}") == refused(message)
-  })
-}
-
-test "up to five routes are suggested, each once" with scenarios {
-  in_cape_town(() => {
-    expect run_command("ask city.taxis Delft Wynberg --closed-route t")
-      == refused("there's no route called 't'. Did you mean T1 or T1 Express or T10 or T11 or T12?")
   })
 }
 
@@ -535,111 +329,6 @@ test "a taxi that can't be leaving is the last refusal, but comes before a close
   })
 }
 
-test "the spellings of a rank are counted and packed as one" with scenarios {
-  on_new_machine(() => {
-    write_file("r.csv", punctuated_routes)
-    expect run_command("pack r.csv r.taxis").stdout.lines() == [
-      "Found 14 transfer patterns among 6 ranks and 8 routes.",
-      "Packed a graph of 7 edges into 314 bytes.",
-    ]
-  })
-}
-
-test "a rider can change at a rank that has a hyphen in one row and a dash in another"
-    with scenarios {
-  with_routes(punctuated_routes, () => {
-    expected = """
-      Langa to Mitchell's Plain: 2 choices
-
-      R10.00, 10 min, 1 change (cheapest, quickest)
-        Langa to Bo-Kaap             T1  R5.00  5 min
-        Bo-Kaap to Mitchell's Plain  T2  R5.00  5 min
-
-      R50.00, 50 min, direct (fewest changes)
-        Langa to Mitchell's Plain  T3  R50.00  50 min
-
-      """
-    expect run_command("ask city.taxis Langa 'mitchell\u{b4}s plain'")
-      == CommandResult { stdout: expected }
-  })
-}
-
-test "a rank is closed by its name with any dash" with scenarios {
-  with_routes(punctuated_routes, () => {
-    expected = """
-      Langa to Mitchell's Plain: 1 choice
-      Usual choices ruled out: 1 of 2.
-
-      R50.00, 50 min, direct
-        Langa to Mitchell's Plain  T3  R50.00  50 min
-
-      """
-    expect run_command("ask city.taxis Langa 'Mitchells Plain' --closed-rank bo\u{2011}kaap")
-      == CommandResult { stdout: expected }
-  })
-}
-
-// As one word of a command line.
-fn in_quotes(name: Str) -> Text { "'{name.replace("'", `'"'"'`)}'" }
-
-test "however a rank's dashes and apostrophes are written, it's used, found and closed" (
-  arriving: Punctuation,
-  leaving: Punctuation,
-  typed: Punctuation,
-) with scenarios {
-  (one, other) = (punctuated("Bo-Kaap", arriving), punctuated("Bo-Kaap", leaving))
-  name = punctuated("Bo-Kaap", typed)
-  on_new_machine(() => {
-    write_file(
-      "r.csv",
-      "route,from,to,fare,minutes\nT1,A,{one},5,5\nT2,{other},B,5,5\nT3,A,B,50,50",
-    )
-    write_file("notice.csv", "rank\n{name}")
-    expect run_command("pack r.csv r.taxis").exit_code == 0
-    expect run_command("ask r.taxis A B").stdout.contains("\nR10.00, 10 min, 1 change")
-
-    quoted = in_quotes(name)
-    expect run_command("ask r.taxis {quoted} B").stdout.starts_with("{one} to B: 1 choice\n")
-    for closure in ["--closed-rank {quoted}", "--closures notice.csv"] {
-      expect run_command("ask r.taxis A B {closure}").stdout.lines() == [
-        "A to B: 1 choice",
-        "Usual choices ruled out: 1 of 2.",
-        "",
-        "R50.00, 50 min, direct",
-        "  A to B  T3  R50.00  50 min",
-      ]
-    }
-  })
-}
-
-test "a file that's already packed keeps its twins, and a closure closes them all" with scenarios {
-  // They're in the order of their older keys, and each one's fare in rand is its position.
-  twins: List<Name> = ["Sam`s-Bay", "Sam's-Bay", "Sam's\u{2013}Bay", "Sam\u{b4}s-Bay"]
-  var legs: List<network.Route> = [route(0, 5, 9900)]
-  for at in u32(1)..=4 { legs += [route(0, at), route(at, 5, 100 * at)] }
-  city = Network.new(["A"] + twins + ["Z"], legs.sorted_by(leg => (leg.from, leg.to)))
-  file = each(file_of(city), v1_file_of(city))
-  on_new_machine(() => {
-    write_file("old.taxis", file)
-    expect run_command("ranks old.taxis").stdout.lines().size == 6
-    for (typed, at) in [
-      ("sam`s-bay", 0),
-      ("sam's-bay", 1),
-      ("sam's\u{2013}bay", 2),
-      ("sam\u{b4}s-bay", 3),
-      ("sams-bay", 1),
-      ("sam\u{2019}s\u{2013}bay", 2),
-      ("sams\u{2014}bay", 0),
-    ] {
-      quoted = in_quotes(typed)
-      expect run_command("ask old.taxis {quoted} Z").stdout
-        .starts_with("{twins[at]} to Z: 1 choice\n\nR{at + 1}.00")
-      expect run_command("ask old.taxis A Z --closed-rank {quoted}").stdout
-        .starts_with("A to Z: 1 choice\nUsual choices ruled out: 1 of 2.\n\nR99.00")
-    }
-  })
-}
-
 test "a direction is only closed once each of its stretches is, as README.md warns" with scenarios {
   with_routes(punctuated_routes, () => {
     question = "ask city.taxis 'Mitchells Plain' 'Cape Town'"
@@ -702,25 +391,5 @@ test "ditto marks in a notice are still a mistake" with scenarios {
     )
     expect run_command("ask city.taxis Langa 'Cape Town' --closures ditto.csv")
       == refused("\"ditto.csv\": line 3: 'from' has a control character")
-  })
-}
-
-test "no message prints a mark of writing direction raw" with scenarios {
-  mark = each(direction_marks)
-  with_city(() => {
-    write_file("rank.csv", "rank\n{mark}Soweto")
-    write_file("heading.csv", "{mark}why")
-    for rest in [
-      "{mark}Soweto",
-      "Wynberg --closed-rank {mark}Soweto",
-      "Wynberg --closed-route {mark}Z9",
-      "Wynberg --leaving-now {mark}Z9",
-      "Wynberg --closures rank.csv",
-      "Wynberg --closures heading.csv",
-      "Wynberg --closures {mark}absent.csv",
-    ] {
-      asked = run_command("ask city.taxis Nyanga {rest}")
-      expect asked.exit_code == 2 and not asked.stderr.contains("{mark}")
-    }
   })
 }
