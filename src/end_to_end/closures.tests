@@ -2,7 +2,7 @@
 import server/scenarios { CommandResult, run_command, write_file }
 import /src/route_list
 import /src/samples { v1_file_of }
-import ./machine { cape_town, in_cape_town, refused, with_city }
+import ./machine { cape_town, exported_routes, in_cape_town, refused, with_city, with_routes }
 
 test "a closed rank brings out trips that weren't worth listing before" with scenarios {
   in_cape_town(() => {
@@ -87,5 +87,12 @@ test "every refusal comes ahead of a closed end" with scenarios {
   )
   with_city(() => {
     expect run_command("ask city.taxis --closed-rank Nyanga {question}") == refused(message)
+  })
+}
+
+test "a trip from a closed rank to itself is refused, however it's typed" with scenarios {
+  with_routes(exported_routes, () => {
+    expect run_command("ask city.taxis Langa LANGA --closed-rank Langa")
+      == refused("you're already at Langa")
   })
 }

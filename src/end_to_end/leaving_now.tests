@@ -2,7 +2,7 @@
 import server/scenarios { CommandResult, run_command, write_file }
 import /src/route_list
 import /src/samples { v1_file_of }
-import ./machine { on_new_machine, refused, with_routes }
+import ./machine { exported_routes, on_new_machine, refused, with_routes }
 
 const south_routes = """
   route,from,to,fare,minutes,wait
@@ -51,6 +51,31 @@ test "a taxi that's leaving has no wait, and the marks go by that" with scenario
 
       """
     expect ask_both_versions("Khayelitsha Wynberg --leaving-now t4")
+      == CommandResult { stdout: expected }
+  })
+}
+
+test "every route of that name from the origin loses its wait" with scenarios {
+  with_routes(exported_routes, () => {
+    expected = """
+      Langa to Wynberg: 4 choices
+
+      R8.50, 32 min, 1 change (cheapest)
+        Langa to Site B    T1  R7.50  12 min
+        Site B to Wynberg  T3  R1.00  20 min
+
+      R10.00, 14 min, 1 change (quickest)
+        Langa to Site C, North    T1  R5.00  4 min
+        Site C, North to Wynberg  T2  R5.00  10 min
+
+      R10.00, 30 min, direct
+        Langa to Wynberg  Slow  R10.00  30 min
+
+      R20.00, 20 min, direct
+        Langa to Wynberg  Fast  R20.00  15 min + 5 to fill
+
+      """
+    expect run_command("ask city.taxis Langa Wynberg --leaving-now T1")
       == CommandResult { stdout: expected }
   })
 }
@@ -141,5 +166,12 @@ test "a taxi that can't be leaving is the last refusal, but comes before a close
   )
   in_the_south(() => {
     expect ask_both_versions("Khayelitsha {rest}") == refused(message)
+  })
+}
+
+test "of two unknown routes, the closed one is reported" with scenarios {
+  with_routes(exported_routes, () => {
+    expect run_command("ask city.taxis Langa Wynberg --leaving-now Z8 --closed-route Z9")
+      == refused("there's no route called 'Z9'")
   })
 }

@@ -26,6 +26,18 @@ pub const punctuated_routes = """
   T8,Bo Kaap,Cape Town,6,4
   """
 
+// As a spreadsheet might export it. Two routes share a name, and some trips tie on a measure.
+pub const exported_routes = [
+  "\u{feff}Fare, To ,From,Route,Minutes,Wait",
+  "R 10,Wynberg,Langa,Slow,30,",
+  "20.00,Wynberg,Langa,Fast,15,5",
+  `5,"Site C, North",Langa,T1,4,6`,
+  `R5.0,wynberg,"site c, north",T2,10,0`,
+  "7.5,Site B,Langa,T1,12,20",
+  "1,Wynberg,Site B,T3,20,",
+  "",
+].join("\r\n")
+
 pub const cape_town: [u8] = embed "../../examples/cape-town.csv"
 
 // Runs a test's commands on a machine that has no files.

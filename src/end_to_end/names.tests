@@ -5,13 +5,20 @@ import /src/network { Network, Route }
 import /src/samples { file_of, route, v1_file_of }
 import /src/spellings { Punctuation, direction_marks, punctuated }
 import ./machine {
-  in_cape_town, on_new_machine, punctuated_routes, refused, with_city, with_routes,
+  exported_routes, in_cape_town, on_new_machine, punctuated_routes, refused, with_city, with_routes,
 }
 
 test "part of a name gets a suggestion, and not a guess" with scenarios {
   with_city(() => {
     expect run_command("ask city.taxis plain Wynberg")
       == refused("there's no rank called 'plain'. Did you mean Mitchells Plain?")
+  })
+}
+
+test "each rank that has that part is suggested" with scenarios {
+  with_routes(exported_routes, () => {
+    expect run_command("ask city.taxis site Wynberg")
+      == refused("there's no rank called 'site'. Did you mean Site B or Site C, North?")
   })
 }
 

@@ -1,6 +1,8 @@
 // Questions with a notice of closures.
 import server/scenarios { CommandResult, run_command, write_file }
-import ./machine { in_cape_town, punctuated_routes, refused, with_city, with_routes }
+import ./machine {
+  exported_routes, in_cape_town, punctuated_routes, refused, with_city, with_routes,
+}
 
 const today = """
   rank,route,from,to
@@ -66,6 +68,32 @@ test "the usual choices that are left are marked among themselves" with scenario
       """
     question = "Khayelitsha Wynberg --closures today.csv --closed-rank Nyanga"
     expect run_command("ask city.taxis {question}") == CommandResult { stdout: expected }
+  })
+}
+
+test "a notice that has only its headings closes nothing" with scenarios {
+  with_routes(exported_routes, () => {
+    write_file("empty.csv", "rank,route\n")
+    expected = """
+      Langa to Wynberg: 4 choices
+
+      R8.50, 52 min, 1 change (cheapest)
+        Langa to Site B    T1  R7.50  12 min + 20 to fill
+        Site B to Wynberg  T3  R1.00  20 min
+
+      R10.00, 20 min, 1 change
+        Langa to Site C, North    T1  R5.00  4 min + 6 to fill
+        Site C, North to Wynberg  T2  R5.00  10 min
+
+      R10.00, 30 min, direct
+        Langa to Wynberg  Slow  R10.00  30 min
+
+      R20.00, 20 min, direct
+        Langa to Wynberg  Fast  R20.00  15 min + 5 to fill
+
+      """
+    expect run_command("ask city.taxis Langa Wynberg --closures empty.csv")
+      == CommandResult { stdout: expected }
   })
 }
 

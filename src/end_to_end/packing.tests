@@ -1,6 +1,6 @@
 // What `pack` says about a list of routes: its summary, its mistakes and its warnings.
 import server/scenarios { CommandResult, read_file_bytes, run_command, write_file }
-import ./machine { on_new_machine, refused, routes, with_city }
+import ./machine { exported_routes, on_new_machine, refused, routes, with_city, with_routes }
 
 test "pack says what it found" with scenarios {
   with_city(() => {
@@ -10,6 +10,33 @@ test "pack says what it found" with scenarios {
       "Found 7 transfer patterns among 4 ranks and 5 routes.",
       "Packed a graph of 5 edges into {saved.size} bytes.",
     ]
+  })
+}
+
+test "a list is read as a spreadsheet exports it" with scenarios {
+  on_new_machine(() => {
+    write_file("r.csv", exported_routes)
+    expected = """
+      Found 7 transfer patterns among 4 ranks and 6 routes.
+      Packed a graph of 5 edges into 214 bytes.
+
+      """
+    expect run_command("pack r.csv r.taxis") == CommandResult { stdout: expected }
+    expect run_command("ranks r.taxis")
+      == CommandResult { stdout: "Langa\nSite B\nSite C, North\nWynberg\n" }
+  })
+}
+
+test "a fraction of a cent is refused with its line" with scenarios {
+  with_routes(exported_routes, () => {
+    before = read_file_bytes("city.taxis")
+    write_file(
+      "cent.csv",
+      "route,from,to,fare,minutes\nT1,Langa,Athlone,10,10\nT2,Athlone,Langa,10.005,10\n",
+    )
+    expect run_command("pack cent.csv city.taxis")
+      == refused("line 3: 'fare' must be in rand, such as 18.50, from 0 to 42949672.95")
+    expect read_file_bytes("city.taxis") == before
   })
 }
 
