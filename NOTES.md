@@ -23,10 +23,8 @@ None.
 
 ### Answers
 - Of two trips with the same fare, the quicker is listed first. There's no limit on changes.
-- A trip's time includes the wait to fill on every leg, the first too unless `--leaving-now` names its route.
 - Of trips that tie on all three measures, one is listed. The order of the CSV's rows doesn't decide which, and nor does the order of the closures or of `--leaving-now`. With nothing closed, naming a taxi that no listed trip begins with changes nothing.
 - A trip is marked "cheapest", "quickest" or "fewest changes" only if there are others, and none equals it on that measure.
-- A question with closures or `--leaving-now` takes under a tenth of a second in an ordinary city of 4,000 ranks with a hundred closures.
 
 ### Names
 - The name of a rank, a route or a column is matched whatever its case, its invisible characters, its apostrophes, its kind of dash, or the kind and number of spaces around and between its words. The dashes are the hyphen, U+2010 to U+2015 and U+2212. The apostrophes are U+0027, U+2018, U+2019, U+02BC, the one in ŉ, and the accents U+0060 and U+00B4, which Unicode also has as U+1FEF and U+1FFD.
@@ -34,7 +32,6 @@ None.
 - A file from an older program may have *twins*, which are ranks whose names match. An origin or a destination is the twin that has that spelling, or else the first that has the same dashes and apostrophes, or else the first that has the same dashes, U+0060 and U+00B4, or else the first. A closure means all the twins, but `--leaving-now` only means routes from the origin itself. Packing again joins them.
 
 ### Lists of routes
-- A route runs from one rank to one other. A stop partway is supplied as a route of its own.
 - Columns may come in any order. Two of a known column are a mistake, but unknown ones may share a heading. Several rows may share a route's name, or join the same two ranks.
 - An ignored column's heading is printed as it's written, without the spaces or tabs around it. If it's blank or invisible, or has a control character, the line is just `Ignored column 6.`
 - A fare may start with R. It has a decimal point and not a comma, and a fraction of a cent is refused. Times are whole minutes. A route's fare in cents, its wait and its ride may each be from 0 to 4,294,967,295, which is what the packed file holds.
