@@ -156,8 +156,9 @@ proof fn never_comes_back(found: Choices, part: Excerpt, closed: Closures, trip:
   require trip.destination == part.destination and is_open(trip.legs, closed)
   claim trip.legs[at].from != part.origin()
 
+  // The rest has fewer legs than the whole trip, and costs no more.
   rest = trip.legs[at..]
-  prove trip.legs == trip.legs[..at] + rest
+  prove trip.legs == trip.legs[..at] + rest  // So their fares and times add up.
   prove not found.covers(rest)
 }
 

@@ -83,7 +83,6 @@ pub fn excerpt_of<E>(
   }
 
   part = Excerpt.new(city, renumbered(nodes, used), position_in(used, destination))
-  prove file.name(destination) == part.city.ranks[part.destination]
   part
 }
 

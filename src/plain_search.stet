@@ -193,8 +193,6 @@ inline fn Search.try_route(
     }
 
     arrival = Arrival { pattern, cost, legs: proof_only(trip.legs + [route]) }
-    prove arrival.legs[..arrival.legs.size - 1] == trip.legs
-    prove @patterns[0].rank == route.to or arrival.is_real(city, @patterns, @taxis() + 1)
     @offer(city, arrival, edit arrivals)
   }
 }

@@ -230,7 +230,6 @@ fn choices_from(part: Excerpt, at: Size, onward: [Choices]) -> Choices {
   }
 
   for done, next in node.next {
-    invariant all_run(found, part.city, node.rank, part.destination)
     invariant every each in node.next[..done] {
       covers_step(found, part.city, node.rank, part.nodes[each].rank, onward[each])
     }

@@ -40,6 +40,8 @@ pub fn Staircase.add(edit self, cost: Cost) -> Bool {
 
   if start > 0 and @costs[start - 1].cents == cost.cents { start -= 1 }
   while end < @costs.size and @costs[end].minutes >= cost.minutes { end += 1 }
+
+  // The costs that the new one beats are just those at `start..end`.
   prove every at, kept in @costs { cost.is_as_good_as(kept) == (start <= at < end) }
   if start == end {
     @costs.insert(start, cost)

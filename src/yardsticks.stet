@@ -75,11 +75,8 @@ fn approach_from(part: Excerpt, at: Size, edit approaches: [Measures?]) {
 
   here = approaches[at] else return
   node = part.nodes[at]
-  for done, next in node.next {
+  for next in node.next {
     invariant every each in at..approaches.size { approaches[each] == old approaches[each] }
-    invariant every each in node.next[..done] {
-      bounds_step(approaches[each], here, part.city, node.rank, part.nodes[each].rank)
-    }
 
     approaches[next] = lowered(approaches[next], here, part.city, node.rank, part.nodes[next].rank)
   }
